@@ -1,0 +1,88 @@
+// One grill. Its bed of charcoal is divided into a few places side by side, each with its own heat.
+import ./ember { Air, Ember, Heat, Milligrams, ease_heat, max_heat }
+
+pub const place_count = 4
+pub type Place = Int where 0 <= it < place_count
+
+// A cold grill catches when any one of its places gets this hot.
+pub const catching_heat = 1000
+
+// A burning bed settles at this heat when nobody fans it.
+pub const resting_heat = 560
+
+pub type State = cold | burning | burned_out
+
+pub type Grill {
+  pub readonly state: State,
+  pub readonly charcoal: Milligrams,
+  pub readonly heats: [Heat; place_count],
+}
+  // No grill stays cold once it has had enough heat.
+  claim if @state == :cold {
+    every heat in @heats { heat < catching_heat }
+  }
+
+pub fn Grill.unlit(charcoal: Milligrams) -> Grill {
+  Grill { state: :cold, charcoal, heats: [0; place_count] }
+}
+
+pub fn Grill.lit(charcoal: Milligrams) -> Grill {
+  Grill { state: :burning, charcoal, heats: [resting_heat; place_count] }
+}
+
+pub fn Grill.peak_heat(self) -> Heat { @heats.max() else 0 }
+
+// Passes one tick, with the given air over each place, and returns the charcoal that was spent.
+// A grill that isn't burning spends nothing, and only loses heat.
+pub fn Grill.tick(edit self, airs: [Air; place_count]) -> Milligrams {
+  claim @charcoal + result == old @charcoal
+  claim (@state == :cold) == (old @state == :cold)
+  claim if old @state != :burning {
+    result == 0 and every place in 0..place_count { @heats[place] <= (old @heats)[place] }
+  }
+
+  if @state != :burning {
+    for place in 0..place_count { @heats[place] = max(@heats[place] - 1, 0) }
+    return 0
+  }
+
+  for place in 0..place_count {
+    @heats[place] = ease_heat(@heats[place], resting_heat + 50 * airs[place])
+  }
+
+  spent = min(100 + 8 * airs.sum(), @charcoal)
+  @charcoal -= spent
+  if @charcoal == 0 { @state = :burned_out }
+  spent
+}
+
+// Gives up some burning charcoal as an ember, which starts as hot as the place that it left.
+pub fn Grill.give(edit self, place: Place, charcoal: Milligrams) -> Ember? {
+  claim @charcoal + (result?.charcoal else 0) == old @charcoal
+  claim @state == old @state and @heats == old @heats
+  claim if result is some(given) { @state == :burning and given.is_alive() }
+
+  given = Ember { charcoal, heat: @heats[place] }
+  if @state != :burning or charcoal > @charcoal or not given.is_alive() { return none }
+  @charcoal -= charcoal
+  given
+}
+
+// An ember lands, and adds its charcoal to the bed and its warmth to that one place.
+pub fn Grill.receive(edit self, place: Place, landed: Ember) {
+  spec gathered = (old @heats)[place] + landed.warmth()
+
+  claim @charcoal == old @charcoal + landed.charcoal
+  claim @heats[place] == min(gathered, max_heat)
+  claim every other in 0..place_count { other == place or @heats[other] == (old @heats)[other] }
+  claim @state
+    == if old @state == :cold and gathered >= catching_heat { :burning } else { old @state }
+
+  // No single ember can light a place that isn't well warmed already, and a dead one lights
+  // nothing.
+  claim if (old @heats)[place] < catching_heat / 2 or not landed.is_alive() { @state == old @state }
+
+  @charcoal += landed.charcoal
+  @heats[place] = min(@heats[place] + landed.warmth(), max_heat)
+  if @state == :cold and @heats[place] >= catching_heat { @state = :burning }
+}

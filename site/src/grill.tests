@@ -1,0 +1,50 @@
+const still: [Air; place_count] = [0; place_count]
+
+// It brings a quarter of the heat that a grill needs to catch.
+const hot_ember = Ember { charcoal: 2000, heat: 1000 }
+
+test "four hot embers in one place light a grill, and three don't" {
+  var grill = Grill.unlit(1000)
+  for _ in 0..3 { grill.receive(2, hot_ember) }
+  expect grill.state == :cold and grill.peak_heat() == 750
+
+  grill.receive(2, hot_ember)
+  expect grill.state == :burning
+}
+
+test "three times as many don't light it if they're spread along the bed" {
+  var grill = Grill.unlit(1000)
+  for count in 0..12 { grill.receive(count % place_count, hot_ember) }
+  expect grill.state == :cold
+}
+
+test "embers that come too slowly never light it" {
+  var grill = Grill.unlit(1000)
+  for _ in 0..50 {
+    grill.receive(0, hot_ember)
+    for _ in 0..300 { _ = grill.tick(still) }
+  }
+
+  expect grill.state == :cold and grill.peak_heat() == 0
+}
+
+test "air alone does nothing to a cold grill" {
+  var grill = Grill.unlit(1000)
+  expect grill.tick([20; place_count]) == 0
+  expect grill.give(0, 100) is none
+  expect grill == Grill.unlit(1000)
+}
+
+test "fanning brightens the place that's fanned, and spends more" {
+  var fanned = Grill.lit(1_000_000), resting = Grill.lit(1_000_000)
+  expect fanned.tick([0, 20, 0, 0]) == 260
+  expect resting.tick(still) == 100
+  expect fanned.heats == [560, 622, 560, 560]
+}
+
+test "a grill burns out with its last charcoal, and then cools" {
+  var grill = Grill.lit(150)
+  expect grill.tick(still) == 100 and grill.state == :burning
+  expect grill.tick(still) == 50 and grill.state == :burned_out
+  expect grill.tick(still) == 0 and grill.peak_heat() < resting_heat
+}
