@@ -1,0 +1,138 @@
+// All the charcoal of one evening. Other modules decide where the air blows and the embers fly, but
+// they can only change a Fire through these methods, so its rules hold whatever they do.
+import ./ember { Air, Ember, Milligrams }
+import ./grill { Grill, Place, place_count }
+
+pub const grill_count = 6
+pub type GrillId = Int where 0 <= it < grill_count
+
+const charcoal_per_grill = 8_000_000
+pub const supply = grill_count * charcoal_per_grill
+
+// Each ember gets a number that's never used again.
+pub type EmberId = Int
+
+// `embers` has the live ones. `fallen` is what was left unburned of those that died or missed.
+pub type Fire {
+  pub readonly grills: List<Grill>,
+  pub readonly embers: Map<EmberId, Ember> = Map(),
+  pub readonly fallen: Milligrams = 0,
+  pub readonly spent: Milligrams = 0,
+  next_id: EmberId = 0,
+} where grills.size == grill_count
+  // Every milligram is either unburned or recorded as spent.
+  claim @grills.sum(grill => grill.charcoal)
+      + @embers.values().sum(ember => ember.charcoal)
+      + @fallen
+      + @spent
+    == supply
+  claim every id, ember in @embers { id < @next_id and ember.is_alive() }
+  // What's spent stays spent, and a dead ember never glows again.
+  claim every method { @spent >= old @spent }
+  claim every method {
+    every id: EmberId {
+      if (old self).is_dead(id) { @is_dead(id) }
+    }
+  }
+  // Only a landing can light a grill.
+  claim every method except [land] {
+    every id in 0..grill_count {
+      (@grills[id].state == :cold) == ((old @grills)[id].state == :cold)
+    }
+  }
+
+spec fn Fire.is_dead(self, id: EmberId) -> Bool { id < @next_id and not @embers.has(id) }
+
+pub fn Fire.new() -> Fire {
+  claim result.spent == 0
+  claim every id, grill in result.grills {
+    grill.state == if id == 0 { :burning } else { :cold }
+  }
+
+  cold = Grill.unlit(charcoal_per_grill)
+  Fire { grills: [Grill.lit(charcoal_per_grill), cold, cold, cold, cold, cold] }
+}
+
+// This counts the charcoal itself, and doesn't just take what's spent from the supply.
+pub fn Fire.unburned(self) -> Int {
+  claim result + @spent == supply
+
+  @grills.sum(grill => grill.charcoal) + @embers.values().sum(ember => ember.charcoal) + @fallen
+}
+
+pub fn Fire.tick_grill(edit self, id: GrillId, airs: [Air; place_count]) {
+  @spent += @grills[id].tick(airs)
+}
+
+// Lifts an ember off a grill, unless it isn't glowing there or hasn't that much left.
+pub fn Fire.lift(edit self, from: GrillId, place: Place, charcoal: Milligrams) -> EmberId? {
+  claim @spent == old @spent
+  claim if result is some(id) { @embers.get(id)?.charcoal == charcoal }
+
+  lifted = try @grills[from].give(place, charcoal)
+  @embers[@next_id] = lifted
+  @next_id += 1
+  @next_id - 1
+}
+
+// Burns an ember for one tick, after which it may be dead.
+pub fn Fire.tick_ember(edit self, id: EmberId, air: Air) {
+  claim if (old @embers).get(id) is some(before) {
+    spec after = before.after_tick(air)
+    @spent == old @spent + before.charcoal - after.charcoal
+      and @embers.get(id) == if after.is_alive() { some(after) } else { none }
+  }
+
+  before = @embers.get(id) else return
+  after = before.after_tick(air)
+  @spent += before.charcoal - after.charcoal
+  if after.is_alive() {
+    @embers[id] = after
+  } else {
+    _ = @embers.swap_remove(id)
+    @fallen += after.charcoal
+  }
+}
+
+// Breaks a chip off a live ember, as long as that leaves something of both.
+pub fn Fire.split(edit self, id: EmberId, chip: Milligrams) -> EmberId? {
+  spec whole = (old @embers).get(id)
+
+  claim @spent == old @spent and @fallen == old @fallen
+  claim (result is not none) == (0 < chip < (whole?.charcoal else 0))
+  claim if result is some(chip_id) and whole is some(before) {
+    @embers.get(chip_id) == Ember { charcoal: chip, heat: before.heat }
+      and @embers.get(id) == Ember { charcoal: before.charcoal - chip, heat: before.heat }
+  }
+
+  Ember { charcoal, heat } = try @embers.get(id)
+  if chip == 0 or chip >= charcoal { return none }
+  @embers[id] = Ember { charcoal: charcoal - chip, heat }
+  @embers[@next_id] = Ember { charcoal: chip, heat }
+  @next_id += 1
+  @next_id - 1
+}
+
+// An ember comes down in a grill, and becomes part of its bed.
+pub fn Fire.land(edit self, id: EmberId, on: GrillId, place: Place) {
+  spec before = (old @grills)[on]
+  spec gathered = before.heats[place] + ((old @embers).get(id)?.warmth() else 0)
+
+  claim not @embers.has(id) and @spent == old @spent
+  claim if before.state == :cold {
+    @grills[on].state == if gathered >= grill.catching_heat { :burning } else { :cold }
+  }
+
+  claim every other in 0..grill_count { other == on or @grills[other] == (old @grills)[other] }
+
+  landed = @embers.swap_remove(id) else return
+  @grills[on].receive(place, landed)
+}
+
+// An ember comes down anywhere else, and goes out.
+pub fn Fire.drop(edit self, id: EmberId) {
+  claim not @embers.has(id) and @spent == old @spent
+
+  dropped = @embers.swap_remove(id) else return
+  @fallen += dropped.charcoal
+}
