@@ -1,0 +1,27 @@
+// The light at one moment. Everything is colored by it, which makes the parts look like one place.
+import shading { Camera2d, Rgb, Vec2, rgb, smoothstep, sqrt, vec2 }
+import ../camera
+
+pub const horizon_y: F32 = -1.2
+
+// `pixel` is the size of one, in meters. `night` runs from 0 at sunset to 1 in the dark.
+pub data Light { time: F32, view: Camera2d, pixel: F32, night: F32 }
+
+pub fn Light.center(self) -> F32 { @view.top_left.x + @view.size.x / 2 }
+
+// Distant things slide and shrink less than near ones as the camera moves. This is how much larger
+// they have to be drawn to make up for that.
+pub fn Light.far_scale(self) -> F32 { sqrt(@view.size.y / camera.least_height) }
+
+// A place in the picture, as measured on the backdrop, where the horizon is at y = 0. `slide` is 0
+// for the sky, which goes along with the camera, and 1 for what's as near as the quay.
+pub fn Light.to_far(self, at: Vec2, slide: F32) -> Vec2 {
+  (at - vec2(@center(), horizon_y)) / @far_scale() + vec2(@center() * slide, 0)
+}
+
+// How much of a pixel a shape covers, given how far outside the shape the pixel is.
+pub fn Light.coverage(self, distance: F32) -> F32 {
+  smoothstep(@pixel * 0.7, @pixel * -0.7, distance)
+}
+
+pub fn Light.ambient(self) -> Rgb { rgb(0.1, 0.075, 0.15).mix(rgb(0.02, 0.028, 0.07), @night) }
