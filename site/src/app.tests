@@ -12,14 +12,29 @@ fn open_market() -> BrowserTab {
   tab
 }
 
-fn color(tab: BrowserTab, x: F64, y: F64) -> TestColor { tab.color_at(css("canvas"), x, y) }
+// The color at a place in meters, while the camera is where it starts.
+fn color(tab: BrowserTab, x: F64, y: F64) -> TestColor {
+  tab.color_at(css("canvas"), 186.0 + x * 50.0, 227.0 + y * 50.0)
+}
+
+// The mean red of eight points in a row, which evens out lumps and ripples.
+fn redness(tab: BrowserTab, from_x: F64, to_x: F64, y: F64) -> Int {
+  List.filled_by(8, k => color(tab, from_x + (to_x - from_x) * F64(k) / 7.0, y).r).sum() / 8
+}
 
 test "the sky is amber at the horizon and blue overhead, and the moon is up" {
   tab = open_market()
-  (low, high, moon) = (color(tab, 130, 162), color(tab, 250, 10), color(tab, 396, 55))
+  (low, high, moon) = (color(tab, -1.1, -1.3), color(tab, 1.3, -4.3), color(tab, 4.2, -3.44))
   expect low.r > 180 and low.r > low.b + 50
   expect high.b > high.r + 15 and high.b < 120
   expect moon.g > 180
+}
+
+test "the first grill glows, lights the paving and shows in the water, and the second is cold" {
+  tab = open_market()
+  expect redness(tab, -0.5, 0.5, -0.89) > 150 and redness(tab, 2.2, 3.2, -0.89) < 60
+  expect redness(tab, -0.3, 0.3, -0.1) > redness(tab, 2.4, 3.0, -0.1) + 40
+  expect redness(tab, -0.5, 0.5, 1.08) > redness(tab, 2.2, 3.2, 1.08) + 15
 }
 
 test "a browser that has no GPU is told so" {

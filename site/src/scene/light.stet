@@ -1,11 +1,14 @@
 // The light at one moment. Everything is colored by it, which makes the parts look like one place.
 import shading { Camera2d, Rgb, Vec2, rgb, smoothstep, sqrt, vec2 }
 import ../camera
+import ../fire { grill_count }
+import ../row
 
 pub const horizon_y: F32 = -1.2
 
-// `pixel` is the size of one, in meters. `night` runs from 0 at sunset to 1 in the dark.
-pub data Light { time: F32, view: Camera2d, pixel: F32, night: F32 }
+// `pixel` is the size of one, in meters. `night` runs from 0 at sunset to 1 in the dark. `fires`
+// has the brightness of each grill, which is about 1 for one that burns without being fanned.
+pub data Light { time: F32, view: Camera2d, pixel: F32, night: F32, fires: [F32; grill_count] }
 
 pub fn Light.center(self) -> F32 { @view.top_left.x + @view.size.x / 2 }
 
@@ -25,3 +28,23 @@ pub fn Light.coverage(self, distance: F32) -> F32 {
 }
 
 pub fn Light.ambient(self) -> Rgb { rgb(0.1, 0.075, 0.15).mix(rgb(0.02, 0.028, 0.07), @night) }
+
+// The light of all the grills that reaches a place on the quay.
+pub fn Light.firelight(self, at: Vec2) -> Rgb {
+  var sum: F32 = 0
+  for id in 0..grill_count {
+    offset = (at - row.bed_center(id) + vec2(0, 0.1)) * vec2(0.8, 1)
+    sum += @fires[id] / (1 + offset.length_squared() * 0.9).powi(2)
+  }
+
+  rgb(1.5, 0.52, 0.13) * sum
+}
+
+// How a surface of this color looks on the quay.
+pub fn Light.shade(self, color: Rgb, at: Vec2) -> Rgb { color * (@ambient() + @firelight(at)) }
+
+// The light that charcoal gives off, from a dull red to nearly white as its heat rises.
+pub fn glow(heat: F32) -> Rgb {
+  level = heat / 1000
+  rgb(3.4 * level.powi(2), 0.75 * level.powi(3), 0.07 * level.powi(5))
+}

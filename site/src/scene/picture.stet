@@ -1,35 +1,62 @@
 // Draws the world, from far to near, and develops it as film would.
 import browser
+import gpu { Buffer }
 import graphics { Frame, RenderPass }
-import shading { Rgb, Vec2, black, exp, transparent }
+import shading { Rgb, Vec2, black, transparent }
+import ../fire { grill_count }
+import ../row
 import ../world { World }
+import ./film
+import ./grills
 import ./light { Light }
+import ./quay
 import ./sky
 
 pub fn draw(world: World, canvas: HTMLCanvasElement) {
   var frame = Frame.new(canvas)
-  view = world.view()
-  light = Light {
-    time: world.time,
-    view,
-    pixel: view.size.y / F32(frame.height),
-    night: world.night,
-  }
-
+  light = light_of(world, frame.height)
   scene = frame.render_to_texture(frame.width, frame.height, transparent, (edit pass) => {
-    pass.camera = view
+    pass.camera = light.view
     pass.fill(pixel => backdrop(light, pixel.position_2d()))
+    draw_market(edit pass, world, light)
   })
 
+  (tight_halo, wide_halo) = film.halos(edit frame, scene)
   frame.render_to_screen(black, (edit pass) => {
-    pass.fill(pixel => develop(pixel.sample(scene, pixel.uv).rgb()))
+    pass.camera = light.view
+    pass.fill(pixel => {
+      at = pixel.position_2d()
+      halo = tight_halo.sample(pixel.uv).rgb() * 0.3 + wide_halo.sample(pixel.uv).rgb() * 0.45
+      seen = if at.y > row.waterline_y {
+        quay.water(light, scene, at)
+      } else {
+        scene.sample(pixel.uv).rgb()
+      }
+
+      film.develop(seen + halo, pixel.uv)
+    })
   })
 }
 
+fn light_of(world: World, pixels_high: Int) -> Light {
+  var fires: [F32; grill_count] = [0; grill_count]
+  for id in 0..grill_count { fires[id] = grills.brightness(world.fire.grills[id]) }
+
+  view = world.view()
+  Light { time: world.time, view, pixel: view.size.y / F32(pixels_high), night: world.night, fires }
+}
+
 fn backdrop(light: Light, at: Vec2) -> Rgb {
+  if at.y > quay.wall_top_y { return quay.stone(light, at) }
   far = light.to_far(at, 0.04)
   if far.y < 0 { sky.sky(light, far) } else { sky.harbor(light, light.to_far(at, 0.3)) }
 }
 
-// Bright colors fade gently toward white, and don't clip.
-fn develop(color: Rgb) -> Rgb { color.map(amount => 1 - exp(amount * -1.25)) }
+fn draw_market(edit pass: RenderPass, world: World, light: Light) {
+  pass.draw_quads(
+    Buffer.of(grills.troughs(world.fire)),
+    :premultiplied,
+    trough => trough.quad(),
+    (pixel, trough) => trough.color_at(light, pixel.position_2d()),
+  )
+}

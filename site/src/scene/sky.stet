@@ -1,6 +1,7 @@
 // The sky after sunset, and the harbor that lies under it. `at` is a place on the backdrop.
-import shading { Rgb, Vec2, abs, exp, floor, fract, noise, rgb, sin, smoothstep, vec2, white }
+import shading { Rgb, Vec2, abs, exp, floor, noise, rgb, sin, smoothstep, vec2 }
 import ./light { Light }
+import ./outline { hash }
 
 const sunset_x: F32 = -2.4
 const moon_at = vec2(2.9, -2.35)
@@ -61,9 +62,4 @@ pub fn harbor(light: Light, at: Vec2) -> Rgb {
   ripple = noise(on_water * vec2(3, 6) - vec2(0.4, 0.9) * light.time)
   tilt = swell * 0.6 + ripple * 0.4
   haze(light, vec2(at.x, 0.1 + at.y * 0.7 + tilt * tilt * 2.2)) * rgb(0.5, 0.58, 0.66)
-}
-
-// A number from 0 to 1 that looks random, for a cell of a grid.
-pub fn hash(cell: Vec2) -> F32 {
-  shading.random((cell.x + cell.y * 1021).to_int_clamped(-9_000_000, 9_000_000))
 }

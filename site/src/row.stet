@@ -1,0 +1,21 @@
+// Where the grills stand along the quay, in meters.
+import shading { Vec2, vec2 }
+import ./fire { GrillId, grill_count }
+import ./grill { Place, place_count }
+
+// The gaps widen along the row, so each grill is a little harder to reach than the last.
+pub const grill_xs: [F32; grill_count] = [0, 2.7, 5.6, 8.7, 12, 15.5]
+
+// The top of each bed of coals.
+pub const bed_y: F32 = -0.92
+pub const bed_width: F32 = 1.4
+pub const place_width: F32 = bed_width / F32(place_count)
+
+// The sea meets the front of the quay here.
+pub const waterline_y: F32 = 0.5
+
+pub fn bed_center(id: GrillId) -> Vec2 { vec2(grill_xs[id], bed_y) }
+
+pub fn place_center(id: GrillId, place: Place) -> Vec2 {
+  bed_center(id) + vec2((F32(place) + 0.5) * place_width - bed_width / 2, 0)
+}
