@@ -3,13 +3,22 @@
 import browser
 import gpu
 import graphics
+import shading { vec2 }
+import ./clock
+import ./fan { Hand }
 import ./scene/picture
 import ./world { World }
 
-const tick_ms = 1000.0 / 60.0
+const tick_ms = 1000.0 / F64(clock.ticks_per_second)
 
 var screen: HTMLCanvasElement? = none
 var has_gpu: Bool? = none
+var hand: Hand? = none
+
+fn follow(event: PointerEvent, is_pressed: Bool) {
+  at = vec2(F32(event.x / max(event.width, 1.0)), F32(event.y / max(event.height, 1.0)))
+  @hand = Hand { at, is_fluttering: is_pressed }
+}
 
 // A browser may take its GPU away, as after a long sleep, and then have none for a while.
 task find_gpu {
@@ -39,6 +48,7 @@ task play {
     canvas = @screen else continue
     graphics.resize_to_display(canvas, most_pixels: 2_600_000)
     evening.resize(F32(max(canvas.width, 1)) / F32(max(canvas.height, 1)))
+    if @hand is some(hand) { evening.move_hand(hand) }
     while owed_ms >= tick_ms {
       evening.tick()
       owed_ms -= tick_ms
@@ -54,6 +64,10 @@ view Page() {
       role="img"
       aria-label="A row of charcoal grills on a quay in Zanzibar, at dusk."
       on.mount={@screen = element}
+      on.pointerdown={follow(event, true)}
+      on.pointermove={follow(event, @hand?.is_fluttering == true)}
+      on.pointerup={follow(event, false)}
+      on.pointercancel={follow(event, false)}
     ></canvas>
     if @has_gpu == false { <p class="notice" role="alert">"This page needs WebGPU."</p> }
   </main>

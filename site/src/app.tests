@@ -17,6 +17,18 @@ fn color(tab: BrowserTab, x: F64, y: F64) -> TestColor {
   tab.color_at(css("canvas"), 186.0 + x * 50.0, 227.0 + y * 50.0)
 }
 
+fn point(tab: BrowserTab, x: F64, y: F64) {
+  tab.point_at(css("canvas"), 186.0 + x * 50.0, 227.0 + y * 50.0)
+}
+
+// Drawing is slow without a real GPU, so only the last moment is drawn.
+fn pass_time(tab: BrowserTab, time: Duration) {
+  tab.set_gpu_drawing(false)
+  wait(time)
+  tab.set_gpu_drawing(true)
+  wait(40ms)
+}
+
 // The mean red of eight points in a row, which evens out lumps and ripples.
 fn redness(tab: BrowserTab, from_x: F64, to_x: F64, y: F64) -> Int {
   List.filled_by(8, k => color(tab, from_x + (to_x - from_x) * F64(k) / 7.0, y).r).sum() / 8
@@ -35,6 +47,15 @@ test "the first grill glows, lights the paving and shows in the water, and the s
   expect redness(tab, -0.5, 0.5, -0.89) > 150 and redness(tab, 2.2, 3.2, -0.89) < 60
   expect redness(tab, -0.3, 0.3, -0.1) > redness(tab, 2.4, 3.0, -0.1) + 40
   expect redness(tab, -0.5, 0.5, 1.08) > redness(tab, 2.2, 3.2, 1.08) + 15
+}
+
+test "the fan is drawn under the pointer" {
+  tab = open_market()
+  before = redness(tab, 2.85, 3.15, -3.0)
+  point(tab, 3.0, -3.0)
+  pass_time(tab, 100ms)
+  straw = color(tab, 3.15, -2.97)
+  expect straw.r > straw.b + 20 and redness(tab, 2.85, 3.15, -3.0) > before + 15
 }
 
 test "a browser that has no GPU is told so" {

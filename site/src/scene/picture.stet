@@ -9,6 +9,7 @@ import ../world { World }
 import ./film
 import ./grills
 import ./light { Light }
+import ./palm_fan
 import ./quay
 import ./sky
 
@@ -35,6 +36,8 @@ pub fn draw(world: World, canvas: HTMLCanvasElement) {
 
       film.develop(seen + halo, pixel.uv)
     })
+
+    draw_fan(edit pass, world, light)
   })
 }
 
@@ -58,5 +61,18 @@ fn draw_market(edit pass: RenderPass, world: World, light: Light) {
     :premultiplied,
     trough => trough.quad(),
     (pixel, trough) => trough.color_at(light, pixel.position_2d()),
+  )
+}
+
+// The fan is in front of everything, even the water, so it's developed by itself.
+fn draw_fan(edit pass: RenderPass, world: World, light: Light) {
+  pass.draw_quads(
+    Buffer.of([world.fan]),
+    :alpha,
+    fan => palm_fan.quad(fan, light),
+    (pixel, fan) => {
+      color = palm_fan.color_at(fan, light, pixel.position_2d())
+      film.develop(color.rgb(), pixel.uv).with_alpha(color.a)
+    },
   )
 }

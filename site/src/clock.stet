@@ -1,0 +1,4 @@
+// The world moves on in ticks that are all the same length.
+
+pub const ticks_per_second = 60
+pub const tick_seconds: F32 = 1 / F32(ticks_per_second)
