@@ -44,9 +44,9 @@ test "the sky is amber at the horizon and blue overhead, and the moon is up" {
 
 test "the first grill glows, lights the paving and shows in the water, and the second is cold" {
   tab = open_market()
-  expect redness(tab, -0.5, 0.5, -0.89) > 150 and redness(tab, 2.2, 3.2, -0.89) < 60
-  expect redness(tab, -0.3, 0.3, -0.1) > redness(tab, 2.4, 3.0, -0.1) + 40
-  expect redness(tab, -0.5, 0.5, 1.08) > redness(tab, 2.2, 3.2, 1.08) + 15
+  expect redness(tab, -0.5, 0.5, -0.89) > 150 and redness(tab, 2.5, 3.5, -0.89) < 60
+  expect redness(tab, -0.3, 0.3, -0.1) > redness(tab, 2.7, 3.3, -0.1) + 40
+  expect redness(tab, -0.5, 0.5, 1.08) > redness(tab, 2.5, 3.5, 1.08) + 15
 }
 
 test "the fan is drawn under the pointer" {

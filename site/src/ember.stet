@@ -33,7 +33,7 @@ pub fn Ember.warmth(self) -> Heat {
   claim (result > 0) == @is_alive()
 
   if not @is_alive() { return 0 }
-  min(@heat / 4, 1 + @charcoal / 2)
+  min(@heat / 10, 1 + @charcoal / 2)
 }
 
 // More air always makes an ember hotter, and always uses more of it, unless none is left either

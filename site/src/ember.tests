@@ -23,7 +23,7 @@ test "in still air even a heavy ember goes dark within a second" {
 }
 
 test "a crumb brings less heat than a lump, and a dead ember brings none" {
-  expect Ember { charcoal: 2000, heat: 800 }.warmth() == 200
+  expect Ember { charcoal: 2000, heat: 800 }.warmth() == 80
   expect Ember { charcoal: 20, heat: 800 }.warmth() == 11
   expect Ember { charcoal: 2000, heat: 299 }.warmth() == 0
 }

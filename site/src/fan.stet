@@ -9,7 +9,7 @@ const gentle_speed: F32 = 1.2
 const fastest_gust: F32 = 6.5
 
 const beats_per_second: F32 = 4.5
-const beat_velocity = vec2(4.4, -1.7)
+const beat_velocity = vec2(3.7, -1.6)
 
 // A hand that flutters beats the fan from the wrist, which blows along the row.
 pub data Hand { at: Vec2, is_fluttering: Bool = false }

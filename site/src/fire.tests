@@ -35,13 +35,13 @@ test "a dead ember can't be fanned, split or landed back to life" {
   expect fire == before
 }
 
-test "eight embers from a resting grill light another, if they land together" {
+test "eighteen embers from a resting grill light another, if they land together" {
   var fire = Fire()
-  for _ in 0..8 {
+  for _ in 0..18 {
     expect fire.grills[1].state == :cold
     fire.land(lift_ember(edit fire, 1000), 1, 3)
   }
 
   expect fire.grills[1].state == :burning
-  expect fire.grills[1].charcoal == charcoal_per_grill + 8000
+  expect fire.grills[1].charcoal == charcoal_per_grill + 18_000
 }

@@ -10,12 +10,16 @@ pub const catching_heat = 1000
 // A burning bed settles at this heat when nobody fans it.
 pub const resting_heat = 560
 
+// A bed that isn't burning takes this many ticks to lose one degree.
+const ticks_per_degree = 3
+
 pub type State = cold | burning | burned_out
 
 pub type Grill {
   pub readonly state: State,
   pub readonly charcoal: Milligrams,
   pub readonly heats: [Heat; place_count],
+  cooling_ticks: Size = 0,
 }
   // No grill stays cold once it has had enough heat.
   claim if @state == :cold {
@@ -42,7 +46,9 @@ pub fn Grill.tick(edit self, airs: [Air; place_count]) -> Milligrams {
   }
 
   if @state != :burning {
-    for place in 0..place_count { @heats[place] = max(@heats[place] - 1, 0) }
+    @cooling_ticks = @cooling_ticks % ticks_per_degree + 1
+    loss = if @cooling_ticks == ticks_per_degree { 1 } else { 0 }
+    for place in 0..place_count { @heats[place] = max(@heats[place] - loss, 0) }
     return 0
   }
 
@@ -80,7 +86,9 @@ pub fn Grill.receive(edit self, place: Place, landed: Ember) {
 
   // No single ember can light a place that isn't well warmed already, and a dead one lights
   // nothing.
-  claim if (old @heats)[place] < catching_heat / 2 or not landed.is_alive() { @state == old @state }
+  claim if (old @heats)[place] < catching_heat * 4 / 5 or not landed.is_alive() {
+    @state == old @state
+  }
 
   @charcoal += landed.charcoal
   @heats[place] = min(@heats[place] + landed.warmth(), max_heat)

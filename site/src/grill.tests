@@ -1,12 +1,12 @@
 const still: [Air; place_count] = [0; place_count]
 
-// It brings a quarter of the heat that a grill needs to catch.
+// It brings a tenth of the heat that a grill needs to catch.
 const hot_ember = Ember { charcoal: 2000, heat: 1000 }
 
-test "four hot embers in one place light a grill, and three don't" {
+test "ten hot embers in one place light a grill, and nine don't" {
   var grill = Grill.unlit(1000)
-  for _ in 0..3 { grill.receive(2, hot_ember) }
-  expect grill.state == :cold and grill.peak_heat() == 750
+  for _ in 0..9 { grill.receive(2, hot_ember) }
+  expect grill.state == :cold and grill.peak_heat() == 900
 
   grill.receive(2, hot_ember)
   expect grill.state == :burning
@@ -14,7 +14,7 @@ test "four hot embers in one place light a grill, and three don't" {
 
 test "three times as many don't light it if they're spread along the bed" {
   var grill = Grill.unlit(1000)
-  for count in 0..12 { grill.receive(count % place_count, hot_ember) }
+  for count in 0..30 { grill.receive(count % place_count, hot_ember) }
   expect grill.state == :cold
 }
 
@@ -32,7 +32,7 @@ test "air alone does nothing to a cold grill" {
   var grill = Grill.unlit(1000)
   expect grill.tick([20; place_count]) == 0
   expect grill.give(0, 100) is none
-  expect grill == Grill.unlit(1000)
+  expect (grill.state, grill.charcoal, grill.peak_heat()) == (:cold, 1000, 0)
 }
 
 test "fanning brightens the place that's fanned, and spends more" {
@@ -46,5 +46,6 @@ test "a grill burns out with its last charcoal, and then cools" {
   var grill = Grill.lit(150)
   expect grill.tick(still) == 100 and grill.state == :burning
   expect grill.tick(still) == 50 and grill.state == :burned_out
-  expect grill.tick(still) == 0 and grill.peak_heat() < resting_heat
+  for _ in 0..60 { expect grill.tick(still) == 0 }
+  expect grill.peak_heat() == resting_heat - 20
 }

@@ -43,7 +43,7 @@ pub fn Wind.at(self, place: Vec2) -> Draft {
 
 // The breeze blows along the row, in slow swells, and is stronger higher up.
 fn Wind.breeze(self, place: Vec2) -> Vec2 {
-  along = (0.75 + sin(@time * 0.31) * 0.2) * smoothstep(0.5, -2, place.y)
+  along = (0.6 + sin(@time * 0.31) * 0.12) * smoothstep(0.5, -2, place.y)
   vec2(along, 0) + eddies(place * 1.3, @time * 0.7) * 0.4 + eddies(place * 3.7, @time * -1.9) * 0.45
 }
 

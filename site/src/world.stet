@@ -7,12 +7,14 @@ import ./fan { Fan, Hand }
 import ./fire { Fire, grill_count }
 import ./grill { place_count }
 import ./row
+import ./sparks { Sparks }
 import ./wind { Wind }
 
 // `player` is the player's hand, whose place runs from (0, 0) to (1, 1) across the window.
 pub type World {
   pub readonly fire: Fire = Fire(),
   pub readonly fan: Fan = Fan { at: vec2(-0.9, -1.2) },
+  pub readonly sparks: Sparks = Sparks(1),
   pub readonly time: F32 = 0,
   pub readonly night: F32 = 0,
   wind: Wind = Wind(0),
@@ -44,6 +46,7 @@ pub fn World.tick(edit self) {
 
   @wind.tick()
   @tick_grills()
+  @sparks.tick(edit @fire, @wind)
 }
 
 fn World.tick_grills(edit self) {
@@ -52,6 +55,7 @@ fn World.tick_grills(edit self) {
     for place in 0..place_count {
       airs[place] =
         (@wind.at(row.place_center(id, place)).stir * 6.5).to_int_clamped(0, ember.max_air)
+      @sparks.throw(edit @fire, id, place, airs[place])
     }
 
     @fire.tick_grill(id, airs)

@@ -30,3 +30,24 @@ test "a fan that's held still does nothing, until it's fluttered" {
     expect (world.fire.grills[0].peak_heat() > 900) == is_fluttering
   }
 }
+
+test "waving over the first grill lights the second, and waving at the sky doesn't" {
+  var near = World(), far = World()
+  near.wave_fan(vec2(0, -1.1), 20)
+  far.wave_fan(vec2(0, -4.4), 20)
+  expect near.fire.grills[1].state == :burning
+  expect far.fire.grills[1].state == :cold
+}
+
+test "however the fan moves, each live ember is in the air exactly once" (
+  moves: List<(u8, u8, Bool)>,
+) {
+  var world = World()
+  for (x, y, is_fluttering) in moves {
+    world.move_hand(Hand { at: vec2(F32(x), F32(y)) / 255, is_fluttering })
+    for _ in 0..10 { world.tick() }
+    flying = world.sparks.flying
+    expect flying.map(spark => spark.id).sorted() == world.fire.embers.keys().sorted()
+    expect flying.all(spark => spark.at.is_finite())
+  }
+}

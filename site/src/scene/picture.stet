@@ -6,6 +6,7 @@ import shading { Rgb, Vec2, black, transparent }
 import ../fire { grill_count }
 import ../row
 import ../world { World }
+import ./embers
 import ./film
 import ./grills
 import ./light { Light }
@@ -20,6 +21,7 @@ pub fn draw(world: World, canvas: HTMLCanvasElement) {
     pass.camera = light.view
     pass.fill(pixel => backdrop(light, pixel.position_2d()))
     draw_market(edit pass, world, light)
+    draw_sparks(edit pass, world, light)
   })
 
   (tight_halo, wide_halo) = film.halos(edit frame, scene)
@@ -61,6 +63,15 @@ fn draw_market(edit pass: RenderPass, world: World, light: Light) {
     :premultiplied,
     trough => trough.quad(),
     (pixel, trough) => trough.color_at(light, pixel.position_2d()),
+  )
+}
+
+fn draw_sparks(edit pass: RenderPass, world: World, light: Light) {
+  pass.draw_quads(
+    Buffer.of(embers.glints(world.sparks.flying, world.fire, light)),
+    :add,
+    glint => glint.quad(),
+    (pixel, glint) => glint.color_at(pixel.position_2d()),
   )
 }
 

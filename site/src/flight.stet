@@ -1,0 +1,28 @@
+// How one ember moves. Its charcoal and its heat are in the Fire, under its id.
+import shading { Vec2, sqrt, vec2 }
+import ./clock { tick_seconds }
+import ./ember { Air, Ember, max_air }
+import ./fire { EmberId }
+import ./wind { Draft }
+
+// In meters a second squared. It's far weaker than the real thing, so that there's time to help.
+pub const gravity: F32 = 3.1
+
+pub data Spark { id: EmberId, at: Vec2, velocity: Vec2 }
+
+// How wide an ember is, compared with a middling one.
+pub fn size_of(flying: Ember) -> F32 { sqrt((F32(flying.charcoal) + 120) / 1500) }
+
+// The air that an ember feels. One that drifts along with the wind feels almost none.
+pub fn Spark.air_in(self, draft: Draft) -> Air {
+  ((draft.velocity - @velocity).length() * 4.2 + draft.stir * 1.6 + 1).to_int_clamped(0, max_air)
+}
+
+// The wind's drag and the ember's own heat both count for more as it burns lighter.
+pub fn Spark.fly(edit self, flying: Ember, draft: Draft) {
+  size = size_of(flying)
+  drag = (draft.velocity - @velocity) * (1.05 / size.pow(1.4))
+  lift = F32(flying.heat) / 1000 * 1.7 / size
+  @velocity += (drag + vec2(0, gravity - lift)) * tick_seconds
+  @at += @velocity * tick_seconds
+}

@@ -1,0 +1,75 @@
+// The embers that are in the air: how they leave the coals, split, and come down.
+import math { tau }
+import random { Rng }
+import shading { Vec2, direction, mix, vec2 }
+import ./clock { tick_seconds }
+import ./ember { Air, Ember }
+import ./fire { Fire, GrillId }
+import ./flight { Spark }
+import ./grill { Place }
+import ./row
+import ./wind { Wind }
+
+// In milligrams. Light embers are more common than heavy ones.
+const lightest: F32 = 350
+const heaviest: F32 = 6500
+
+// An ember smaller than this is too small to split.
+const least_to_split = 500
+
+pub type Sparks { pub readonly flying: List<Spark> = [], rng: Rng }
+
+pub fn Sparks.new(seed: Int) -> Sparks { Sparks { rng: random.new(seed) } }
+
+fn Sparks.between(edit self, low: F32, high: F32) -> F32 { mix(low, high, F32(@rng.float())) }
+
+fn Sparks.happens(edit self, per_second: F32) -> Bool { @between(0, 1) < per_second * tick_seconds }
+
+// Gives one place in a grill its chance to throw an ember. Hot coals in a strong draft throw many,
+// and throw them high.
+pub fn Sparks.throw(edit self, edit fire: Fire, from: GrillId, place: Place, air: Air) {
+  heat = F32(fire.grills[from].heats[place]) / 1000
+  if not @happens(heat * (0.6 + F32(air) * 0.62)) { return }
+
+  charcoal = lightest * (heaviest / lightest).pow(@between(0, 1))
+  id = fire.lift(from, place, charcoal.to_int_clamped(0, 10_000)) else return
+  at = row.place_center(from, place) + vec2(@between(-0.5, 0.5) * row.place_width, -0.02)
+  speed = @between(0.6, 1.3) * (0.9 + heat * 1.75)
+  @flying.push(Spark { id, at, velocity: direction(@between(-0.3, 0.4) - tau / 4) * speed })
+}
+
+pub fn Sparks.tick(edit self, edit fire: Fire, wind: Wind) {
+  for spark in take replace(edit @flying, []) {
+    var moved = spark
+    draft = wind.at(moved.at)
+    fire.tick_ember(moved.id, moved.air_in(draft))
+    flying = fire.embers.get(moved.id) else continue
+
+    was_above_beds = moved.at.y < row.bed_y
+    moved.fly(flying, draft)
+    if was_above_beds
+        and moved.at.y >= row.bed_y
+        and row.place_under(moved.at.x) is some((on, place)) {
+      fire.land(moved.id, on, place)
+    } else if moved.at.y > 0 {
+      fire.drop(moved.id)
+    } else {
+      @split_now_and_then(edit fire, edit moved, flying)
+      @flying.push(moved)
+    }
+  }
+}
+
+// The hotter an ember is, the likelier it is to crack. The pieces fly apart, the lighter one
+// faster.
+fn Sparks.split_now_and_then(edit self, edit fire: Fire, edit spark: Spark, whole: Ember) {
+  if whole.charcoal < least_to_split or not @happens((F32(whole.heat) / 1000).powi(2) * 0.9) {
+    return
+  }
+
+  share = @between(0.06, 0.4)
+  id = fire.split(spark.id, (F32(whole.charcoal) * share).to_int_clamped(0, 10_000)) else return
+  kick = direction(@between(0, tau)) * @between(1, 2.4)
+  @flying.push(Spark { ..spark, id, velocity: spark.velocity + kick * (1 - share) })
+  spark.velocity -= kick * share
+}

@@ -1,0 +1,68 @@
+import ./ember { Milligrams }
+import ./wind { Draft, Gust }
+
+fn Sparks.add(edit self, edit fire: Fire, charcoal: Milligrams, at: Vec2, velocity: Vec2) {
+  id = fire.lift(0, 0, charcoal) else panic("the first grill is lit")
+  @flying.push(Spark { id, at, velocity })
+}
+
+// Throws an ember from the first grill into a steady fanning, and gives the x at which it sinks to
+// the height of the beds, or none if it dies first.
+fn reach_of(charcoal: Milligrams) -> F32? {
+  var fire = Fire(), sparks = Sparks(1), wind = Wind(0), ticks = 0
+  sparks.add(edit fire, charcoal, row.bed_center(0), vec2(0.1, -3))
+  var spark = copy sparks.flying[0]
+  while spark.at.y <= row.bed_y {
+    if ticks % 13 == 0 {
+      wind.blow(Gust { at: vec2(-0.3, -1.1), velocity: vec2(3.7, -1.6) })
+    }
+
+    ticks += 1
+    wind.tick()
+    fire.tick_ember(spark.id, spark.air_in(wind.at(spark.at)))
+    spark.fly(try fire.embers.get(spark.id), wind.at(spark.at))
+  }
+
+  spark.at.x
+}
+
+test "a heavy ember falls short, a light one dies on the way, and a middling one arrives" {
+  heavy = reach_of(6500) else panic("a heavy ember lasts")
+  middling = reach_of(3000) else panic("a middling ember lasts")
+  expect 0.7 < heavy < 2.3
+  expect row.place_under(middling)?.0 == 1
+  expect reach_of(600) is none
+}
+
+test "in still air an ember climbs only if it's both light and hot" {
+  for (charcoal, heat, climbs) in [(200, 1200, true), (200, 400, false), (4000, 1200, false)] {
+    var spark = Spark { id: 0, at: Vec2.zero(), velocity: Vec2.zero() }
+    spark.fly(Ember { charcoal, heat }, Draft { velocity: Vec2.zero(), stir: 0 })
+    expect (spark.at.y < 0) == climbs
+  }
+}
+
+test "an ember warms the place that it falls on" {
+  (id, place) = (each(1..6), each(0..4))
+  var fire = Fire(), sparks = Sparks(1)
+  x = row.grill_xs[id] - 0.525 + F32(place) * 0.35
+  sparks.add(edit fire, 400, vec2(x, row.bed_y - 0.01), vec2(0, 2))
+  sparks.tick(edit fire, Wind(0))
+  expect sparks.flying.is_empty()
+  expect fire.grills[id].heats[place] == fire.grills[id].heats.sum() > 0
+}
+
+test "an ember that falls beside a grill, or passes under it, warms nothing" {
+  var fire = Fire(), sparks = Sparks(1)
+  sparks.add(edit fire, 4000, vec2(2.1, row.bed_y - 0.01), vec2(0, 2))
+  sparks.add(edit fire, 4000, vec2(2.2, -0.5), vec2(2, 1))
+  for _ in 0..120 { sparks.tick(edit fire, Wind(0)) }
+  expect sparks.flying.is_empty() and fire.grills[1].peak_heat() == 0 and fire.fallen > 6000
+}
+
+test "embers split as they fly" {
+  var fire = Fire(), sparks = Sparks(1)
+  for _ in 0..20 { sparks.add(edit fire, 5000, vec2(1, -3), vec2(0, -4)) }
+  for _ in 0..40 { sparks.tick(edit fire, Wind(0)) }
+  expect sparks.flying.size > 23 and sparks.flying.size == fire.embers.size
+}
