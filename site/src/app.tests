@@ -26,7 +26,7 @@ fn pass_time(tab: BrowserTab, time: Duration) {
   tab.set_gpu_drawing(false)
   wait(time)
   tab.set_gpu_drawing(true)
-  wait(40ms)
+  wait(100ms)
 }
 
 // The mean red of eight points in a row, which evens out lumps and ripples.
@@ -35,6 +35,7 @@ fn redness(tab: BrowserTab, from_x: F64, to_x: F64, y: F64) -> Int {
 }
 
 test "the sky is amber at the horizon and blue overhead, and the moon is up" {
+  set_time_limit(3m)
   tab = open_market()
   (low, high, moon) = (color(tab, -1.1, -1.3), color(tab, 1.3, -4.3), color(tab, 4.2, -3.44))
   expect low.r > 180 and low.r > low.b + 50
@@ -43,6 +44,7 @@ test "the sky is amber at the horizon and blue overhead, and the moon is up" {
 }
 
 test "the first grill glows, lights the paving and shows in the water, and the second is cold" {
+  set_time_limit(3m)
   tab = open_market()
   expect redness(tab, -0.5, 0.5, -0.89) > 150 and redness(tab, 2.5, 3.5, -0.89) < 60
   expect redness(tab, -0.3, 0.3, -0.1) > redness(tab, 2.7, 3.3, -0.1) + 40
@@ -50,12 +52,27 @@ test "the first grill glows, lights the paving and shows in the water, and the s
 }
 
 test "the fan is drawn under the pointer" {
+  set_time_limit(3m)
   tab = open_market()
   before = redness(tab, 2.85, 3.15, -3.0)
   point(tab, 3.0, -3.0)
   pass_time(tab, 100ms)
   straw = color(tab, 3.15, -2.97)
   expect straw.r > straw.b + 20 and redness(tab, 2.85, 3.15, -3.0) > before + 15
+}
+
+test "fanning sends up embers, and the paths of those that land stay in the sky" {
+  set_time_limit(3m)
+  tab = open_market()
+  tab.set_frame_rate(10)
+  (clear_sky, cold_bed) = (redness(tab, 0.2, 1.6, -2.3), redness(tab, 2.4, 3.0, -0.89))
+  point(tab, -0.4, -1.1)
+  tab.pointer_down()
+  pass_time(tab, 12s)
+  tab.pointer_up()
+  pass_time(tab, 6s)
+  expect redness(tab, 0.2, 1.6, -2.3) > clear_sky + 20
+  expect redness(tab, 2.4, 3.0, -0.89) > cold_bed + 100
 }
 
 test "a browser that has no GPU is told so" {

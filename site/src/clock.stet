@@ -2,3 +2,5 @@
 
 pub const ticks_per_second = 60
 pub const tick_seconds: F32 = 1 / F32(ticks_per_second)
+
+pub fn seconds(ticks: Int) -> F32 { F32(ticks) * tick_seconds }

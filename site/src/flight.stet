@@ -2,13 +2,19 @@
 import shading { Vec2, sqrt, vec2 }
 import ./clock { tick_seconds }
 import ./ember { Air, Ember, max_air }
+import ./exposure { Stroke }
 import ./fire { EmberId }
 import ./wind { Draft }
 
 // In meters a second squared. It's far weaker than the real thing, so that there's time to help.
 pub const gravity: F32 = 3.1
 
-pub data Spark { id: EmberId, at: Vec2, velocity: Vec2 }
+// `path` goes back to the grill that the ember left, through any splits, and ends at `traced_to`.
+pub data Spark { id: EmberId, at: Vec2, velocity: Vec2, traced_to: Vec2, path: List<Stroke> = [] }
+
+pub fn Spark.new(id: EmberId, at: Vec2, velocity: Vec2) -> Spark {
+  Spark { id, at, velocity, traced_to: at }
+}
 
 // How wide an ember is, compared with a middling one.
 pub fn size_of(flying: Ember) -> F32 { sqrt((F32(flying.charcoal) + 120) / 1500) }
@@ -25,4 +31,19 @@ pub fn Spark.fly(edit self, flying: Ember, draft: Draft) {
   lift = F32(flying.heat) / 1000 * 1.7 / size
   @velocity += (drag + vec2(0, gravity - lift)) * tick_seconds
   @at += @velocity * tick_seconds
+}
+
+// Brings the path up to date, and returns the stroke that was added.
+pub fn Spark.trace(edit self, flying: Ember, now: F32) -> Stroke {
+  stroke = Stroke {
+    from: @traced_to,
+    to: @at,
+    heat: F32(flying.heat),
+    size: size_of(flying),
+    time: now,
+  }
+
+  @path.push(stroke)
+  @traced_to = @at
+  stroke
 }

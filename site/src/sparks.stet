@@ -4,6 +4,7 @@ import random { Rng }
 import shading { Vec2, direction, mix, vec2 }
 import ./clock { tick_seconds }
 import ./ember { Air, Ember }
+import ./exposure { Exposure, ticks_per_stroke }
 import ./fire { Fire, GrillId }
 import ./flight { Spark }
 import ./grill { Place }
@@ -17,7 +18,12 @@ const heaviest: F32 = 6500
 // An ember smaller than this is too small to split.
 const least_to_split = 500
 
-pub type Sparks { pub readonly flying: List<Spark> = [], rng: Rng }
+pub type Sparks {
+  pub readonly flying: List<Spark> = [],
+  pub readonly exposure: Exposure = Exposure(),
+  rng: Rng,
+  ticks: Int = 0,
+}
 
 pub fn Sparks.new(seed: Int) -> Sparks { Sparks { rng: random.new(seed) } }
 
@@ -35,28 +41,38 @@ pub fn Sparks.throw(edit self, edit fire: Fire, from: GrillId, place: Place, air
   id = fire.lift(from, place, charcoal.to_int_clamped(0, 10_000)) else return
   at = row.place_center(from, place) + vec2(@between(-0.5, 0.5) * row.place_width, -0.02)
   speed = @between(0.6, 1.3) * (0.9 + heat * 1.75)
-  @flying.push(Spark { id, at, velocity: direction(@between(-0.3, 0.4) - tau / 4) * speed })
+  @flying.push(Spark(id, at, direction(@between(-0.3, 0.4) - tau / 4) * speed))
 }
 
 pub fn Sparks.tick(edit self, edit fire: Fire, wind: Wind) {
-  for spark in take replace(edit @flying, []) {
-    var moved = spark
-    draft = wind.at(moved.at)
-    fire.tick_ember(moved.id, moved.air_in(draft))
-    flying = fire.embers.get(moved.id) else continue
+  @ticks += 1
+  @exposure.fade(@now())
+  for spark in take replace(edit @flying, []) { @move(spark, edit fire, wind) }
+}
 
-    was_above_beds = moved.at.y < row.bed_y
-    moved.fly(flying, draft)
-    if was_above_beds
-        and moved.at.y >= row.bed_y
-        and row.place_under(moved.at.x) is some((on, place)) {
-      fire.land(moved.id, on, place)
-    } else if moved.at.y > 0 {
-      fire.drop(moved.id)
-    } else {
-      @split_now_and_then(edit fire, edit moved, flying)
-      @flying.push(moved)
-    }
+fn Sparks.now(self) -> F32 { clock.seconds(@ticks) }
+
+// The spark goes back among the flying only if it's still alive and in the air.
+fn Sparks.move(edit self, take spark: Spark, edit fire: Fire, wind: Wind) {
+  draft = wind.at(spark.at)
+  fire.tick_ember(spark.id, spark.air_in(draft))
+  burning = copy (fire.embers.get(spark.id) else return)
+
+  was_above_beds = spark.at.y < row.bed_y
+  spark.fly(burning, draft)
+  bed = if was_above_beds and spark.at.y >= row.bed_y { row.place_under(spark.at.x) } else { none }
+  if @ticks % ticks_per_stroke == 0 or bed is not none {
+    @exposure.streak(spark.trace(burning, @now()))
+  }
+
+  if bed is some((on, place)) {
+    if fire.grills[on].state == :cold { @exposure.keep(spark.path, @now()) }
+    fire.land(spark.id, on, place)
+  } else if spark.at.y > 0 {
+    fire.drop(spark.id)
+  } else {
+    @split_now_and_then(edit fire, edit spark, burning)
+    @flying.push(spark)
   }
 }
 

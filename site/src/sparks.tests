@@ -3,7 +3,7 @@ import ./wind { Draft, Gust }
 
 fn Sparks.add(edit self, edit fire: Fire, charcoal: Milligrams, at: Vec2, velocity: Vec2) {
   id = fire.lift(0, 0, charcoal) else panic("the first grill is lit")
-  @flying.push(Spark { id, at, velocity })
+  @flying.push(Spark(id, at, velocity))
 }
 
 // Throws an ember from the first grill into a steady fanning, and gives the x at which it sinks to
@@ -36,7 +36,7 @@ test "a heavy ember falls short, a light one dies on the way, and a middling one
 
 test "in still air an ember climbs only if it's both light and hot" {
   for (charcoal, heat, climbs) in [(200, 1200, true), (200, 400, false), (4000, 1200, false)] {
-    var spark = Spark { id: 0, at: Vec2.zero(), velocity: Vec2.zero() }
+    var spark = Spark(0, Vec2.zero(), Vec2.zero())
     spark.fly(Ember { charcoal, heat }, Draft { velocity: Vec2.zero(), stir: 0 })
     expect (spark.at.y < 0) == climbs
   }
@@ -65,4 +65,18 @@ test "embers split as they fly" {
   for _ in 0..20 { sparks.add(edit fire, 5000, vec2(1, -3), vec2(0, -4)) }
   for _ in 0..40 { sparks.tick(edit fire, Wind(0)) }
   expect sparks.flying.size > 23 and sparks.flying.size == fire.embers.size
+}
+
+test "only a path that ends in a cold grill is kept, and it's kept whole" {
+  var fire = Fire(), sparks = Sparks(1)
+  for x in [F32(0), 1.5, 3] { sparks.add(edit fire, 480, vec2(x, -1.8), vec2(0, 3)) }
+  for _ in 0..6 { sparks.tick(edit fire, Wind(0)) }
+  expect sparks.exposure.fading.size == 6 and sparks.exposure.kept.is_empty()
+
+  for _ in 0..600 { sparks.tick(edit fire, Wind(0)) }
+  expect sparks.exposure.fading.is_empty() and sparks.exposure.path_count == 1
+
+  path = sparks.exposure.kept
+  expect path[0].from == vec2(3, -1.8) and path[path.size - 1].to.y >= row.bed_y
+  for k in 1..path.size { expect path[k].from == path[k - 1].to }
 }

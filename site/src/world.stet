@@ -1,7 +1,7 @@
 // One evening at the market. Nothing here needs a GPU, and scene/picture.stet draws it.
 import shading { Camera2d, Vec2, vec2 }
 import ./camera { Camera }
-import ./clock { tick_seconds }
+import ./clock
 import ./ember { Air }
 import ./fan { Fan, Hand }
 import ./fire { Fire, grill_count }
@@ -15,8 +15,8 @@ pub type World {
   pub readonly fire: Fire = Fire(),
   pub readonly fan: Fan = Fan { at: vec2(-0.9, -1.2) },
   pub readonly sparks: Sparks = Sparks(1),
-  pub readonly time: F32 = 0,
   pub readonly night: F32 = 0,
+  ticks: Int = 0,
   wind: Wind = Wind(0),
   player: Hand? = none,
   camera: Camera = Camera { center: 1.4, span: 6 },
@@ -27,6 +27,9 @@ pub fn World.new() -> World { World {} }
 
 // `aspect` is the window's width over its height.
 pub fn World.resize(edit self, aspect: F32) { @aspect = aspect }
+
+// The seconds since the evening began.
+pub fn World.time(self) -> F32 { clock.seconds(@ticks) }
 
 pub fn World.view(self) -> Camera2d { @camera.view(@aspect) }
 
@@ -39,7 +42,7 @@ pub fn World.move_hand(edit self, hand: Hand) {
 }
 
 pub fn World.tick(edit self) {
-  @time += tick_seconds
+  @ticks += 1
   if @player is some(hand) {
     @fan.follow(Hand { ..hand, at: @from_window(hand.at) }, edit @wind)
   }

@@ -36,8 +36,8 @@ fn blur(
   }))
 }
 
-// Bright colors fade gently toward white, and the corners of the picture are darker.
+// Shadows deepen, bright colors fade gently toward white, and the corners are darker.
 pub fn develop(color: Rgb, uv: Vec2) -> Rgb {
-  exposure = 1.35 - (uv - 0.5).length_squared() * 0.9
-  color.map(amount => 1 - exp(-amount * exposure))
+  exposure = 1.55 - (uv - 0.5).length_squared() * 0.9
+  color.map(amount => max(1 - exp(-amount * exposure), 0).pow(1.25))
 }

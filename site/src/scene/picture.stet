@@ -13,6 +13,7 @@ import ./light { Light }
 import ./palm_fan
 import ./quay
 import ./sky
+import ./trails
 
 pub fn draw(world: World, canvas: HTMLCanvasElement) {
   var frame = Frame.new(canvas)
@@ -48,7 +49,13 @@ fn light_of(world: World, pixels_high: Int) -> Light {
   for id in 0..grill_count { fires[id] = grills.brightness(world.fire.grills[id]) }
 
   view = world.view()
-  Light { time: world.time, view, pixel: view.size.y / F32(pixels_high), night: world.night, fires }
+  Light {
+    time: world.time(),
+    view,
+    pixel: view.size.y / F32(pixels_high),
+    night: world.night,
+    fires,
+  }
 }
 
 fn backdrop(light: Light, at: Vec2) -> Rgb {
@@ -67,6 +74,18 @@ fn draw_market(edit pass: RenderPass, world: World, light: Light) {
 }
 
 fn draw_sparks(edit pass: RenderPass, world: World, light: Light) {
+  pass.draw_quads(
+    Buffer.of(world.sparks.exposure.kept),
+    :add,
+    stroke => trails.quad(stroke, light),
+    (pixel, stroke) => trails.kept_color(stroke, light, pixel.uv),
+  )
+  pass.draw_quads(
+    Buffer.of(world.sparks.exposure.fading),
+    :add,
+    stroke => trails.quad(stroke, light),
+    (pixel, stroke) => trails.fading_color(stroke, light, pixel.uv),
+  )
   pass.draw_quads(
     Buffer.of(embers.glints(world.sparks.flying, world.fire, light)),
     :add,

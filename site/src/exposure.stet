@@ -1,0 +1,32 @@
+// The long exposure. Every ember leaves a streak that soon fades, but the whole path of one that
+// lands alive in a cold grill is kept for the rest of the evening.
+import shading { Vec2 }
+import ./clock { tick_seconds }
+
+pub const ticks_per_stroke = 3
+pub const stroke_seconds: F32 = F32(ticks_per_stroke) * tick_seconds
+pub const fading_seconds: F32 = 1.5
+
+// A short piece of a path, with the ember's heat and size there. `time` is when it was flown, or
+// for a path that's kept, when the ember landed.
+pub data Stroke { from: Vec2, to: Vec2, heat: F32, size: F32, time: F32 }
+
+// `kept` can't grow forever, since each path costs a grill some of its charcoal.
+pub type Exposure {
+  pub readonly fading: List<Stroke> = [],
+  pub readonly kept: List<Stroke> = [],
+  pub readonly path_count: Int = 0,
+}
+
+pub fn Exposure.new() -> Exposure { Exposure {} }
+
+pub fn Exposure.fade(edit self, now: F32) {
+  @fading.remove_range(0, @fading.partition_point(stroke => stroke.time < now - fading_seconds))
+}
+
+pub fn Exposure.streak(edit self, stroke: Stroke) { @fading.push(stroke) }
+
+pub fn Exposure.keep(edit self, path: [Stroke], now: F32) {
+  for stroke in path { @kept.push(Stroke { ..stroke, time: now }) }
+  @path_count += 1
+}
