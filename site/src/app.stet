@@ -13,11 +13,14 @@ const tick_ms = 1000.0 / F64(clock.ticks_per_second)
 
 var screen: HTMLCanvasElement? = none
 var has_gpu: Bool? = none
+var is_pressed = false
+
+// The pointer's latest move, until the world has been told of it.
 var hand: Hand? = none
 
 fn follow(event: PointerEvent, is_pressed: Bool) {
   at = vec2(F32(event.x / max(event.width, 1.0)), F32(event.y / max(event.height, 1.0)))
-  @hand = Hand { at, is_fluttering: is_pressed }
+  (@hand, @is_pressed) = (Hand { at, is_fluttering: is_pressed }, is_pressed)
 }
 
 // A browser may take its GPU away, as after a long sleep, and then have none for a while.
@@ -34,7 +37,7 @@ task find_gpu {
 }
 
 task play {
-  var evening = World()
+  var evening = World(u16(Random.below(65_536)))
   var last_frame = await Window.next_frame(), owed_ms = tick_ms / 4.0
   loop {
     now = await Window.next_frame()
@@ -48,7 +51,7 @@ task play {
     canvas = @screen else continue
     graphics.resize_to_display(canvas, most_pixels: 2_600_000)
     evening.resize(F32(max(canvas.width, 1)) / F32(max(canvas.height, 1)))
-    if @hand is some(hand) { evening.move_hand(hand) }
+    if @hand.take() is some(hand) { evening.move_hand(hand) }
     while owed_ms >= tick_ms {
       evening.tick()
       owed_ms -= tick_ms
@@ -65,7 +68,7 @@ view Page() {
       aria-label="A row of charcoal grills on a quay in Zanzibar, at dusk."
       on.mount={@screen = element}
       on.pointerdown={follow(event, true)}
-      on.pointermove={follow(event, @hand?.is_fluttering == true)}
+      on.pointermove={follow(event, @is_pressed)}
       on.pointerup={follow(event, false)}
       on.pointercancel={follow(event, false)}
     ></canvas>

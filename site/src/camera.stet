@@ -1,5 +1,8 @@
 // What the window shows. Places are in meters: x runs along the quay, and y runs down from its top.
-import shading { Camera2d, vec2 }
+import shading { Camera2d, mix, sin, vec2 }
+import ./clock { tick_seconds }
+import ./fire { GrillId, grill_count }
+import ./row { grill_xs }
 
 // The window is never less than this many meters high.
 pub const least_height: F32 = 6.4
@@ -7,12 +10,41 @@ pub const least_height: F32 = 6.4
 // The top of the quay stays this far down the window.
 const quay_share: F32 = 0.71
 
-// The window shows at least `span` meters of the quay, on both sides of `center` together.
-pub data Camera { center: F32, span: F32 }
+// A shot shows at least `span` meters of the quay, with `center` in the middle.
+pub data Shot { center: F32, span: F32 }
+
+pub fn shot_of(from: GrillId, to: GrillId) -> Shot {
+  Shot {
+    center: (grill_xs[from] + grill_xs[to]) / 2,
+    span: (grill_xs[to] - grill_xs[from]).abs() + 3,
+  }
+}
+
+// The whole row would be tiny in a narrow window, so there the shot drifts along it instead.
+pub fn whole_row(aspect: F32, time: F32) -> Shot {
+  whole = shot_of(0, grill_count - 1)
+  span = min(whole.span + 1, 20 * aspect)
+  Shot { center: whole.center + sin(time * 0.15) * max(whole.span - span, 0) / 2, span }
+}
+
+fn Shot.toward(self, goal: Shot) -> Shot {
+  share = 1.3 * tick_seconds
+  Shot { center: mix(@center, goal.center, share), span: mix(@span, goal.span, share) }
+}
+
+// `shot` follows `lead`, which follows the goal, so that a move both starts and ends gently.
+pub type Camera { shot: Shot, lead: Shot }
+
+pub fn Camera.new(shot: Shot) -> Camera { Camera { shot, lead: shot } }
+
+pub fn Camera.follow(edit self, goal: Shot) {
+  @lead = @lead.toward(goal)
+  @shot = @shot.toward(@lead)
+}
 
 // `aspect` is the window's width over its height.
 pub fn Camera.view(self, aspect: F32) -> Camera2d {
-  height = max(least_height, @span / aspect)
+  height = max(least_height, @shot.span / aspect)
   size = vec2(height * aspect, height)
-  Camera2d { top_left: vec2(@center - size.x / 2, -height * quay_share), size }
+  Camera2d { top_left: vec2(@shot.center - size.x / 2, -height * quay_share), size }
 }

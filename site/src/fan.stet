@@ -1,6 +1,6 @@
 // The palm fan, which follows a hand and pushes the air.
 import math { tau }
-import shading { Vec2, fract, mix, sin, vec2 }
+import shading { Vec2, fract, mix, saturate, sin, vec2 }
 import ./clock { tick_seconds }
 import ./wind { Gust, Wind }
 
@@ -18,8 +18,9 @@ pub data Hand { at: Vec2, is_fluttering: Bool = false }
 pub data Fan {
   at: Vec2,
   velocity: Vec2 = Vec2.zero(),
-  beat: F32 = 0,
+  beat: F32 = 0.9,
   flutter: F32 = 0,
+  tiredness: F32 = 0,
   ticks: Int = 0,
 }
 
@@ -33,9 +34,19 @@ pub fn Fan.follow(edit self, hand: Hand, edit air: Wind) {
     air.blow(Gust { at: @at, velocity: @velocity * (min(speed, fastest_gust) / speed) })
   }
 
-  @flutter = mix(@flutter, if hand.is_fluttering { 1 } else { 0 }, 0.15)
-  @beat += beats_per_second * tick_seconds
-  if @beat >= 1 and hand.is_fluttering { air.blow(Gust { at: @at, velocity: beat_velocity }) }
+  @beat_wrist(hand.is_fluttering, edit air)
+}
+
+// A wrist tires within a few seconds, and soon recovers, so short bouts do more than one long one.
+fn Fan.beat_wrist(edit self, is_fluttering: Bool, edit air: Wind) {
+  @tiredness = saturate(@tiredness + tick_seconds * if is_fluttering { 0.14 } else { -0.6 })
+  strength = 1 - @tiredness.powi(2) * 0.22
+  @flutter = mix(@flutter, if is_fluttering { strength } else { 0 }, 0.15)
+  @beat += beats_per_second * strength * tick_seconds
+  if @beat >= 1 and is_fluttering {
+    air.blow(Gust { at: @at, velocity: beat_velocity * strength })
+  }
+
   @beat = fract(@beat)
 }
 

@@ -2,9 +2,9 @@ fn lift_ember(edit fire: Fire, charcoal: Milligrams) -> EmberId {
   fire.lift(0, 0, charcoal) else panic("the first grill is lit")
 }
 
-test "an evening begins with 48 kg, and only the first grill gives embers" {
+test "an evening begins with 90 kg, and only the first grill gives embers" {
   var fire = Fire()
-  expect fire.unburned() == 48_000_000
+  expect fire.unburned() == 90_000_000
   expect fire.lift(1, 0, 1000) is none
   expect fire.lift(0, 0, 1000) is not none
 }

@@ -1,12 +1,15 @@
 // The air over the market: a sea breeze, its eddies, and the gusts that the fan sends out.
 import shading { Vec2, cos, sin, smoothstep, vec2 }
 import ./clock { tick_seconds }
+import ./ember { Air, max_air }
 
 // A gust is a ball of moving air, which spreads and slows as it goes.
 pub data Gust { at: Vec2, velocity: Vec2, radius: F32 = 0.7 }
 
 // `stir` is how hard the gusts blow, in meters a second, even where they cancel one another out.
 pub data Draft { velocity: Vec2, stir: F32 }
+
+pub fn Draft.air_over_coals(self) -> Air { (@stir * 6.5).to_int_clamped(0, max_air) }
 
 pub type Wind { gusts: List<Gust> = [], time: F32 }
 

@@ -1,35 +1,49 @@
 // One evening at the market. Nothing here needs a GPU, and scene/picture.stet draws it.
-import shading { Camera2d, Vec2, vec2 }
-import ./camera { Camera }
-import ./clock
+import shading { Camera2d, Vec2, mix, vec2 }
+import ./camera { Camera, Shot }
+import ./clock { tick_seconds, ticks_per_second }
 import ./ember { Air }
 import ./fan { Fan, Hand }
 import ./fire { Fire, grill_count }
 import ./grill { place_count }
+import ./idle_hand
+import ./progress { Progress }
 import ./row
 import ./sparks { Sparks }
 import ./wind { Wind }
 
+// The player lets go of the fan by keeping still for this long.
+const letting_go_ticks = 8 * ticks_per_second
+
 // `player` is the player's hand, whose place runs from (0, 0) to (1, 1) across the window.
+// `caught_at` has the time at which each grill caught.
 pub type World {
   pub readonly fire: Fire = Fire(),
-  pub readonly fan: Fan = Fan { at: vec2(-0.9, -1.2) },
-  pub readonly sparks: Sparks = Sparks(1),
+  pub readonly fan: Fan = Fan { at: vec2(-0.4, -1.17) },
+  pub readonly sparks: Sparks,
+  pub readonly caught_at: [F32?; grill_count] = [-60, none, none, none, none, none],
   pub readonly night: F32 = 0,
-  ticks: Int = 0,
-  wind: Wind = Wind(0),
+  wind: Wind,
   player: Hand? = none,
-  camera: Camera = Camera { center: 1.4, span: 6 },
+  still_ticks: Int = 0,
+  ticks: Int = 0,
+  camera: Camera = Camera(camera.shot_of(0, 1)),
   aspect: F32 = 1.6,
 }
 
-pub fn World.new() -> World { World {} }
+pub fn World.new(seed: u16) -> World {
+  World { sparks: Sparks(seed), wind: Wind(F32(seed % 100) * 7) }
+}
 
 // `aspect` is the window's width over its height.
 pub fn World.resize(edit self, aspect: F32) { @aspect = aspect }
 
 // The seconds since the evening began.
 pub fn World.time(self) -> F32 { clock.seconds(@ticks) }
+
+pub fn World.progress(self) -> Progress { progress.of(@fire) }
+
+pub fn World.lit_count(self) -> Int { @fire.grills.count(grill => grill.state != :cold) }
 
 pub fn World.view(self) -> Camera2d { @camera.view(@aspect) }
 
@@ -38,29 +52,58 @@ fn World.from_window(self, at: Vec2) -> Vec2 { @view().top_left + at * @view().s
 pub fn World.move_hand(edit self, hand: Hand) {
   // A hand that has just taken the fan hasn't swept through the air on its way there.
   if @player is none { @fan.at = @from_window(hand.at) }
-  @player = hand
+  (@player, @still_ticks) = (hand, 0)
 }
 
 pub fn World.tick(edit self) {
   @ticks += 1
-  if @player is some(hand) {
-    @fan.follow(Hand { ..hand, at: @from_window(hand.at) }, edit @wind)
-  }
+  @still_ticks = if @player?.is_fluttering == true { 0 } else { @still_ticks + 1 }
+  if @still_ticks > letting_go_ticks { @player = none }
 
+  @fan.follow(@hand(), edit @wind)
   @wind.tick()
   @tick_grills()
   @sparks.tick(edit @fire, @wind)
+  @note_catches()
+  @camera.follow(@shot())
+
+  // Night falls with the clock, and each grill that catches hurries it along.
+  darkness = min(@time() / 300 + F32(@lit_count() - 1) * 0.17, 1)
+  @night = mix(@night, darkness, 0.2 * tick_seconds)
+}
+
+fn World.hand(self) -> Hand {
+  if @player is some(hand) { return Hand { ..hand, at: @from_window(hand.at) } }
+  tended = match @progress() {
+    :passing(from, _) => from
+    else => (@ticks / (18 * ticks_per_second)).floor_mod(grill_count)
+  }
+
+  idle_hand.tending(tended, @fan.at, @time())
+}
+
+fn World.shot(self) -> Shot {
+  if @progress() is :passing(from, to) {
+    camera.shot_of(from, to)
+  } else {
+    camera.whole_row(@aspect, @time())
+  }
 }
 
 fn World.tick_grills(edit self) {
   for id in 0..grill_count {
     var airs: [Air; place_count] = [0; place_count]
     for place in 0..place_count {
-      airs[place] =
-        (@wind.at(row.place_center(id, place)).stir * 6.5).to_int_clamped(0, ember.max_air)
+      airs[place] = @wind.at(row.place_center(id, place)).air_over_coals()
       @sparks.throw(edit @fire, id, place, airs[place])
     }
 
     @fire.tick_grill(id, airs)
+  }
+}
+
+fn World.note_catches(edit self) {
+  for id, grill in @fire.grills {
+    if @caught_at[id] is none and grill.state != :cold { @caught_at[id] = @time() }
   }
 }

@@ -1,3 +1,5 @@
+import ./fire { GrillId }
+
 fn World.hold_fan(edit self, at: Vec2, is_fluttering: Bool = false) {
   @move_hand(Hand { at: (at - @view().top_left) / @view().size, is_fluttering })
 }
@@ -11,7 +13,7 @@ fn World.wave_fan(edit self, center: Vec2, seconds: Int) {
 }
 
 test "waving the fan over the coals brightens them, and spends more charcoal" {
-  var near = World(), far = World()
+  var near = World(1), far = World(1)
   near.wave_fan(vec2(0, -1.1), 2)
   far.wave_fan(vec2(0, -4), 2)
   expect near.fire.grills[0].peak_heat() > 1100
@@ -20,7 +22,7 @@ test "waving the fan over the coals brightens them, and spends more charcoal" {
 }
 
 test "a fan that's held still does nothing, until it's fluttered" {
-  var world = World()
+  var world = World(1)
   for is_fluttering in [false, true] {
     for _ in 0..120 {
       world.hold_fan(vec2(-0.8, -1), is_fluttering)
@@ -32,7 +34,7 @@ test "a fan that's held still does nothing, until it's fluttered" {
 }
 
 test "waving over the first grill lights the second, and waving at the sky doesn't" {
-  var near = World(), far = World()
+  var near = World(1), far = World(1)
   near.wave_fan(vec2(0, -1.1), 20)
   far.wave_fan(vec2(0, -4.4), 20)
   expect near.fire.grills[1].state == :burning
@@ -42,7 +44,7 @@ test "waving over the first grill lights the second, and waving at the sky doesn
 test "however the fan moves, each live ember is in the air exactly once" (
   moves: List<(u8, u8, Bool)>,
 ) {
-  var world = World()
+  var world = World(1)
   for (x, y, is_fluttering) in moves {
     world.move_hand(Hand { at: vec2(F32(x), F32(y)) / 255, is_fluttering })
     for _ in 0..10 { world.tick() }
@@ -50,4 +52,50 @@ test "however the fan moves, each live ember is in the air exactly once" (
     expect flying.map(spark => spark.id).sorted() == world.fire.embers.keys().sorted()
     expect flying.all(spark => spark.at.is_finite())
   }
+}
+
+fn World.run_for(edit self, seconds: Int) {
+  for _ in 0..seconds * 60 { @tick() }
+}
+
+fn World.shows(self, id: GrillId) -> Bool {
+  left = row.grill_xs[id] - @view().top_left.x
+  0.7 < left < @view().size.x - 0.7
+}
+
+test "left alone, the fan lights the whole row, night falls and the camera draws back" {
+  set_time_limit(3m)
+  var world = World(each(1, 2, 3))
+  while world.progress() is :passing(_, _) { world.run_for(1) }
+  expect world.progress() == :all_lit and 40 < world.time() < 240
+
+  world.run_for(10)
+  expect world.night > 0.9 and world.shows(0) and world.shows(5)
+}
+
+test "the camera moves on to the next cold grill, in a wide window or a narrow one" {
+  var world = World(1)
+  world.resize(each(1.8, 0.45))
+  expect world.shows(0) and world.shows(1)
+
+  while world.lit_count() < 3 { world.tick() }
+  world.run_for(5)
+  expect world.shows(2) and world.shows(3) and not world.shows(0)
+}
+
+test "the fan stays with the player until they've kept still for eight seconds" {
+  var world = World(1)
+  world.hold_fan(vec2(3, -4))
+  world.run_for(8)
+  expect (world.fan.at - vec2(3, -4)).length() < 0.01
+
+  world.run_for(4)
+  expect (world.fan.at - row.bed_center(0)).length() < 1.5
+}
+
+test "a fire that's never passed on goes out, and all of its grill's charcoal is spent" {
+  var world = World(1)
+  while world.progress() is :passing(_, _) { world.fire.tick_grill(0, [20; place_count]) }
+
+  expect world.progress() == :gone_out and world.fire.spent == 15_000_000
 }

@@ -1,0 +1,22 @@
+// How far the fire has come along the row.
+import ./fire { Fire, GrillId }
+
+// While it's `passing`, `to` is the first cold grill. `from` is the last burning one before that,
+// or failing that, the first one after it.
+pub type Progress = passing(from: GrillId, to: GrillId) | all_lit | gone_out
+
+pub fn of(fire: Fire) -> Progress {
+  claim (result == :all_lit) == every grill in fire.grills { grill.state != :cold }
+  claim if result == :gone_out {
+    every grill in fire.grills { grill.state != :burning }
+  }
+
+  claim if result is :passing(from, to) {
+    fire.grills[from].state == :burning and fire.grills[to].state == :cold
+  }
+
+  to = fire.grills.find_where(grill => grill.state == :cold) else return :all_lit
+  first_burning = fire.grills.find_where(grill => grill.state == :burning) else return :gone_out
+  from = fire.grills[..to].find_last_where(grill => grill.state == :burning) else first_burning
+  :passing(from, to)
+}

@@ -1,0 +1,49 @@
+// A person at the page, for tests that look at the picture. Places are in meters.
+import test_tabs { BrowserTab, TestColor, css, open_blank_tab, wait }
+
+// `center` is where the test expects the camera to be, and `scale` is the pixels in a meter.
+pub data Viewer { tab: BrowserTab, center: F64 = 1.5, scale: F64 = 50.0 }
+
+pub fn open_market() -> Viewer {
+  tab = open_blank_tab()
+  tab.add_gpu()
+  tab.resize(512, 320)
+  tab.set_frame_rate(10)
+  tab.visit("/")
+  viewer = Viewer { tab }
+  viewer.pass_time(1s)
+  viewer
+}
+
+// Drawing is slow without a real GPU, so only the last moment is drawn.
+pub fn Viewer.pass_time(self, time: Duration) {
+  @tab.set_gpu_drawing(false)
+  wait(time - 100ms)
+  @tab.set_gpu_drawing(true)
+  wait(100ms)
+}
+
+fn Viewer.to_pixels(self, x: F64, y: F64) -> (F64, F64) {
+  (256.0 + (x - @center) * @scale, 227.0 + y * @scale)
+}
+
+pub fn Viewer.point(self, x: F64, y: F64) {
+  (left, top) = @to_pixels(x, y)
+  @tab.point_at(css("canvas"), left, top)
+}
+
+pub fn Viewer.color(self, x: F64, y: F64) -> TestColor {
+  (left, top) = @to_pixels(x, y)
+  @tab.color_at(css("canvas"), left, top)
+}
+
+// The mean red of six points in a row, which evens out lumps and ripples.
+pub fn Viewer.redness(self, from_x: F64, to_x: F64, y: F64) -> Int {
+  List.filled_by(6, k => @color(from_x + (to_x - from_x) * F64(k) / 5.0, y).r).sum() / 6
+}
+
+// How many of 20 points are golden, in the meter of sky to the right of x, above people's heads.
+pub fn Viewer.gold_in_sky(self, x: F64) -> Int {
+  List.filled_by(20, k => @color(x + F64(k) * 0.05, -2.3))
+    .count(seen => seen.r > seen.b + 20 and seen.g > 80)
+}
