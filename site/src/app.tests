@@ -6,10 +6,18 @@ with test_tabs
 test "the sky is amber at the horizon and blue overhead, and the moon is up" {
   set_time_limit(3m)
   viewer = open_market()
-  (low, high) = (viewer.color(-2.0, -1.3), viewer.color(3.0, -4.3))
+  (low, high) = (viewer.color(-1.1, -1.26), viewer.color(3.0, -4.3))
   expect low.r > 180 and low.r > low.b + 50
   expect high.b > high.r + 15 and high.b < 120
   expect viewer.color(4.3, -3.44).g > 180
+}
+
+test "the clock tower and a dhow's sail stand dark against the sky" {
+  set_time_limit(3m)
+  viewer = open_market()
+  (tower, clock) = (viewer.color(4.27, -2.15), viewer.color(4.27, -2.4))
+  expect tower.b < viewer.color(4.7, -2.15).b - 20 and clock.r > tower.r + 60
+  expect viewer.color(-2.06, -1.4).b < viewer.color(-2.9, -1.4).b - 30
 }
 
 test "the first grill glows, lights the paving and shows in the water, and the second is cold" {

@@ -44,6 +44,7 @@ pub fn Viewer.redness(self, from_x: F64, to_x: F64, y: F64) -> Int {
 
 // How many of 20 points are golden, in the meter of sky to the right of x, above people's heads.
 pub fn Viewer.gold_in_sky(self, x: F64) -> Int {
-  List.filled_by(20, k => @color(x + F64(k) * 0.05, -2.3))
+  List
+    .filled_by(20, k => @color(x + F64(k) * 0.05, -2.3))
     .count(seen => seen.r > seen.b + 20 and seen.g > 80)
 }

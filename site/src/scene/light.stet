@@ -22,12 +22,16 @@ pub fn Light.to_far(self, at: Vec2, slide: F32) -> Vec2 {
   (at - vec2(@center(), horizon_y)) / @far_scale() + vec2(@center() * slide, 0)
 }
 
+pub fn Light.from_far(self, far: Vec2, slide: F32) -> Vec2 {
+  (far - vec2(@center() * slide, 0)) * @far_scale() + vec2(@center(), horizon_y)
+}
+
 // How much of a pixel a shape covers, given how far outside the shape the pixel is.
 pub fn Light.coverage(self, distance: F32) -> F32 {
   smoothstep(@pixel * 0.7, @pixel * -0.7, distance)
 }
 
-pub fn Light.ambient(self) -> Rgb { rgb(0.1, 0.075, 0.15).mix(rgb(0.02, 0.028, 0.07), @night) }
+pub fn Light.ambient(self) -> Rgb { rgb(0.13, 0.095, 0.19).mix(rgb(0.045, 0.06, 0.14), @night) }
 
 // The light of all the grills that reaches a place on the quay.
 pub fn Light.firelight(self, at: Vec2) -> Rgb {

@@ -6,6 +6,7 @@ import shading { Rgb, Vec2, black, transparent }
 import ../fire { grill_count }
 import ../row
 import ../world { World }
+import ./dhows
 import ./embers
 import ./film
 import ./grills
@@ -13,6 +14,7 @@ import ./light { Light }
 import ./palm_fan
 import ./quay
 import ./sky
+import ./town
 import ./trails
 
 pub fn draw(world: World, canvas: HTMLCanvasElement) {
@@ -60,11 +62,23 @@ fn light_of(world: World, pixels_high: Int) -> Light {
 
 fn backdrop(light: Light, at: Vec2) -> Rgb {
   if at.y > quay.wall_top_y { return quay.stone(light, at) }
-  far = light.to_far(at, 0.04)
-  if far.y < 0 { sky.sky(light, far) } else { sky.harbor(light, light.to_far(at, 0.3)) }
+  (in_sky, in_town) = (light.to_far(at, 0.04), light.to_far(at, town.slide))
+  (behind, shore) = if in_sky.y < 0 {
+    (sky.sky(light, in_sky), town.color_at(light, in_town))
+  } else {
+    (sky.harbor(light, in_sky), town.reflection(light, in_town))
+  }
+
+  behind.mix(shore.rgb(), shore.a)
 }
 
 fn draw_market(edit pass: RenderPass, world: World, light: Light) {
+  pass.draw_quads(
+    Buffer.of(dhows.fleet(light)),
+    :alpha,
+    dhow => dhow.quad(),
+    (pixel, dhow) => dhow.color_at(light, pixel.position_2d()),
+  )
   pass.draw_quads(
     Buffer.of(grills.troughs(world.fire)),
     :premultiplied,

@@ -34,7 +34,7 @@ fn clouds(light: Light, at: Vec2) -> F32 {
   density = noise(drifted + vec2(3, 7)) * 0.62
     + noise(drifted * vec2(3.1, 2.7)) * 0.26
     + noise(drifted * vec2(11, 7)) * 0.12
-  smoothstep(0.52, 0.74, density) * smoothstep(-3.4, -0.8, at.y)
+  smoothstep(0.46, 0.7, density) * smoothstep(-3.4, -0.8, at.y)
 }
 
 // Each cell of a grid has one star, and most are too faint to see.
@@ -57,7 +57,7 @@ fn moon(light: Light, at: Vec2) -> Rgb {
 
 // Waves are smaller toward the horizon, and each mirrors a different height in the sky.
 pub fn harbor(light: Light, at: Vec2) -> Rgb {
-  on_water = vec2(at.x * 1.6, 9) / (at.y + 0.35)
+  on_water = vec2(at.x * 1.6 + light.center() * 0.5, 9) / (at.y + 0.35)
   swell = noise(on_water * vec2(1, 2.2) + vec2(0.25, 0.5) * light.time)
   ripple = noise(on_water * vec2(3, 6) - vec2(0.4, 0.9) * light.time)
   tilt = swell * 0.6 + ripple * 0.4
