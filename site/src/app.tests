@@ -28,6 +28,20 @@ test "the first grill glows, lights the paving and shows in the water, and the s
   expect viewer.redness(-0.5, 0.5, 1.08) > viewer.redness(2.5, 3.5, 1.08) + 15
 }
 
+test "only the first stall has its lamp and its bulbs lit" {
+  set_time_limit(3m)
+  viewer = open_market()
+  expect viewer.color(-1.5, -0.8).g > 200 and viewer.color(1.5, -0.8).g < 110
+  expect viewer.color(0.0, 0.235).g > 150 and viewer.color(4.05, 0.235).g < 60
+}
+
+test "the stalls have their cloths, and a palm stands to their left" {
+  set_time_limit(3m)
+  viewer = open_market()
+  expect viewer.redness(-1.6, -1.0, -0.5) > viewer.redness(1.4, 2.0, -0.5) + 50
+  expect viewer.color(-2.9, -3.65).b < 25 and viewer.color(-1.0, -3.65).b > 60
+}
+
 test "the fan is drawn under the pointer" {
   set_time_limit(3m)
   viewer = open_market()

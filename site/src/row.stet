@@ -26,3 +26,12 @@ pub fn place_under(x: F32) -> (GrillId, Place)? {
   from_left = x - grill_xs[id] + bed_width / 2
   (id, (from_left / place_width).floor().to_int_clamped(0, place_count - 1))
 }
+
+pub fn nearest_grill(x: F32) -> GrillId {
+  var nearest: GrillId = 0
+  for id in 1..grill_count {
+    if (grill_xs[id] - x).abs() < (grill_xs[nearest] - x).abs() { nearest = id }
+  }
+
+  nearest
+}

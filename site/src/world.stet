@@ -4,7 +4,7 @@ import ./camera { Camera, Shot }
 import ./clock { tick_seconds, ticks_per_second }
 import ./ember { Air }
 import ./fan { Fan, Hand }
-import ./fire { Fire, grill_count }
+import ./fire { Fire, GrillId, grill_count }
 import ./grill { place_count }
 import ./idle_hand
 import ./progress { Progress }
@@ -21,7 +21,7 @@ pub type World {
   pub readonly fire: Fire = Fire(),
   pub readonly fan: Fan = Fan { at: vec2(-0.4, -1.17) },
   pub readonly sparks: Sparks,
-  pub readonly caught_at: [F32?; grill_count] = [-60, none, none, none, none, none],
+  caught_at: [F32?; grill_count] = [-60, none, none, none, none, none],
   pub readonly night: F32 = 0,
   wind: Wind,
   player: Hand? = none,
@@ -44,6 +44,9 @@ pub fn World.time(self) -> F32 { clock.seconds(@ticks) }
 pub fn World.progress(self) -> Progress { progress.of(@fire) }
 
 pub fn World.lit_count(self) -> Int { @fire.grills.count(grill => grill.state != :cold) }
+
+// The seconds since a grill caught, or none while it's cold.
+pub fn World.lit_for(self, id: GrillId) -> F32? { @time() - try @caught_at[id] }
 
 pub fn World.view(self) -> Camera2d { @camera.view(@aspect) }
 

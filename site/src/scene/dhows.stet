@@ -1,7 +1,5 @@
 // Dhows that cross the harbor. They have no state, since the time alone says where each one is.
-import shading {
-  Quad, Rgba, Vec2, abs, direction, exp, modulo, noise, rgb, sin, smoothstep, vec2,
-}
+import shading { Quad, Rgba, Vec2, abs, direction, exp, modulo, noise, rgb, sin, smoothstep, vec2 }
 import ./light { Light }
 import ./outline { limb_distance }
 import ./quay
@@ -44,7 +42,8 @@ pub fn Dhow.color_at(self, light: Light, place: Vec2) -> Rgba? {
   // The sail is thin enough for the afterglow to shine through it.
   air = sky.haze(light, vec2(light.to_far(place, 0).x, 0.5))
   seams = 1 + sin(at.x * 34 + at.y * 5) * 0.07
-  canvas = (air * rgb(0.5, 0.42, 0.3) + rgb(0.014, 0.013, 0.024)) * (seams * (0.55 - at.y * 0.22 - at.x * 0.2))
+  canvas = (air * rgb(0.5, 0.42, 0.3) + rgb(0.014, 0.013, 0.024))
+    * (seams * (0.55 - at.y * 0.22 - at.x * 0.2))
   color = canvas.mix(air * 0.1, wood) + rgb(9, 4, 1) * lantern
   color.with_alpha(
     min(max(wood, cloth) + lantern, 1)

@@ -1,16 +1,29 @@
 // The light at one moment. Everything is colored by it, which makes the parts look like one place.
 import shading { Camera2d, Rgb, Vec2, rgb, smoothstep, sqrt, vec2 }
 import ../camera
-import ../fire { grill_count }
+import ../fire { GrillId, grill_count }
 import ../row
 
 pub const horizon_y: F32 = -1.2
 
 // `pixel` is the size of one, in meters. `night` runs from 0 at sunset to 1 in the dark. `fires`
-// has the brightness of each grill, which is about 1 for one that burns without being fanned.
-pub data Light { time: F32, view: Camera2d, pixel: F32, night: F32, fires: [F32; grill_count] }
+// has the brightness of each grill, which is about 1 for one that burns without being fanned, and
+// `lamps` has that of each stall's lamp, from 0 to 1.
+pub data Light {
+  time: F32,
+  view: Camera2d,
+  pixel: F32,
+  night: F32,
+  fires: [F32; grill_count],
+  lamps: [F32; grill_count],
+}
 
 pub fn Light.center(self) -> F32 { @view.top_left.x + @view.size.x / 2 }
+
+// Whether the window shows any of what's within `reach` of x.
+pub fn Light.shows(self, x: F32, reach: F32) -> Bool {
+  (x - @center()).abs() < @view.size.x / 2 + reach
+}
 
 // Distant things slide and shrink less than near ones as the camera moves. This is how much larger
 // they have to be drawn to make up for that.
@@ -33,15 +46,19 @@ pub fn Light.coverage(self, distance: F32) -> F32 {
 
 pub fn Light.ambient(self) -> Rgb { rgb(0.13, 0.095, 0.19).mix(rgb(0.045, 0.06, 0.14), @night) }
 
-// The light of all the grills that reaches a place on the quay.
+// Each stall's lamp stands on a table to the left of its grill.
+pub fn lamp_at(id: GrillId) -> Vec2 { vec2(row.grill_xs[id] - 1.5, -0.8) }
+
+// The light of all the grills and lamps that reaches a place on the quay.
 pub fn Light.firelight(self, at: Vec2) -> Rgb {
-  var sum: F32 = 0
+  var from_fires: F32 = 0, from_lamps: F32 = 0
   for id in 0..grill_count {
     offset = (at - row.bed_center(id) + vec2(0, 0.1)) * vec2(0.8, 1)
-    sum += @fires[id] / (1 + offset.length_squared() * 0.9).powi(2)
+    from_fires += @fires[id] / (1 + offset.length_squared() * 0.9).powi(2)
+    from_lamps += @lamps[id] / (1 + (at - lamp_at(id)).length_squared() * 1.2).powi(2)
   }
 
-  rgb(1.5, 0.52, 0.13) * sum
+  rgb(1.2, 0.42, 0.11) * from_fires + rgb(0.85, 0.62, 0.33) * from_lamps
 }
 
 // How a surface of this color looks on the quay.

@@ -2,7 +2,7 @@
 import browser
 import gpu { Buffer }
 import graphics { Frame, RenderPass }
-import shading { Rgb, Vec2, black, transparent }
+import shading { Rgb, Vec2, black, smoothstep, transparent }
 import ../fire { grill_count }
 import ../row
 import ../world { World }
@@ -12,8 +12,11 @@ import ./film
 import ./grills
 import ./light { Light }
 import ./palm_fan
+import ./palms
 import ./quay
+import ./shapes { Sketch }
 import ./sky
+import ./stalls
 import ./town
 import ./trails
 
@@ -48,7 +51,11 @@ pub fn draw(world: World, canvas: HTMLCanvasElement) {
 
 fn light_of(world: World, pixels_high: Int) -> Light {
   var fires: [F32; grill_count] = [0; grill_count]
-  for id in 0..grill_count { fires[id] = grills.brightness(world.fire.grills[id]) }
+  var lamps = fires
+  for id in 0..grill_count {
+    fires[id] = grills.brightness(world.fire.grills[id])
+    lamps[id] = smoothstep(0, 2, world.lit_for(id) else 0)
+  }
 
   view = world.view()
   Light {
@@ -57,6 +64,7 @@ fn light_of(world: World, pixels_high: Int) -> Light {
     pixel: view.size.y / F32(pixels_high),
     night: world.night,
     fires,
+    lamps,
   }
 }
 
@@ -79,11 +87,29 @@ fn draw_market(edit pass: RenderPass, world: World, light: Light) {
     dhow => dhow.quad(),
     (pixel, dhow) => dhow.color_at(light, pixel.position_2d()),
   )
+  draw_sketch(edit pass, behind_grills(light), light)
   pass.draw_quads(
     Buffer.of(grills.troughs(world.fire)),
     :premultiplied,
     trough => trough.quad(),
     (pixel, trough) => trough.color_at(light, pixel.position_2d()),
+  )
+}
+
+fn behind_grills(light: Light) -> Sketch {
+  var sketch = Sketch()
+  palms.draw(edit sketch, light)
+  for id in 0..grill_count { stalls.draw(edit sketch, id, light) }
+  stalls.draw_bulbs(edit sketch, light)
+  sketch
+}
+
+fn draw_sketch(edit pass: RenderPass, sketch: Sketch, light: Light) {
+  pass.draw_quads(
+    Buffer.of(sketch.shapes),
+    :alpha,
+    shape => shape.quad(light),
+    (pixel, shape) => shape.color_at(light, pixel.position_2d()),
   )
 }
 
