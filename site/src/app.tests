@@ -42,6 +42,23 @@ test "the stalls have their cloths, and a palm stands to their left" {
   expect viewer.color(-2.9, -3.65).b < 25 and viewer.color(-1.0, -3.65).b > 60
 }
 
+test "a cook stands at each grill, and children sit only by the lit stall" {
+  set_time_limit(3m)
+  viewer = open_market()
+  (robe, wall) = (viewer.color(1.02, -0.45), viewer.color(0.8, -0.45))
+  expect robe.g > wall.g + 15
+  expect viewer.color(4.02, -1.3).g > viewer.color(4.02, -1.3).r
+
+  (child, paving) = (viewer.color(-2.1, -0.15), viewer.color(2.1, -0.02))
+  expect child.r > child.g * 2 and paving.r < paving.g * 2
+}
+
+test "a cat sits on the wall" {
+  set_time_limit(3m)
+  viewer = open_market()
+  expect viewer.color(-2.26, -0.7).b < 25 and viewer.color(-2.6, -0.7).b > 50
+}
+
 test "the fan is drawn under the pointer" {
   set_time_limit(3m)
   viewer = open_market()

@@ -6,6 +6,7 @@ import shading { Rgb, Vec2, black, smoothstep, transparent }
 import ../fire { grill_count }
 import ../row
 import ../world { World }
+import ./crowd
 import ./dhows
 import ./embers
 import ./film
@@ -87,20 +88,41 @@ fn draw_market(edit pass: RenderPass, world: World, light: Light) {
     dhow => dhow.quad(),
     (pixel, dhow) => dhow.color_at(light, pixel.position_2d()),
   )
-  draw_sketch(edit pass, behind_grills(light), light)
+  draw_sketch(edit pass, behind_grills(world, light), light)
   pass.draw_quads(
     Buffer.of(grills.troughs(world.fire)),
     :premultiplied,
     trough => trough.quad(),
     (pixel, trough) => trough.color_at(light, pixel.position_2d()),
   )
+  draw_sketch(edit pass, before_grills(world, light), light)
 }
 
-fn behind_grills(light: Light) -> Sketch {
+fn behind_grills(world: World, light: Light) -> Sketch {
   var sketch = Sketch()
   palms.draw(edit sketch, light)
-  for id in 0..grill_count { stalls.draw(edit sketch, id, light) }
+  crowd.draw_cats(edit sketch, light.time)
+  for id in 0..grill_count {
+    if world.lit_for(id) is some(seconds) { crowd.draw_strollers(edit sketch, id, seconds) }
+  }
+
+  for id in 0..grill_count {
+    stalls.draw(edit sketch, id, light)
+    crowd.draw_cook(edit sketch, id, world.lit_for(id), light.time)
+  }
+
+  sketch
+}
+
+fn before_grills(world: World, light: Light) -> Sketch {
+  var sketch = Sketch()
   stalls.draw_bulbs(edit sketch, light)
+  for id in 0..grill_count {
+    if world.lit_for(id) is some(seconds) {
+      crowd.draw_diners(edit sketch, id, seconds, light.time)
+    }
+  }
+
   sketch
 }
 

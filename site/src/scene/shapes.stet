@@ -88,7 +88,7 @@ pub fn Shape.color_at(self, light: Light, at: Vec2) -> Rgba? {
   // Taking the light from a little way out makes the side that faces a fire the brighter one.
   outward = (at - @from.mix(@to, progress)) / max(radius, 0.06)
   color = @paint.color_at(along, across, length - along)
-  lighting = light.ambient() * 0.5 + light.firelight(at + outward * 0.3) * 0.7
+  lighting = light.ambient() * 0.5 + light.firelight(at + outward * 0.42) * 0.7
   (color * lighting).with_alpha(coverage * @opacity)
 }
 
