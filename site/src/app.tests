@@ -69,6 +69,17 @@ test "the fan is drawn under the pointer" {
   expect straw.r > straw.b + 20 and viewer.redness(2.85, 3.15, -3.0) > before + 15
 }
 
+test "a few embers make a cold grill glow at its near end, and smoke" {
+  set_time_limit(3m)
+  viewer = open_market()
+  town = viewer.color(2.95, -1.3)
+  viewer.pass_time(1s)
+  viewer.point(0.0, -4.4)
+  viewer.pass_time(4s)
+  expect viewer.redness(2.4, 2.6, -0.71) > viewer.redness(3.4, 3.6, -0.71) + 20
+  expect viewer.color(2.95, -1.3).b > town.b + 4
+}
+
 test "fanning lights the second grill, and the embers' paths stay in the sky" {
   set_time_limit(3m)
   var viewer = open_market()

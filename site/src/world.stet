@@ -9,6 +9,7 @@ import ./grill { place_count }
 import ./idle_hand
 import ./progress { Progress }
 import ./row
+import ./smoke { Smoke }
 import ./sparks { Sparks }
 import ./wind { Wind }
 
@@ -21,6 +22,7 @@ pub type World {
   pub readonly fire: Fire = Fire(),
   pub readonly fan: Fan = Fan { at: vec2(-0.4, -1.17) },
   pub readonly sparks: Sparks,
+  pub readonly smoke: Smoke = Smoke(),
   caught_at: [F32?; grill_count] = [-60, none, none, none, none, none],
   pub readonly night: F32 = 0,
   wind: Wind,
@@ -67,6 +69,7 @@ pub fn World.tick(edit self) {
   @wind.tick()
   @tick_grills()
   @sparks.tick(edit @fire, @wind)
+  @smoke.tick(@fire, @wind)
   @note_catches()
   @camera.follow(@shot())
 

@@ -14,6 +14,7 @@ import ./grills
 import ./light { Light }
 import ./palm_fan
 import ./palms
+import ./plumes
 import ./quay
 import ./shapes { Sketch }
 import ./sky
@@ -96,6 +97,12 @@ fn draw_market(edit pass: RenderPass, world: World, light: Light) {
     (pixel, trough) => trough.color_at(light, pixel.position_2d()),
   )
   draw_sketch(edit pass, before_grills(world, light), light)
+  pass.draw_quads(
+    Buffer.of(world.smoke.puffs),
+    :alpha,
+    puff => plumes.quad(puff),
+    (pixel, puff) => plumes.color_at(puff, light, pixel.position_2d(), pixel.uv),
+  )
 }
 
 fn behind_grills(world: World, light: Light) -> Sketch {
