@@ -33,6 +33,14 @@ pub fn Spark.fly(edit self, flying: Ember, draft: Draft) {
   @at += @velocity * tick_seconds
 }
 
+// An ember that hits the paving skips off it, unless it's too slow. This returns whether it did.
+pub fn Spark.bounce(edit self) -> Bool {
+  if @velocity.y < 0.5 { return false }
+  @at.y = 0
+  @velocity *= vec2(0.6, -0.42)
+  true
+}
+
 // Brings the path up to date, and returns the stroke that was added.
 pub fn Spark.trace(edit self, flying: Ember, now: F32) -> Stroke {
   stroke = Stroke {

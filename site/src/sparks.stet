@@ -68,7 +68,7 @@ fn Sparks.move(edit self, take spark: Spark, edit fire: Fire, wind: Wind) {
   if bed is some((on, place)) {
     if fire.grills[on].state == :cold { @exposure.keep(spark.path, @now()) }
     fire.land(spark.id, on, place)
-  } else if spark.at.y > 0 {
+  } else if spark.at.y > 0 and not spark.bounce() {
     fire.drop(spark.id)
   } else {
     @split_now_and_then(edit fire, edit spark, burning)

@@ -80,3 +80,10 @@ test "only a path that ends in a cold grill is kept, and it's kept whole" {
   expect path[0].from == vec2(3, -1.8) and path[path.size - 1].to.y >= row.bed_y
   for k in 1..path.size { expect path[k].from == path[k - 1].to }
 }
+
+test "an ember skips off the paving before it goes out" {
+  var fire = Fire(), sparks = Sparks(1)
+  sparks.add(edit fire, 480, vec2(1.5, -0.01), vec2(1, 3))
+  for _ in 0..3 { sparks.tick(edit fire, Wind(0)) }
+  expect sparks.flying[0].at.y < 0 and sparks.flying[0].velocity.y < 0
+}

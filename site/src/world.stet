@@ -100,12 +100,18 @@ fn World.tick_grills(edit self) {
   for id in 0..grill_count {
     var airs: [Air; place_count] = [0; place_count]
     for place in 0..place_count {
-      airs[place] = @wind.at(row.place_center(id, place)).air_over_coals()
+      airs[place] = max(@wind.at(row.place_center(id, place)).air_over_coals(), @flare(id))
       @sparks.throw(edit @fire, id, place, airs[place])
     }
 
     @fire.tick_grill(id, airs)
   }
+}
+
+// A grill that has just caught draws in its own air, and sends up a fountain of embers.
+fn World.flare(self, id: GrillId) -> Air {
+  seconds = @lit_for(id) else return 0
+  (45 - seconds * 30).to_int_clamped(0, ember.max_air)
 }
 
 fn World.note_catches(edit self) {

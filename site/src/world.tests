@@ -99,3 +99,14 @@ test "a fire that's never passed on goes out, and all of its grill's charcoal is
 
   expect world.progress() == :gone_out and world.fire.spent == 15_000_000
 }
+
+test "a grill flares up as it catches, and then settles" {
+  var world = World(1)
+  while world.lit_count() < 2 { world.tick() }
+  world.hold_fan(vec2(0, -4.4))
+  world.run_for(1)
+  expect world.fire.grills[1].heats.all(heat => heat > 1300)
+
+  world.run_for(4)
+  expect world.fire.grills[1].peak_heat() == grill.resting_heat
+}
