@@ -1,6 +1,56 @@
 @import "stet/look";
 @palette { color: #f59a3c; gray: warm }
 
+:root { --font-heading: "Iowan Old Style", Palatino, Georgia, serif; --cream: #ffe9c9; --dim: #cdb9b4; --ember: #ffa53d; }
 html, body { margin: 0; height: 100%; overflow: hidden; background: #05060f; }
-canvas { position: fixed; inset: 0; width: 100%; height: 100%; touch-action: none; }
+main { color: var(--cream); }
+
+/* The fan is the pointer. */
+canvas { position: fixed; inset: 0; width: 100%; height: 100%; touch-action: none; cursor: none; }
 .notice { position: fixed; inset: 45% 1rem auto; text-align: center; }
+
+/* The words let the pointer through, so that they never get in the way of the fan. */
+.top, .panel { position: fixed; pointer-events: none; user-select: none; text-shadow: 0 1px 6px #000; }
+.top { inset: 0 0 auto; display: flex; align-items: center; gap: 0.25rem; padding: 0.75rem 1.5rem; }
+.top h1 { flex: 1; margin: 0; font-size: 1.1rem; font-weight: 400; font-style: italic; }
+.top button { pointer-events: auto; color: var(--dim); }
+
+.panel {
+  inset: auto 0 0;
+  display: grid;
+  grid-template: "flames goal ledger" / 1fr auto 1fr;
+  align-items: end;
+  gap: 0.5rem 1rem;
+  padding: 1.5rem 1.5rem 1rem;
+  background: linear-gradient(transparent, #03040cb0);
+}
+
+.flames { grid-area: flames; display: flex; gap: 0.15rem; font-size: 1.15rem; }
+.flame-cold { color: #6f7394; }
+.flame-burning { color: var(--ember); filter: drop-shadow(0 0 5px #ff6a00); }
+.flame-burning svg { fill: currentColor; }
+.flame-burned_out { color: #8a5140; }
+
+.goal { grid-area: goal; text-align: center; }
+.goal h2 { margin: 0; font-size: 1.35rem; font-weight: 400; }
+.goal p { margin: 0.1rem 0 0; text-wrap: balance; color: var(--dim); }
+.goal progress { display: block; width: 14rem; height: 4px; margin: 0.6rem auto 0; }
+
+.ledger { grid-area: ledger; display: flex; justify-content: end; gap: 1.25rem; margin: 0; text-align: end; }
+.ledger dt { font-size: 0.75rem; color: var(--dim); }
+.ledger dd { margin: 0; font-variant-numeric: tabular-nums; white-space: nowrap; }
+
+@media (max-width: 52rem) and (min-height: 30rem) {
+  .top { padding-inline: 1rem 0.5rem; }
+  .panel { grid-template: "goal goal" "flames ledger" / 1fr auto; padding-inline: 1rem; }
+}
+
+/* A low window has only a strip of water to write on. */
+@media (max-height: 30rem) {
+  .top { padding: 0.25rem 0.75rem; }
+  .panel { padding: 0 0.75rem 0.4rem; background: none; font-size: 0.75rem; }
+  .flames { font-size: 0.8rem; }
+  .goal h2 { display: none; }
+  .goal progress { margin-top: 0.2rem; }
+  .ledger { gap: 0.6rem; }
+}

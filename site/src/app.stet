@@ -6,6 +6,8 @@ import graphics
 import shading { vec2 }
 import ./clock
 import ./fan { Hand }
+import ./panel { Panel }
+import ./report { Report }
 import ./scene/picture
 import ./world { World }
 
@@ -13,6 +15,7 @@ const tick_ms = 1000.0 / F64(clock.ticks_per_second)
 
 var screen: HTMLCanvasElement? = none
 var has_gpu: Bool? = none
+var shown: Report? = none
 var is_pressed = false
 
 // The pointer's latest move, until the world has been told of it.
@@ -58,6 +61,7 @@ task play {
     }
 
     picture.draw(evening, canvas)
+    @shown = report.of(evening.fire)
   }
 }
 
@@ -72,6 +76,11 @@ view Page() {
       on.pointerup={follow(event, false)}
       on.pointercancel={follow(event, false)}
     ></canvas>
-    if @has_gpu == false { <p class="notice" role="alert">"This page needs WebGPU."</p> }
+    <header class="top"><h1>"Sparks over the Night Market"</h1></header>
+    if @has_gpu == false {
+      <p class="notice" role="alert">"This page needs WebGPU."</p>
+    } else if @shown is some(shown) {
+      <Panel shown={shown}/>
+    }
   </main>
 }

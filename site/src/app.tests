@@ -1,4 +1,5 @@
-import test_tabs { open_tab, wait }
+import test_tabs { css, open_tab, wait }
+import ./report { Kilograms }
 import ./viewer { open_market }
 
 with test_tabs
@@ -89,9 +90,28 @@ test "fanning lights the second grill, and the embers' paths stay in the sky" {
   viewer.tab.pointer_up()
   viewer.pass_time(7s)
 
+  expect viewer.tab.is_visible("Heavy embers fall short, and light ones die on the way.")
+  expect viewer.tab.attribute(css(".flames"), "aria-label") == "2 of 6 grills lit"
+
   viewer.center = 4.6
   expect viewer.redness(2.8, 3.5, -0.89) > 150 and viewer.redness(5.7, 6.7, -0.89) < 60
   expect viewer.gold_in_sky(0.0) >= 3 and viewer.gold_in_sky(5.5) == 0
+}
+
+test "the panel names the next grill, shows it warming, and accounts for the charcoal" {
+  set_time_limit(3m)
+  viewer = open_market()
+  tab = viewer.tab
+  tab.set_gpu_drawing(false)
+  tab.resize(900, 560)
+  expect tab.texts(css("h2")) == ["Light the corn grill"]
+  expect tab.value(css("progress")) == "0"
+  expect tab.texts(css("dt")) == ["Unburned", "Spent"]
+
+  wait(3s)
+  weights = tab.texts(css("dd")).filter_map(text => Kilograms.read(try text.strip_suffix(" kg")))
+  expect 89 < weights[0] < 90 and weights[0] + weights[1] == 90
+  expect 10 < (tab.value(css("progress")).to_int() else 0) < 100
 }
 
 test "a browser that has no GPU is told so" {

@@ -1,13 +1,13 @@
 // What each stall cooks, in the order of the row.
 import ./fire { GrillId }
 
-pub table Dish | title: Str | meaning: Str {
-  mishkaki     | "Mishkaki" | "beef skewers"
-  mahindi      | "Mahindi"  | "roast corn"
-  pweza        | "Pweza"    | "octopus"
-  muhogo       | "Muhogo"   | "cassava"
-  kamba        | "Kamba"    | "prawns"
-  samaki       | "Samaki"   | "kingfish"
+pub table Dish | title: Str {
+  skewers      | "mishkaki"
+  corn         | "corn"
+  octopus      | "octopus"
+  cassava      | "cassava"
+  prawns       | "prawn"
+  kingfish     | "kingfish"
 }
 
 pub fn dish_at(id: GrillId) -> Dish { Dish.all[id] }

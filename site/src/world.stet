@@ -16,8 +16,16 @@ import ./wind { Wind }
 // The player lets go of the fan by keeping still for this long.
 const letting_go_ticks = 8 * ticks_per_second
 
+// Once there's no more to light, the evening closes if it's left alone for this long.
+const lingering_ticks = 40 * ticks_per_second
+
+// One evening fades out, and the next fades in, in this long each.
+const fade_ticks = 45
+
 // `player` is the player's hand, whose place runs from (0, 0) to (1, 1) across the window.
-// `caught_at` has the time at which each grill caught.
+// `caught_at` has the time at which each grill caught. `lingered` counts the ticks for which
+// there's been nothing to light and nobody playing, and `closing` those since the evening began to
+// fade.
 pub type World {
   pub readonly fire: Fire = Fire(),
   pub readonly fan: Fan = Fan { at: vec2(-0.4, -1.17) },
@@ -31,10 +39,13 @@ pub type World {
   ticks: Int = 0,
   camera: Camera = Camera(camera.shot_of(0, 1)),
   aspect: F32 = 1.6,
+  lingered: Int = 0,
+  closing: Int? = none,
+  seed: u16,
 }
 
 pub fn World.new(seed: u16) -> World {
-  World { sparks: Sparks(seed), wind: Wind(F32(seed % 100) * 7) }
+  World { sparks: Sparks(seed), wind: Wind(F32(seed % 100) * 7), seed }
 }
 
 // `aspect` is the window's width over its height.
@@ -60,7 +71,16 @@ pub fn World.move_hand(edit self, hand: Hand) {
   (@player, @still_ticks) = (hand, 0)
 }
 
+// Fades to a new evening, with new charcoal.
+pub fn World.close(edit self) { @closing = @closing else 0 }
+
+// How much of the picture shows, from 0 between two evenings to 1.
+pub fn World.brightness(self) -> F32 {
+  F32(min(@ticks, fade_ticks - (@closing else 0))) / F32(fade_ticks)
+}
+
 pub fn World.tick(edit self) {
+  @tick_closing()
   @ticks += 1
   @still_ticks = if @player?.is_fluttering == true { 0 } else { @still_ticks + 1 }
   if @still_ticks > letting_go_ticks { @player = none }
@@ -76,6 +96,14 @@ pub fn World.tick(edit self) {
   // Night falls with the clock, and each grill that catches hurries it along.
   darkness = min(@time() / 300 + F32(@lit_count() - 1) * 0.17, 1)
   @night = mix(@night, darkness, 0.2 * tick_seconds)
+}
+
+fn World.tick_closing(edit self) {
+  @lingered = if @progress() is :passing(_, _) or @player is not none { 0 } else { @lingered + 1 }
+  if @lingered > lingering_ticks { @close() }
+
+  @closing = @closing.map(ticks => ticks + 1)
+  if @closing == fade_ticks { self = World { ..World(@seed +% 1), aspect: @aspect } }
 }
 
 fn World.hand(self) -> Hand {

@@ -94,9 +94,7 @@ test "the fan stays with the player until they've kept still for eight seconds" 
 }
 
 test "a fire that's never passed on goes out, and all of its grill's charcoal is spent" {
-  var world = World(1)
-  while world.progress() is :passing(_, _) { world.fire.tick_grill(0, [20; place_count]) }
-
+  world = burned_out_world()
   expect world.progress() == :gone_out and world.fire.spent == 15_000_000
 }
 
@@ -109,4 +107,32 @@ test "a grill flares up as it catches, and then settles" {
 
   world.run_for(4)
   expect world.fire.grills[1].peak_heat() == grill.resting_heat
+}
+
+fn burned_out_world() -> World {
+  var world = World(1)
+  while world.progress() is :passing(_, _) { world.fire.tick_grill(0, [20; place_count]) }
+  world
+}
+
+test "an evening that's over fades into a new one, with fresh charcoal" {
+  var world = burned_out_world()
+  world.run_for(40)
+  expect world.progress() == :gone_out and world.brightness() == 1
+
+  for _ in 0..30 { world.tick() }
+  expect world.brightness() < 0.5
+
+  for _ in 0..15 { world.tick() }
+  expect world.progress() == :passing(0, 1) and world.brightness() < 0.05
+  expect world.fire.spent == 100 and world.sparks.exposure.kept.is_empty()
+
+  world.run_for(1)
+  expect world.brightness() == 1
+}
+
+test "an evening doesn't close while someone is playing" {
+  var world = burned_out_world()
+  world.wave_fan(vec2(3, -2), 60)
+  expect world.progress() == :gone_out
 }

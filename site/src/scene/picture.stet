@@ -32,6 +32,7 @@ pub fn draw(world: World, canvas: HTMLCanvasElement) {
     draw_sparks(edit pass, world, light)
   })
 
+  brightness = world.brightness()
   (tight_halo, wide_halo) = film.halos(edit frame, scene)
   frame.render_to_screen(black, (edit pass) => {
     pass.camera = light.view
@@ -44,7 +45,7 @@ pub fn draw(world: World, canvas: HTMLCanvasElement) {
         scene.sample(pixel.uv).rgb()
       }
 
-      film.develop(seen + halo, pixel.uv)
+      film.develop((seen + halo) * brightness, pixel.uv)
     })
 
     draw_fan(edit pass, world, light)

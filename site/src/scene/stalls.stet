@@ -20,12 +20,12 @@ pub const kangas: [Paint; _] = [
 ]
 
 table food_color(dish: Dish) -> Rgb {
-  :mishkaki => rgb(0.3, 0.08, 0.04)
-  :mahindi  => rgb(0.8, 0.6, 0.08)
-  :pweza    => rgb(0.5, 0.12, 0.22)
-  :muhogo   => rgb(0.75, 0.65, 0.45)
-  :kamba    => rgb(0.85, 0.25, 0.08)
-  :samaki   => rgb(0.4, 0.45, 0.5)
+  :skewers  => rgb(0.3, 0.08, 0.04)
+  :corn     => rgb(0.8, 0.6, 0.08)
+  :octopus  => rgb(0.5, 0.12, 0.22)
+  :cassava  => rgb(0.75, 0.65, 0.45)
+  :prawns   => rgb(0.85, 0.25, 0.08)
+  :kingfish => rgb(0.4, 0.45, 0.5)
 }
 
 pub fn draw(edit sketch: Sketch, id: GrillId, light: Light) {

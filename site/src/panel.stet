@@ -1,0 +1,28 @@
+// The words over the water: what to do next, how near it is, and where the charcoal has gone.
+import icons { Icon }
+import ./report { Report }
+
+pub view Panel(shown: Report) {
+  lit_count = shown.states.count(state => state != :cold)
+
+  <footer class="panel">
+    <div class="flames" role="img" aria-label="{lit_count} of {shown.states.size} grills lit">
+      for id, state in shown.states key id {
+        <span class="flame-{state.name}"><Icon name={icons.flame}/></span>
+      }
+    </div>
+    <div class="goal">
+      <div role="status">
+        <h2>{shown.headline()}</h2>
+        <p>{report.advice(shown.progress)}</p>
+      </div>
+      if shown.progress is :passing(_, _) {
+        <progress aria-label="Heat in the next grill" max="100" value={shown.warmth}></progress>
+      }
+    </div>
+    <dl class="ledger">
+      <div><dt>"Unburned"</dt><dd>"{shown.unburned} kg"</dd></div>
+      <div><dt>"Spent"</dt><dd>"{shown.spent} kg"</dd></div>
+    </dl>
+  </footer>
+}

@@ -1,0 +1,55 @@
+// The figures and the advice that the page shows.
+import ./fire { Fire }
+import ./grill { State, catching_heat }
+import ./menu
+import ./progress { Progress }
+
+pub type Kilograms = Decimal(2)
+
+// `warmth` is the heat in the hottest place of the next grill, as a percentage of what it needs.
+pub data Report {
+  progress: Progress,
+  states: List<State>,
+  warmth: Int,
+  unburned: Kilograms,
+  spent: Kilograms,
+}
+
+const milligrams_per_unit = 10_000
+
+// One weight is rounded up and the other down, so that the two that are shown always add up.
+pub fn of(fire: Fire) -> Report {
+  claim result.unburned.units + result.spent.units == 9000
+  claim 0 <= fire.spent - result.spent.units * milligrams_per_unit < milligrams_per_unit
+
+  now = progress.of(fire)
+  Report {
+    progress: now,
+    states: fire.grills.map(grill => grill.state),
+    warmth: if now is :passing(_, to) {
+      fire.grills[to].peak_heat() * 100 / catching_heat
+    } else {
+      0
+    },
+    unburned: Kilograms.units(fire.unburned().ceil_div(milligrams_per_unit)),
+    spent: Kilograms.units(fire.spent / milligrams_per_unit),
+  }
+}
+
+pub fn Report.headline(self) -> Text {
+  match @progress {
+    :passing(_, to) => "Light the {menu.dish_at(to).title} grill"
+    :all_lit => "Karibu! The market is open"
+    :gone_out => "The fire has gone out"
+  }
+}
+
+pub table advice(now: Progress) -> Str {
+  :passing(_, 1) => "Wave the fan over the coals, or press and hold to flutter it."
+  :passing(_, 2) => "Heavy embers fall short, and light ones die on the way."
+  :passing(_, 3) => "Your wrist tires, so flutter in short bouts."
+  :passing(_, 4) => "Sweep the fan through falling embers to carry them farther."
+  :passing(_, _) => "The heat has to gather in one place. Watch the four vents."
+  :all_lit       => "Each golden arc is an ember that landed alive. Fan any grill you like."
+  :gone_out      => "Its charcoal was used up before the next grill caught."
+}

@@ -1,0 +1,32 @@
+import ./fire { GrillId }
+
+fn light(edit fire: Fire, id: GrillId, embers: Int) {
+  for _ in 0..embers {
+    fire.land(fire.lift(0, 0, 1000) else panic("the first grill is lit"), id, 0)
+  }
+}
+
+test "the report follows the fire along the row" {
+  var fire = Fire()
+  light(edit fire, 1, 5)
+  expect of(fire).headline() == "Light the corn grill" and of(fire).warmth == 28
+
+  // A grill that's lit out of turn is skipped, and the one before it is still wanted.
+  light(edit fire, 2, 18)
+  expect of(fire).progress == :passing(0, 1)
+  light(edit fire, 1, 13)
+  expect of(fire).progress == :passing(2, 3) and of(fire).headline() == "Light the cassava grill"
+
+  for id in 3..6 { light(edit fire, id, 18) }
+  expect of(fire).headline() == "Karibu! The market is open"
+}
+
+test "the weights are in kilograms, and the report says when the fire is out" {
+  var fire = Fire()
+  for _ in 0..12_345 { fire.tick_grill(0, [0; 4]) }
+  expect "{of(fire).unburned} {of(fire).spent}" == "88.77 1.23"
+
+  while fire.grills[0].state == :burning { fire.tick_grill(0, [20; 4]) }
+  expect "{of(fire).unburned} {of(fire).spent}" == "75.00 15.00"
+  expect of(fire).headline() == "The fire has gone out"
+}
