@@ -14,6 +14,8 @@ canvas { position: fixed; inset: 0; width: 100%; height: 100%; touch-action: non
 .top { inset: 0 0 auto; display: flex; align-items: center; gap: 0.25rem; padding: 0.75rem 1.5rem; }
 .top h1 { flex: 1; margin: 0; font-size: 1.1rem; font-weight: 400; font-style: italic; }
 .top button { pointer-events: auto; color: var(--dim); }
+.top button[aria-pressed=true] { color: var(--ember); }
+.keys { margin-right: 1rem; color: #9a93b8; }
 
 .panel {
   inset: auto 0 0;
@@ -39,6 +41,15 @@ canvas { position: fixed; inset: 0; width: 100%; height: 100%; touch-action: non
 .ledger { grid-area: ledger; display: flex; justify-content: end; gap: 1.25rem; margin: 0; text-align: end; }
 .ledger dt { font-size: 0.75rem; color: var(--dim); }
 .ledger dd { margin: 0; font-variant-numeric: tabular-nums; white-space: nowrap; }
+
+@media (max-width: 52rem), (hover: none) {
+  .keys { display: none; }
+}
+
+/* On a phone the buttons are just icons, and keep their words for screen readers. */
+@media (max-width: 36rem) {
+  .top button span { position: absolute; clip-path: inset(50%); width: 1px; overflow: hidden; }
+}
 
 @media (max-width: 52rem) and (min-height: 30rem) {
   .top { padding-inline: 1rem 0.5rem; }

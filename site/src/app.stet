@@ -3,9 +3,8 @@
 import browser
 import gpu
 import graphics
-import shading { vec2 }
 import ./clock
-import ./fan { Hand }
+import ./controls
 import ./panel { Panel }
 import ./report { Report }
 import ./scene/picture
@@ -16,15 +15,6 @@ const tick_ms = 1000.0 / F64(clock.ticks_per_second)
 var screen: HTMLCanvasElement? = none
 var has_gpu: Bool? = none
 var shown: Report? = none
-var is_pressed = false
-
-// The pointer's latest move, until the world has been told of it.
-var hand: Hand? = none
-
-fn follow(event: PointerEvent, is_pressed: Bool) {
-  at = vec2(F32(event.x / max(event.width, 1.0)), F32(event.y / max(event.height, 1.0)))
-  (@hand, @is_pressed) = (Hand { at, is_fluttering: is_pressed }, is_pressed)
-}
 
 // A browser may take its GPU away, as after a long sleep, and then have none for a while.
 task find_gpu {
@@ -40,7 +30,7 @@ task find_gpu {
 }
 
 task play {
-  var evening = World(u16(Random.below(65_536)))
+  var evening = World(1)
   var last_frame = await Window.next_frame(), owed_ms = tick_ms / 4.0
   loop {
     now = await Window.next_frame()
@@ -54,8 +44,8 @@ task play {
     canvas = @screen else continue
     graphics.resize_to_display(canvas, most_pixels: 2_600_000)
     evening.resize(F32(max(canvas.width, 1)) / F32(max(canvas.height, 1)))
-    if @hand.take() is some(hand) { evening.move_hand(hand) }
     while owed_ms >= tick_ms {
+      controls.steer(edit evening)
       evening.tick()
       owed_ms -= tick_ms
     }
@@ -66,17 +56,21 @@ task play {
 }
 
 view Page() {
-  <main class="dark">
+  <main class="dark" on.keydown={controls.key_down(event)} on.keyup={controls.key_up(event)}>
     <canvas
       role="img"
-      aria-label="A row of charcoal grills on a quay in Zanzibar, at dusk."
+      aria-label="A row of charcoal grills on a quay in Zanzibar, at dusk. Move a palm fan with the pointer or the arrow keys, and hold F to flutter it."
       on.mount={@screen = element}
-      on.pointerdown={follow(event, true)}
-      on.pointermove={follow(event, @is_pressed)}
-      on.pointerup={follow(event, false)}
-      on.pointercancel={follow(event, false)}
+      on.pointermove={controls.point(event)}
+      on.pointerdown={controls.press(event, true)}
+      on.pointerup={controls.press(event, false)}
+      on.pointercancel={controls.press(event, false)}
     ></canvas>
-    <header class="top"><h1>"Sparks over the Night Market"</h1></header>
+    <header class="top">
+      <h1>"Sparks over the Night Market"</h1>
+      <small class="keys">"Arrows move the fan, and F flutters it"</small>
+      <controls.Buttons/>
+    </header>
     if @has_gpu == false {
       <p class="notice" role="alert">"This page needs WebGPU."</p>
     } else if @shown is some(shown) {

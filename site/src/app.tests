@@ -114,6 +114,66 @@ test "the panel names the next grill, shows it warming, and accounts for the cha
   expect 10 < (tab.value(css("progress")).to_int() else 0) < 100
 }
 
+test "the arrow keys carry the fan, and F flutters it until it's let go" {
+  set_time_limit(3m)
+  viewer = open_market()
+  viewer.point(-0.4, -3.9)
+  viewer.pass_time(3s)
+  viewer.tab.key_down("down")
+  viewer.pass_time(800ms)
+  viewer.tab.key_up("down")
+  viewer.pass_time(2s)
+  resting = viewer.color(0.0, -0.1).r
+
+  viewer.tab.key_down("f")
+  viewer.pass_time(1s)
+  expect viewer.color(0.0, -0.1).r > resting + 15
+  viewer.tab.key_up("f")
+  viewer.pass_time(2s)
+  expect viewer.color(0.0, -0.1).r < resting + 5
+}
+
+test "the whole row can be seen, and a new evening begun" {
+  set_time_limit(3m)
+  var viewer = open_market()
+  viewer.point(1.5, -4.0)
+  viewer.tab.press("w")
+  viewer.pass_time(7s)
+  expect viewer.tab.attribute("Whole row", "aria-pressed") == "true"
+  (viewer.center, viewer.scale) = (8.5, 24.4)
+  expect viewer.redness(-0.5, 0.5, -0.89) > 120 and viewer.redness(16.5, 17.5, -0.89) < 60
+
+  viewer.tab.click("New evening")
+  viewer.pass_time(800ms)
+  expect viewer.tab.texts(css("dd")) == ["90.00 kg", "0.00 kg"]
+  expect viewer.tab.attribute("Whole row", "aria-pressed") == "false"
+}
+
+test "the evening goes on from where it was after the GPU is lost" {
+  set_time_limit(3m)
+  viewer = open_market()
+  viewer.pass_time(2s)
+  before = viewer.tab.texts(css("dd"))[1]
+  viewer.tab.lose_gpu(missing_for: 1s)
+  viewer.pass_time(2500ms)
+  expect viewer.tab.texts(css("dd"))[1] > before
+  expect viewer.redness(-0.5, 0.5, -0.89) > 150
+}
+
+test "the words and buttons fit on a phone" {
+  set_time_limit(3m)
+  tab = open_market().tab
+  tab.set_gpu_drawing(false)
+  tab.resize(360, 740)
+  boxes = ["h1", "button:last-child", ".goal", ".flames", ".ledger"].map(
+    part => tab.bounding_box(css(part))
+  )
+  for k, box in boxes {
+    expect box.x >= 0 and box.x + box.width <= 360 and box.y + box.height <= 740
+    expect boxes[..k].all(other => not other.overlaps(box))
+  }
+}
+
 test "a browser that has no GPU is told so" {
   tab = open_tab("/")
   wait(50ms)

@@ -1,5 +1,5 @@
 // One evening at the market. Nothing here needs a GPU, and scene/picture.stet draws it.
-import shading { Camera2d, Vec2, mix, vec2 }
+import shading { Camera2d, Vec2, mix, saturate, vec2 }
 import ./camera { Camera, Shot }
 import ./clock { tick_seconds, ticks_per_second }
 import ./ember { Air }
@@ -15,6 +15,9 @@ import ./wind { Wind }
 
 // The player lets go of the fan by keeping still for this long.
 const letting_go_ticks = 8 * ticks_per_second
+
+// In meters a second.
+const nudging_speed: F32 = 3.5
 
 // Once there's no more to light, the evening closes if it's left alone for this long.
 const lingering_ticks = 40 * ticks_per_second
@@ -39,6 +42,7 @@ pub type World {
   ticks: Int = 0,
   camera: Camera = Camera(camera.shot_of(0, 1)),
   aspect: F32 = 1.6,
+  shows_whole_row: Bool = false,
   lingered: Int = 0,
   closing: Int? = none,
   seed: u16,
@@ -70,6 +74,16 @@ pub fn World.move_hand(edit self, hand: Hand) {
   if @player is none { @fan.at = @from_window(hand.at) }
   (@player, @still_ticks) = (hand, 0)
 }
+
+// Moves the hand by one tick's worth, as a held key does, but not out of the window.
+pub fn World.nudge_hand(edit self, heading: Vec2, is_fluttering: Bool) {
+  view = @view()
+  from = @player?.at else ((@fan.at - view.top_left) / view.size)
+  to = from + heading * (nudging_speed * tick_seconds) / view.size
+  @move_hand(Hand { at: to.map(saturate), is_fluttering })
+}
+
+pub fn World.show_whole_row(edit self, is_shown: Bool) { @shows_whole_row = is_shown }
 
 // Fades to a new evening, with new charcoal.
 pub fn World.close(edit self) { @closing = @closing else 0 }
@@ -117,7 +131,7 @@ fn World.hand(self) -> Hand {
 }
 
 fn World.shot(self) -> Shot {
-  if @progress() is :passing(from, to) {
+  if not @shows_whole_row and @progress() is :passing(from, to) {
     camera.shot_of(from, to)
   } else {
     camera.whole_row(@aspect, @time())
