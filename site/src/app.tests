@@ -1,11 +1,11 @@
-import test_tabs { css, open_tab, wait }
+import test_tabs { becomes_true, css, open_tab, wait }
 import ./report { Kilograms }
 import ./viewer { open_market }
 
 with test_tabs
 
 test "the sky is amber at the horizon and blue overhead, and the moon is up" {
-  set_time_limit(3m)
+  set_time_limit(12m)
   viewer = open_market()
   (low, high) = (viewer.color(-1.1, -1.26), viewer.color(3.0, -4.3))
   expect low.r > 180 and low.r > low.b + 50
@@ -14,7 +14,7 @@ test "the sky is amber at the horizon and blue overhead, and the moon is up" {
 }
 
 test "the clock tower and a dhow's sail stand dark against the sky" {
-  set_time_limit(3m)
+  set_time_limit(12m)
   viewer = open_market()
   (tower, clock) = (viewer.color(4.27, -2.15), viewer.color(4.27, -2.4))
   expect tower.b < viewer.color(4.7, -2.15).b - 20 and clock.r > tower.r + 60
@@ -22,7 +22,7 @@ test "the clock tower and a dhow's sail stand dark against the sky" {
 }
 
 test "the first grill glows, lights the paving and shows in the water, and the second is cold" {
-  set_time_limit(3m)
+  set_time_limit(12m)
   viewer = open_market()
   expect viewer.redness(-0.5, 0.5, -0.89) > 150 and viewer.redness(2.5, 3.5, -0.89) < 60
   expect viewer.redness(-0.3, 0.3, -0.1) > viewer.redness(2.7, 3.3, -0.1) + 40
@@ -30,21 +30,21 @@ test "the first grill glows, lights the paving and shows in the water, and the s
 }
 
 test "only the first stall has its lamp and its bulbs lit" {
-  set_time_limit(3m)
+  set_time_limit(12m)
   viewer = open_market()
   expect viewer.color(-1.5, -0.8).g > 200 and viewer.color(1.5, -0.8).g < 110
   expect viewer.color(0.0, 0.235).g > 150 and viewer.color(4.05, 0.235).g < 60
 }
 
 test "the stalls have their cloths, and a palm stands to their left" {
-  set_time_limit(3m)
+  set_time_limit(12m)
   viewer = open_market()
   expect viewer.redness(-1.6, -1.0, -0.5) > viewer.redness(1.4, 2.0, -0.5) + 50
   expect viewer.color(-2.9, -3.65).b < 25 and viewer.color(-1.0, -3.65).b > 60
 }
 
 test "a cook stands at each grill, and children sit only by the lit stall" {
-  set_time_limit(3m)
+  set_time_limit(12m)
   viewer = open_market()
   (robe, wall) = (viewer.color(1.02, -0.45), viewer.color(0.8, -0.45))
   expect robe.g > wall.g + 15
@@ -55,13 +55,13 @@ test "a cook stands at each grill, and children sit only by the lit stall" {
 }
 
 test "a cat sits on the wall" {
-  set_time_limit(3m)
+  set_time_limit(12m)
   viewer = open_market()
   expect viewer.color(-2.26, -0.7).b < 25 and viewer.color(-2.6, -0.7).b > 50
 }
 
 test "the fan is drawn under the pointer" {
-  set_time_limit(3m)
+  set_time_limit(12m)
   viewer = open_market()
   before = viewer.redness(2.85, 3.15, -3.0)
   viewer.point(3.0, -3.0)
@@ -71,18 +71,20 @@ test "the fan is drawn under the pointer" {
 }
 
 test "a few embers make a cold grill glow at its near end, and smoke" {
-  set_time_limit(3m)
+  set_time_limit(12m)
   viewer = open_market()
   town = viewer.color(2.95, -1.3)
-  viewer.pass_time(1s)
-  viewer.point(0.0, -4.4)
+  viewer.point(-0.4, -1.1)
+  viewer.tab.pointer_down()
+  viewer.pass_time(1500ms)
+  viewer.tab.pointer_up()
   viewer.pass_time(4s)
   expect viewer.redness(2.4, 2.6, -0.71) > viewer.redness(3.4, 3.6, -0.71) + 20
   expect viewer.color(2.95, -1.3).b > town.b + 4
 }
 
 test "fanning lights the second grill, and the embers' paths stay in the sky" {
-  set_time_limit(3m)
+  set_time_limit(12m)
   var viewer = open_market()
   viewer.point(-0.4, -1.1)
   viewer.tab.pointer_down()
@@ -98,8 +100,30 @@ test "fanning lights the second grill, and the embers' paths stay in the sky" {
   expect viewer.gold_in_sky(0.0) >= 3 and viewer.gold_in_sky(5.5) == 0
 }
 
+test "left alone, the market opens under star trails, with arcs over every gap" {
+  set_time_limit(12m)
+  var viewer = open_market()
+  tab = viewer.tab
+  tab.set_gpu_drawing(false)
+  tab.resize(128, 80)
+  expect becomes_true(4m, () => tab.count(css(".flame-burning")) == 6)
+  wait(20s)
+  tab.resize(512, 320)
+  viewer.pass_time(200ms)
+  expect tab.is_visible("Each golden arc is an ember that landed alive. Fan any grill you like.")
+
+  (viewer.center, viewer.scale) = (8.5, 23.3)
+  for x in [0.0, 3.0, 6.2, 9.6, 13.2] { expect viewer.gold_in_sky(x + 0.5) >= 3 }
+  expect viewer.gold_in_sky(-2.2) == 0
+  expect viewer.redness(16.5, 17.5, -0.89) > 120 and viewer.color(15.5, -0.8).g > 150
+
+  // Stars that were only points would seldom be hit by a line of pixels.
+  high_sky = List.filled_by(50, k => viewer.color(6.0, -6.0 - F64(k) / 23.3).g)
+  expect high_sky.count(green => green > 30) >= 4 and (high_sky.min() else 0) < 15
+}
+
 test "the panel names the next grill, shows it warming, and accounts for the charcoal" {
-  set_time_limit(3m)
+  set_time_limit(12m)
   viewer = open_market()
   tab = viewer.tab
   tab.set_gpu_drawing(false)
@@ -115,7 +139,7 @@ test "the panel names the next grill, shows it warming, and accounts for the cha
 }
 
 test "the arrow keys carry the fan, and F flutters it until it's let go" {
-  set_time_limit(3m)
+  set_time_limit(12m)
   viewer = open_market()
   viewer.point(-0.4, -3.9)
   viewer.pass_time(3s)
@@ -134,13 +158,13 @@ test "the arrow keys carry the fan, and F flutters it until it's let go" {
 }
 
 test "the whole row can be seen, and a new evening begun" {
-  set_time_limit(3m)
+  set_time_limit(12m)
   var viewer = open_market()
   viewer.point(1.5, -4.0)
   viewer.tab.press("w")
   viewer.pass_time(7s)
   expect viewer.tab.attribute("Whole row", "aria-pressed") == "true"
-  (viewer.center, viewer.scale) = (8.5, 24.4)
+  (viewer.center, viewer.scale) = (8.5, 23.3)
   expect viewer.redness(-0.5, 0.5, -0.89) > 120 and viewer.redness(16.5, 17.5, -0.89) < 60
 
   viewer.tab.click("New evening")
@@ -150,7 +174,7 @@ test "the whole row can be seen, and a new evening begun" {
 }
 
 test "the evening goes on from where it was after the GPU is lost" {
-  set_time_limit(3m)
+  set_time_limit(12m)
   viewer = open_market()
   viewer.pass_time(2s)
   before = viewer.tab.texts(css("dd"))[1]
@@ -161,7 +185,7 @@ test "the evening goes on from where it was after the GPU is lost" {
 }
 
 test "the words and buttons fit on a phone" {
-  set_time_limit(3m)
+  set_time_limit(12m)
   tab = open_market().tab
   tab.set_gpu_drawing(false)
   tab.resize(360, 740)

@@ -23,7 +23,7 @@ pub fn shot_of(from: GrillId, to: GrillId) -> Shot {
 // The whole row would be tiny in a narrow window, so there the shot drifts along it instead.
 pub fn whole_row(aspect: F32, time: F32) -> Shot {
   whole = shot_of(0, grill_count - 1)
-  span = min(whole.span + 1, 20 * aspect)
+  span = min(whole.span + 2, 20 * aspect)
   Shot { center: whole.center + sin(time * 0.15) * max(whole.span - span, 0) / 2, span }
 }
 

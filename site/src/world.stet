@@ -31,7 +31,7 @@ const fade_ticks = 45
 // fade.
 pub type World {
   pub readonly fire: Fire = Fire(),
-  pub readonly fan: Fan = Fan { at: vec2(-0.4, -1.17) },
+  pub readonly fan: Fan = Fan { at: vec2(-0.85, -1.17) },
   pub readonly sparks: Sparks,
   pub readonly smoke: Smoke = Smoke(),
   caught_at: [F32?; grill_count] = [-60, none, none, none, none, none],
@@ -64,6 +64,13 @@ pub fn World.lit_count(self) -> Int { @fire.grills.count(grill => grill.state !=
 
 // The seconds since a grill caught, or none while it's cold.
 pub fn World.lit_for(self, id: GrillId) -> F32? { @time() - try @caught_at[id] }
+
+// The seconds for which every grill has been lit, which is 0 until they are.
+pub fn World.open_for(self) -> F32 {
+  var least = @time()
+  for id in 0..grill_count { least = min(least, @lit_for(id) else 0) }
+  least
+}
 
 pub fn World.view(self) -> Camera2d { @camera.view(@aspect) }
 

@@ -1,5 +1,5 @@
 // The light at one moment. Everything is colored by it, which makes the parts look like one place.
-import shading { Camera2d, Rgb, Vec2, rgb, smoothstep, sqrt, vec2 }
+import shading { Camera2d, Rgb, Vec2, rgb, smoothstep, vec2 }
 import ../camera
 import ../fire { GrillId, grill_count }
 import ../row
@@ -8,12 +8,14 @@ pub const horizon_y: F32 = -1.2
 
 // `pixel` is the size of one, in meters. `night` runs from 0 at sunset to 1 in the dark. `fires`
 // has the brightness of each grill, which is about 1 for one that burns without being fanned, and
-// `lamps` has that of each stall's lamp, from 0 to 1.
+// `lamps` has that of each stall's lamp, from 0 to 1. `open_for` is the seconds since the last
+// grill caught, or 0 until then.
 pub data Light {
   time: F32,
   view: Camera2d,
   pixel: F32,
   night: F32,
+  open_for: F32,
   fires: [F32; grill_count],
   lamps: [F32; grill_count],
 }
@@ -27,7 +29,7 @@ pub fn Light.shows(self, x: F32, reach: F32) -> Bool {
 
 // Distant things slide and shrink less than near ones as the camera moves. This is how much larger
 // they have to be drawn to make up for that.
-pub fn Light.far_scale(self) -> F32 { sqrt(@view.size.y / camera.least_height) }
+pub fn Light.far_scale(self) -> F32 { (@view.size.y / camera.least_height).pow(0.65) }
 
 // A place in the picture, as measured on the backdrop, where the horizon is at y = 0. `slide` is 0
 // for the sky, which goes along with the camera, and 1 for what's as near as the quay.

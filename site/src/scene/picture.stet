@@ -66,6 +66,7 @@ fn light_of(world: World, pixels_high: Int) -> Light {
     view,
     pixel: view.size.y / F32(pixels_high),
     night: world.night,
+    open_for: world.open_for(),
     fires,
     lamps,
   }

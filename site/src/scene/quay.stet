@@ -45,7 +45,7 @@ pub fn water(light: Light, scene: Texture, at: Vec2) -> Rgb {
   swell = noise(on_water * vec2(0.8, 3.6) + vec2(0.3, 0.7) * light.time) - 0.5
   ripple = noise(on_water * vec2(2.6, 11) - vec2(0.5, 1.1) * light.time) - 0.5
   wobble = vec2(swell * 0.16 + ripple * 0.12, swell * 0.9 + ripple * 0.5) * min(depth * 1.4, 1)
-  mirrored = vec2(at.x, waterline_y - depth * 2.3) + wobble
+  mirrored = vec2(at.x, waterline_y - depth * 2.3 / light.far_scale()) + wobble
 
   var sum = rgb(0, 0, 0)
   for tap in -2..=2 {
@@ -53,5 +53,6 @@ pub fn water(light: Light, scene: Texture, at: Vec2) -> Rgb {
     sum += scene.sample((smeared - light.view.top_left) / light.view.size).rgb()
   }
 
-  sum * rgb(0.085, 0.095, 0.11) * (exp(-depth * 0.4) * (1 + ripple * 0.7)) + light.ambient() * 0.02
+  sum * rgb(0.085, 0.095, 0.11) * (exp(-depth * 0.3 / light.far_scale()) * (1 + ripple * 0.7))
+    + light.ambient() * 0.02
 }

@@ -1,9 +1,14 @@
 // The sky after sunset, and the harbor that lies under it. `at` is a place on the backdrop.
-import shading { Rgb, Vec2, abs, exp, floor, noise, rgb, sin, smoothstep, vec2 }
+import shading { Rgb, Vec2, abs, exp, floor, fract, noise, rgb, sin, smoothstep, vec2 }
 import ./light { Light }
 import ./outline { hash }
 
 const sunset_x: F32 = -2.4
+
+const pole = vec2(1.5, 0.1)
+const ring_width: F32 = 0.05
+const arc_length: F32 = 1.5
+
 const moon_at = vec2(2.9, -2.35)
 const moon_radius: F32 = 0.15
 
@@ -37,14 +42,25 @@ fn clouds(light: Light, at: Vec2) -> F32 {
   smoothstep(0.46, 0.7, density) * smoothstep(-3.4, -0.8, at.y)
 }
 
-// Each cell of a grid has one star, and most are too faint to see.
+// The sky is cut into rings around the pole, and each ring into arcs, with one star at the start of
+// each. Once the market is open, the long exposure draws every star out along its arc.
 fn stars(light: Light, at: Vec2) -> Rgb {
-  cell = (at * 7).map(floor)
-  star = (cell + vec2(hash(cell), hash(cell + 31)) * 0.8 + 0.1) / 7
-  distance = (at - star).length() * light.far_scale() / max(light.pixel * 0.8, 0.006)
-  twinkle = 0.75 + 0.25 * sin(light.time * 2 + hash(cell) * 60)
+  from_pole = at - pole
+  ring = floor(from_pole.length() / ring_width)
+  radius = (ring + 0.5) * ring_width
+  around = (-from_pole.y).atan2(from_pole.x) * radius / arc_length + hash(vec2(ring, 0))
+  star = vec2(ring, floor(around) + 1)
+
+  along = fract(around) * arc_length - 0.04
+  trail = (arc_length - 0.08) * (1 - exp(-light.open_for / 14)) * min(radius / 5, 1)
+  offset = vec2(along - along.clamp(0, trail), from_pole.length() - radius)
+  distance = offset.length() * light.far_scale() / max(light.pixel * 0.8, 0.006)
+  twinkle = 0.8 + 0.2 * sin(light.time * 2 + hash(star) * 60)
+  brightness = hash(star + 77).powi(7) * twinkle
+    * (0.12 + exp(-max(along, 0) * 12) * 0.7 + exp(-max(along, 0) * 2) * 0.18)
   shown = smoothstep(-0.4, -3, at.y) * (0.12 + light.night)
-  rgb(0.7, 0.8, 1) * (exp(-distance * distance) * hash(cell + 77).powi(14) * twinkle * shown)
+  rgb(0.5, 0.7, 1).mix(rgb(1, 0.8, 0.6), hash(star + 5).powi(3))
+    * (exp(-distance * distance) * brightness * shown)
 }
 
 // So near the equator, the young moon lies on its back like a boat.

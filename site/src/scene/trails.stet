@@ -3,7 +3,7 @@ import shading { Quad, Rgba, Vec2, exp, rgb, saturate, sin, smoothstep }
 import ../exposure { Stroke, fading_seconds, stroke_seconds }
 import ./light { Light, glow }
 
-const gilding = rgb(0.85, 1.7, 1)
+const gilding = rgb(1, 1.55, 1)
 
 // A line is never drawn thinner than a pixel or so. It's made fainter instead.
 fn radius(stroke: Stroke, light: Light) -> F32 { max(true_radius(stroke), light.pixel * 0.75) }
@@ -31,7 +31,7 @@ pub fn fading_color(stroke: Stroke, light: Light, uv: Vec2) -> Rgba {
 pub fn kept_color(stroke: Stroke, light: Light, uv: Vec2) -> Rgba {
   flare = exp((stroke.time - light.time) * 3)
   shimmer = sin(stroke.from.mix(stroke.to, uv.x).x * 1.6 - light.time * 1.2 + stroke.time * 40)
-  strength = 0.075 + smoothstep(0.6, 1, shimmer) * 0.07 + flare * 0.4
+  strength = (0.065 + smoothstep(0.6, 1, shimmer) * 0.07) * light.far_scale() + flare * 0.4
   (glow(stroke.heat * 0.55 + 620 + flare * 200) * gilding).with_alpha(
     coverage(stroke, light, uv) * strength
   )
