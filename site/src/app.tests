@@ -1,6 +1,7 @@
 import test_tabs { becomes_true, css, open_tab, wait }
 import ./report { Kilograms }
 import ./viewer { open_market }
+import ./world { World }
 
 with test_tabs
 
@@ -68,6 +69,25 @@ test "the fan is drawn under the pointer" {
   viewer.pass_time(200ms)
   straw = viewer.color(3.15, -2.97)
   expect straw.r > straw.b + 20 and viewer.redness(2.85, 3.15, -3.0) > before + 15
+}
+
+test "each high ember is drawn where the world has it, with a streak behind it" {
+  set_time_limit(12m)
+  viewer = open_market()
+  viewer.pass_time(700ms)
+
+  // The page plays this same evening, and is 1.7 seconds into it.
+  var twin = World(1)
+  for _ in 0..102 { twin.tick() }
+  high = twin.sparks.flying.filter(spark => spark.at.y < -2.7 and spark.path.size > 8)
+  expect high.size >= 3
+
+  for spark in high {
+    head = viewer.color(F64(spark.at.x), F64(spark.at.y))
+    behind = spark.path[spark.path.size - 4].from
+    streak = viewer.color(F64(behind.x), F64(behind.y))
+    expect head.r > 200 and streak.r > streak.b + 10
+  }
 }
 
 test "a few embers make a cold grill glow at its near end, and smoke" {
