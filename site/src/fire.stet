@@ -6,7 +6,7 @@ import ./grill { Grill, Place, place_count }
 pub const grill_count = 6
 pub type GrillId = Int where 0 <= it < grill_count
 
-const charcoal_per_grill = 15_000_000
+pub const charcoal_per_grill = 15_000_000
 pub const supply = grill_count * charcoal_per_grill
 
 // Each ember gets a number that's never used again.

@@ -2,7 +2,7 @@
 import shading {
   Quad, Rgb, Rgba, Vec2, abs, floor, gray, noise, rgb, saturate, sin, smoothstep, vec2,
 }
-import ../fire { Fire, grill_count }
+import ../fire { Fire, charcoal_per_grill, grill_count }
 import ../grill { Grill, place_count }
 import ../row { bed_width, place_width }
 import ./light { Light, glow }
@@ -11,14 +11,16 @@ import ./outline { box_distance, hash, limb_distance }
 const rim_y: F32 = 0.07
 const half_width: F32 = bed_width / 2
 
-pub data Trough { center: Vec2, heats: [F32; place_count], is_burning: Bool }
+// `used` is the share of its charcoal that has gone.
+pub data Trough { center: Vec2, heats: [F32; place_count], is_burning: Bool, used: F32 }
 
 pub fn troughs(fire: Fire) -> List<Trough> {
   List.filled_by(grill_count, id => {
     shown = fire.grills[id]
     var heats: [F32; place_count] = [0; place_count]
     for place in 0..place_count { heats[place] = F32(shown.heats[place]) }
-    Trough { center: row.bed_center(id), heats, is_burning: shown.state == :burning }
+    used = saturate(1 - F32(shown.charcoal) / F32(charcoal_per_grill))
+    Trough { center: row.bed_center(id), heats, is_burning: shown.state == :burning, used }
   })
 }
 
@@ -33,7 +35,8 @@ pub fn Trough.quad(self) -> Quad { Quad.rectangle(@center + vec2(0, 0.2), vec2(1
 // The result is premultiplied, so that flames can add light without covering anything.
 pub fn Trough.color_at(self, light: Light, place: Vec2) -> Rgba {
   at = place - @center
-  heap_top = -0.05 + (at.x / half_width).powi(6) * 0.11 + noise(vec2(place.x * 13, 0)) * 0.05
+  heap_top =
+    @used * 0.09 - 0.05 + (at.x / half_width).powi(6) * 0.11 + noise(vec2(place.x * 13, 0)) * 0.05
   heap = light.coverage(max(max(heap_top - at.y, at.y - 0.3), abs(at.x) - half_width + 0.04))
   iron = light.coverage(iron_distance(at))
 
@@ -69,12 +72,13 @@ fn Trough.heat_at(self, x: F32) -> F32 {
   heat
 }
 
-// Each lump has a dark crust, and the heat shows in the cracks between them.
+// Each lump has a dark crust, which turns to pale ash, and the heat shows in the cracks between
+// them.
 fn Trough.coals(self, light: Light, place: Vec2) -> Rgb {
   (crack, lump) = lumps(place * vec2(13, 17))
   breath = sin(light.time * (1 + lump * 2) + lump * 40) * 0.08
   heat = @heat_at(place.x) * (0.42 + crack * 0.7 + lump * 0.3 + breath)
-  crust = gray(0.04 + (1 - crack) * lump * 0.3) * light.ambient()
+  crust = gray(0.04 + (1 - crack) * lump * 0.3 + @used.powi(2) * 0.6) * light.ambient()
   crust + glow(heat * if @is_burning { 1 } else { 0.8 })
 }
 
