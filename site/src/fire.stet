@@ -34,19 +34,27 @@ pub type Fire {
       if (old self).is_dead(id) { @is_dead(id) }
     }
   }
-  // Only a landing can light a grill.
+  // Only a landing can light a cold grill, or warm any part of it.
   claim every method except [land] {
-    every id in 0..grill_count {
-      (@grills[id].state == :cold) == ((old @grills)[id].state == :cold)
-    }
+    every id in 0..grill_count { is_no_nearer_catching((old @grills)[id], @grills[id]) }
   }
+
+spec fn is_no_nearer_catching(before: Grill, after: Grill) -> Bool {
+  if before.state != :cold { return after.state != :cold }
+  after.state == :cold
+    and every place in 0..place_count { after.heats[place] <= before.heats[place] }
+}
 
 spec fn Fire.is_dead(self, id: EmberId) -> Bool { id < @next_id and not @embers.has(id) }
 
 pub fn Fire.new() -> Fire {
   claim result.spent == 0
   claim every id, grill in result.grills {
-    grill.state == if id == 0 { :burning } else { :cold }
+    if id == 0 {
+      grill.state == :burning
+    } else {
+      grill.state == :cold and grill.heats == [0; place_count]
+    }
   }
 
   cold = Grill.unlit(charcoal_per_grill)
@@ -66,6 +74,12 @@ pub fn Fire.tick_grill(edit self, id: GrillId, airs: [Air; place_count]) {
 
 // Lifts an ember off a grill, unless it isn't glowing there or hasn't that much left.
 pub fn Fire.lift(edit self, from: GrillId, place: Place, charcoal: Milligrams) -> EmberId? {
+  spec source = (old @grills)[from]
+
+  claim (result is not none)
+    == (source.state == :burning
+      and source.heats[place] >= ember.glowing_heat
+      and 0 < charcoal <= source.charcoal)
   claim @spent == old @spent
   claim if result is some(id) { @embers.get(id)?.charcoal == charcoal }
 
@@ -123,6 +137,11 @@ pub fn Fire.land(edit self, id: EmberId, on: GrillId, place: Place) {
     @grills[on].state == if gathered >= grill.catching_heat { :burning } else { :cold }
   }
 
+  claim every other in 0..place_count {
+    other == place or @grills[on].heats[other] == before.heats[other]
+  }
+
+  claim @grills[on].heats[place] == min(gathered, ember.max_heat)
   claim every other in 0..grill_count { other == on or @grills[other] == (old @grills)[other] }
 
   landed = @embers.swap_remove(id) else return
