@@ -124,7 +124,9 @@ fn World.tick_closing(edit self) {
   if @lingered > lingering_ticks { @close() }
 
   @closing = @closing.map(ticks => ticks + 1)
-  if @closing == fade_ticks { self = World { ..World(@seed +% 1), aspect: @aspect } }
+  if @closing == fade_ticks {
+    self = World { ..World(@seed +% 1), aspect: @aspect, player: @player }
+  }
 }
 
 fn World.hand(self) -> Hand {

@@ -144,3 +144,11 @@ test "the idle fan leaves the first cold grill alone for ten seconds" {
   world.run_for(10)
   expect world.lit_count() == 1 and world.sparks.exposure.path_count > 0
 }
+
+test "a player who's fluttering the fan still has it when a new evening begins" {
+  var world = World(1)
+  world.hold_fan(vec2(3, -4), is_fluttering: true)
+  world.close()
+  world.run_for(3)
+  expect world.time() < 3 and (world.fan.at - vec2(3, -4)).length() < 0.01
+}
