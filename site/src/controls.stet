@@ -1,6 +1,6 @@
 // The pointer, the keys and the buttons. What they ask for is kept here until the next frame.
 import icons { Icon }
-import shading { Vec2, vec2 }
+import shading { vec2 }
 import widgets/shortcuts { Command, Listener }
 import ./fan { Hand }
 import ./world { World }

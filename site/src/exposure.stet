@@ -12,11 +12,7 @@ pub const fading_seconds: F32 = 1.5
 pub data Stroke { from: Vec2, to: Vec2, heat: F32, size: F32, time: F32 }
 
 // `kept` can't grow forever, since each path costs a grill some of its charcoal.
-pub type Exposure {
-  pub readonly fading: List<Stroke> = [],
-  pub readonly kept: List<Stroke> = [],
-  pub readonly path_count: Int = 0,
-}
+pub type Exposure { pub readonly fading: List<Stroke> = [], pub readonly kept: List<Stroke> = [] }
 
 pub fn Exposure.new() -> Exposure { Exposure {} }
 
@@ -28,5 +24,4 @@ pub fn Exposure.streak(edit self, stroke: Stroke) { @fading.push(stroke) }
 
 pub fn Exposure.keep(edit self, path: [Stroke], now: F32) {
   for stroke in path { @kept.push(Stroke { ..stroke, time: now }) }
-  @path_count += 1
 }

@@ -74,7 +74,7 @@ test "only a path that ends in a cold grill is kept, and it's kept whole" {
   expect sparks.exposure.fading.size == 6 and sparks.exposure.kept.is_empty()
 
   for _ in 0..600 { sparks.tick(edit fire, Wind(0)) }
-  expect sparks.exposure.fading.is_empty() and sparks.exposure.path_count == 1
+  expect sparks.exposure.fading.is_empty()
 
   path = sparks.exposure.kept
   expect path[0].from == vec2(3, -1.8) and path[path.size - 1].to.y >= row.bed_y
@@ -86,4 +86,23 @@ test "an ember skips off the paving before it goes out" {
   sparks.add(edit fire, 480, vec2(1.5, -0.01), vec2(1, 3))
   for _ in 0..3 { sparks.tick(edit fire, Wind(0)) }
   expect sparks.flying[0].at.y < 0 and sparks.flying[0].velocity.y < 0
+}
+
+// Drops an ember from high up, and gives its x half a second later.
+fn fall_through(gusts: [Gust]) -> F32 {
+  var fire = Fire(), sparks = Sparks(1), wind = Wind(0), x: F32 = 0
+  sparks.add(edit fire, 490, vec2(1, -2), vec2(0, 2))
+  for gust in gusts { wind.blow(gust) }
+  for _ in 0..30 {
+    wind.tick()
+    sparks.tick(edit fire, wind)
+    x = sparks.flying.first()?.at.x else x
+  }
+
+  x
+}
+
+test "a sweep of the fan carries a falling ember farther" {
+  expect fall_through([Gust { at: vec2(0.9, -1.9), velocity: vec2(5, -1) }])
+    > fall_through([]) + 0.4
 }

@@ -142,7 +142,7 @@ test "an evening doesn't close while someone is playing" {
 test "the idle fan leaves the first cold grill alone for ten seconds" {
   var world = World(each(1, 2, 3))
   world.run_for(10)
-  expect world.lit_count() == 1 and world.sparks.exposure.path_count > 0
+  expect world.lit_count() == 1 and not world.sparks.exposure.kept.is_empty()
 }
 
 test "a player who's fluttering the fan still has it when a new evening begins" {

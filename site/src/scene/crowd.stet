@@ -1,13 +1,11 @@
 // The cooks, their customers and the cats. None of them has any state, since the time and how long
 // each grill has been lit say what they're doing.
-import shading {
-  Vec2, abs, cos, direction, fract, gray, modulo, random, rgb, sin, smoothstep, vec2,
-}
+import shading { abs, direction, gray, modulo, random, rgb, sin, smoothstep, vec2 }
 import ../fire { GrillId }
 import ../row
 import ./people { Pose }
 import ./quay
-import ./shapes { Paint, Sketch, plain }
+import ./shapes { Sketch, plain }
 
 const grown_up: F32 = 0.92
 

@@ -1,6 +1,6 @@
 // What film does to the light that falls on it.
 import graphics { Frame, Texture }
-import shading { Rgb, Vec2, black, direction, exp, fract, smoothstep, sqrt, transparent, vec2 }
+import shading { Rgb, Vec2, black, direction, exp, smoothstep, transparent, vec2 }
 
 const blur_samples = 20
 

@@ -1,7 +1,5 @@
 // The grills: iron troughs on legs, heaped with charcoal. `at` is measured from the top of the bed.
-import shading {
-  Quad, Rgb, Rgba, Vec2, abs, floor, gray, noise, rgb, saturate, sin, smoothstep, vec2,
-}
+import shading { Quad, Rgb, Rgba, Vec2, abs, floor, gray, noise, saturate, sin, smoothstep, vec2 }
 import ../fire { Fire, charcoal_per_grill, grill_count }
 import ../grill { Grill, place_count }
 import ../row { bed_width, place_width }

@@ -1,5 +1,5 @@
 // A person, seen from the side. The origin is between the feet, and a grown-up is 1.65 high.
-import shading { Rgb, Vec2, abs, cos, gray, random, rgb, sin, vec2 }
+import shading { Vec2, abs, gray, random, rgb, sin, vec2 }
 import ./shapes { Paint, Sketch, plain }
 import ./stalls { kangas }
 

@@ -1,6 +1,6 @@
 // The stone quay that the market stands on, and the water in front of it.
 import graphics { Texture }
-import shading { Rgb, Vec2, abs, exp, floor, fract, noise, rgb, smoothstep, vec2 }
+import shading { Rgb, Vec2, exp, floor, fract, noise, rgb, smoothstep, vec2 }
 import ../row { waterline_y }
 import ./light { Light }
 import ./outline { hash }
