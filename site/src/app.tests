@@ -55,6 +55,14 @@ test "a cook stands at each grill, and children sit only by the lit stall" {
   expect child.r > child.g * 2 and paving.r < paving.g * 2
 }
 
+test "a stroller walks past the sunset" {
+  set_time_limit(12m)
+  viewer = open_market()
+  expect viewer.color(-2.52, -1.5).r > 130
+  viewer.pass_time(3400ms)
+  expect viewer.color(-2.52, -1.5).r < 70
+}
+
 test "a cat sits on the wall" {
   set_time_limit(12m)
   viewer = open_market()
