@@ -33,7 +33,8 @@ canvas { position: fixed; inset: 0; width: 100%; height: 100%; touch-action: non
 .flame-burning svg { fill: currentColor; }
 .flame-burned_out { color: #8a5140; }
 
-.goal { grid-area: goal; text-align: center; }
+/* The shade keeps the words readable when a flare is mirrored behind them. */
+.goal { grid-area: goal; text-align: center; border-radius: 2rem; background: #04040c80; box-shadow: 0 0 1.5rem 1rem #04040c80; }
 .goal h2 { margin: 0; font-size: 1.35rem; font-weight: 400; }
 .goal p { margin: 0.1rem 0 0; text-wrap: balance; color: var(--dim); }
 .goal progress { display: block; width: 14rem; height: 4px; margin: 0.6rem auto 0; }
@@ -61,6 +62,7 @@ canvas { position: fixed; inset: 0; width: 100%; height: 100%; touch-action: non
   .top { padding: 0.25rem 0.75rem; }
   .panel { padding: 0 0.75rem 0.4rem; background: none; font-size: 0.75rem; }
   .flames { font-size: 0.8rem; }
+  .goal { box-shadow: 0 0 0.5rem 0.3rem #04040c80; }
   .goal h2 { display: none; }
   .goal progress { margin-top: 0.2rem; }
   .ledger { gap: 0.6rem; }
