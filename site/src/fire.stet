@@ -27,8 +27,8 @@ pub type Fire {
       + @spent
     == supply
   claim every id, ember in @embers { id < @next_id and ember.is_alive() }
-  // What's spent stays spent, and a dead ember never glows again.
-  claim every method { @spent >= old @spent }
+  // What's spent stays spent, no number is used twice, and a dead ember never glows again.
+  claim every method { @spent >= old @spent and @next_id >= old @next_id }
   claim every method {
     every id: EmberId {
       if (old self).is_dead(id) { @is_dead(id) }
