@@ -15,11 +15,19 @@ pub type Milligrams = Size
 
 pub data Ember { charcoal: Milligrams, heat: Heat }
 
-pub fn Ember.is_alive(self) -> Bool { @charcoal > 0 and @heat >= glowing_heat }
+pub fn Ember.is_alive(self) -> Bool {
+  // Many claims lean on this function, so this one has its own numbers.
+  claim result == not (@charcoal == 0 or @heat < 300)
+
+  @charcoal > 0 and @heat >= glowing_heat
+}
 
 // The ember after one more tick in this air. In still air it cools until it stops glowing.
 pub fn Ember.after_tick(self, air: Air) -> Ember {
   claim result.charcoal < @charcoal or result.charcoal == 0
+
+  // It's never snuffed out at a stroke: a tick takes at most 22 mg, and 100 degrees.
+  claim result.charcoal >= @charcoal - 22 and result.heat >= @heat - 100
 
   Ember { charcoal: max(@charcoal - 2 - air, 0), heat: ease_heat(@heat, 200 + 70 * air) }
 }

@@ -1,7 +1,7 @@
 // All the charcoal of one evening. Other modules decide where the air blows and the embers fly, but
 // they can only change a Fire through these methods, so its rules hold whatever they do.
 import ./ember { Air, Ember, Milligrams }
-import ./grill { Grill, Place, place_count }
+import ./grill { Grill, Place, State, place_count }
 
 pub const grill_count = 6
 pub type GrillId = Int where 0 <= it < grill_count
@@ -25,19 +25,30 @@ pub type Fire {
       + @embers.values().sum(ember => ember.charcoal)
       + @fallen
       + @spent
-    == supply
+    == 90_000_000
   claim every id, ember in @embers { id < @next_id and ember.is_alive() }
-  // What's spent stays spent, no number is used twice, and a dead ember never glows again.
-  claim every method { @spent >= old @spent and @next_id >= old @next_id }
+  // What's spent or has fallen stays so, no number is used twice, and a dead ember never glows
+  // again.
+  claim every method {
+    @spent >= old @spent and @fallen >= old @fallen and @next_id >= old @next_id
+  }
   claim every method {
     every id: EmberId {
       if (old self).is_dead(id) { @is_dead(id) }
     }
   }
+  // A grill that has caught is never cold again, and one that has burned out stays out.
+  claim every method {
+    every id in 0..grill_count { can_become((old @grills)[id].state, @grills[id].state) }
+  }
   // Only a landing can light a cold grill, or warm any part of it.
   claim every method except [land] {
     every id in 0..grill_count { is_no_nearer_catching((old @grills)[id], @grills[id]) }
   }
+
+spec fn can_become(before: State, after: State) -> Bool {
+  after == before or (before, after) is (:cold, :burning) | (:burning, :burned_out)
+}
 
 spec fn is_no_nearer_catching(before: Grill, after: Grill) -> Bool {
   if before.state != :cold { return after.state != :cold }
@@ -47,8 +58,21 @@ spec fn is_no_nearer_catching(before: Grill, after: Grill) -> Bool {
 
 spec fn Fire.is_dead(self, id: EmberId) -> Bool { id < @next_id and not @embers.has(id) }
 
+// Every grill but this one is just as it was.
+pub spec fn Fire.keeps_other_grills(self, before: Fire, id: GrillId) -> Bool {
+  every other in 0..grill_count { other == id or @grills[other] == before.grills[other] }
+}
+
+// No ember but this one has come, gone or changed.
+pub spec fn Fire.keeps_other_embers(self, before: Fire, id: EmberId) -> Bool {
+  every other: EmberId {
+    other == id or @embers.get(other) == before.embers.get(other)
+  }
+}
+
 pub fn Fire.new() -> Fire {
-  claim result.spent == 0
+  claim result.spent == 0 and result.embers.is_empty()
+  claim every grill in result.grills { grill.charcoal == 15_000_000 }
   claim every id, grill in result.grills {
     if id == 0 {
       grill.state == :burning
@@ -69,6 +93,13 @@ pub fn Fire.unburned(self) -> Int {
 }
 
 pub fn Fire.tick_grill(edit self, id: GrillId, airs: [Air; place_count]) {
+  claim @grills[id] == (old @grills)[id].after_tick(airs)
+
+  // What the grill loses is recorded as spent, and nothing else changes.
+  claim @spent == old @spent + (old @grills)[id].charcoal - @grills[id].charcoal
+  claim @keeps_other_grills(old self, id)
+  claim identical(@embers, old @embers) and @fallen == old @fallen
+
   @spent += @grills[id].tick(airs)
 }
 
@@ -80,8 +111,18 @@ pub fn Fire.lift(edit self, from: GrillId, place: Place, charcoal: Milligrams) -
     == (source.state == :burning
       and source.heats[place] >= ember.glowing_heat
       and 0 < charcoal <= source.charcoal)
-  claim @spent == old @spent
-  claim if result is some(id) { @embers.get(id)?.charcoal == charcoal }
+  claim if result is none { identical(self, old self) }
+
+  // The ember is a new one, as hot as the place that it left, and its charcoal is that grill's.
+  claim if result is some(id) {
+    not (old @embers).has(id)
+      and @embers.get(id) == Ember { charcoal, heat: source.heats[place] }
+      and @grills[from].charcoal == source.charcoal - charcoal
+      and @keeps_other_embers(old self, id)
+  }
+
+  claim @grills[from].state == source.state and @grills[from].heats == source.heats
+  claim @keeps_other_grills(old self, from) and @spent == old @spent and @fallen == old @fallen
 
   lifted = try @grills[from].give(place, charcoal)
   @embers[@next_id] = lifted
@@ -94,8 +135,13 @@ pub fn Fire.tick_ember(edit self, id: EmberId, air: Air) {
   claim if (old @embers).get(id) is some(before) {
     spec after = before.after_tick(air)
     @spent == old @spent + before.charcoal - after.charcoal
+      and @fallen == old @fallen + (if after.is_alive() { 0 } else { after.charcoal })
       and @embers.get(id) == if after.is_alive() { some(after) } else { none }
+  } else {
+    identical(self, old self)
   }
+
+  claim @grills == old @grills and @keeps_other_embers(old self, id)
 
   before = @embers.get(id) else return
   after = before.after_tick(air)
@@ -112,8 +158,15 @@ pub fn Fire.tick_ember(edit self, id: EmberId, air: Air) {
 pub fn Fire.split(edit self, id: EmberId, chip: Milligrams) -> EmberId? {
   spec whole = (old @embers).get(id)
 
-  claim @spent == old @spent and @fallen == old @fallen
+  claim @spent == old @spent and @fallen == old @fallen and @grills == old @grills
   claim (result is not none) == (0 < chip < (whole?.charcoal else 0))
+  claim if result is none { identical(self, old self) }
+  claim if result is some(chip_id) {
+    not (old @embers).has(chip_id) and every other: EmberId {
+      other == id or other == chip_id or @embers.get(other) == (old @embers).get(other)
+    }
+  }
+
   claim if result is some(chip_id) and whole is some(before) {
     @embers.get(chip_id) == Ember { charcoal: chip, heat: before.heat }
       and @embers.get(id) == Ember { charcoal: before.charcoal - chip, heat: before.heat }
@@ -132,17 +185,19 @@ pub fn Fire.land(edit self, id: EmberId, on: GrillId, place: Place) {
   spec before = (old @grills)[on]
   spec gathered = before.heats[place] + ((old @embers).get(id)?.warmth() else 0)
 
-  claim not @embers.has(id) and @spent == old @spent
-  claim if before.state == :cold {
-    @grills[on].state == if gathered >= grill.catching_heat { :burning } else { :cold }
-  }
+  // All of its charcoal goes to that grill.
+  claim not @embers.has(id) and @keeps_other_embers(old self, id)
+  claim @grills[on].charcoal == before.charcoal + ((old @embers).get(id)?.charcoal else 0)
+  claim @spent == old @spent and @fallen == old @fallen
 
+  claim @grills[on].state
+    == if before.state == :cold and gathered >= 1000 { :burning } else { before.state }
   claim every other in 0..place_count {
     other == place or @grills[on].heats[other] == before.heats[other]
   }
 
   claim @grills[on].heats[place] == min(gathered, ember.max_heat)
-  claim every other in 0..grill_count { other == on or @grills[other] == (old @grills)[other] }
+  claim @keeps_other_grills(old self, on)
 
   landed = @embers.swap_remove(id) else return
   @grills[on].receive(place, landed)
@@ -150,7 +205,9 @@ pub fn Fire.land(edit self, id: EmberId, on: GrillId, place: Place) {
 
 // An ember comes down anywhere else, and goes out.
 pub fn Fire.drop(edit self, id: EmberId) {
-  claim not @embers.has(id) and @spent == old @spent
+  claim not @embers.has(id) and @keeps_other_embers(old self, id)
+  claim @fallen == old @fallen + ((old @embers).get(id)?.charcoal else 0)
+  claim @spent == old @spent and @grills == old @grills
 
   dropped = @embers.swap_remove(id) else return
   @fallen += dropped.charcoal

@@ -45,3 +45,18 @@ test "eighteen embers from a resting grill light another, if they land together"
   expect fire.grills[1].state == :burning
   expect fire.grills[1].charcoal == charcoal_per_grill + 18_000
 }
+
+test "a grill that has burned out stays out, and keeps what lands in it unburned" {
+  var fire = Fire()
+  for _ in 0..18 { fire.land(lift_ember(edit fire, 1000), 1, 0) }
+  while fire.grills[1].state == :burning { fire.tick_grill(1, [20; place_count]) }
+
+  spent = fire.spent
+  for _ in 0..30 {
+    fire.land(lift_ember(edit fire, 1000), 1, 0)
+    fire.tick_grill(1, [20; place_count])
+  }
+
+  expect fire.grills[1].state == :burned_out and fire.lift(1, 0, 1000) is none
+  expect (fire.grills[1].charcoal, fire.spent) == (30_000, spent)
+}

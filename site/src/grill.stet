@@ -23,7 +23,11 @@ pub type Grill {
 }
   // No grill stays cold once it has had enough heat.
   claim if @state == :cold {
-    every heat in @heats { heat < catching_heat }
+    every heat in @heats { heat < 1000 }
+  }
+  // A grill that has burned out stays out, whatever lands in it.
+  claim every method {
+    if old @state == :burned_out { @state == :burned_out }
   }
 
 pub fn Grill.unlit(charcoal: Milligrams) -> Grill {
@@ -34,7 +38,11 @@ pub fn Grill.lit(charcoal: Milligrams) -> Grill {
   Grill { state: :burning, charcoal, heats: [resting_heat; place_count] }
 }
 
-pub fn Grill.peak_heat(self) -> Heat { @heats.max() else 0 }
+pub fn Grill.peak_heat(self) -> Heat {
+  claim @heats.has(result) and every heat in @heats { heat <= result }
+
+  @heats.max() else 0
+}
 
 // Passes one tick, with the given air over each place, and returns the charcoal that was spent.
 // A grill that isn't burning spends nothing, and only loses heat.
@@ -43,6 +51,11 @@ pub fn Grill.tick(edit self, airs: [Air; place_count]) -> Milligrams {
   claim (@state == :cold) == (old @state == :cold)
   claim if old @state != :burning {
     result == 0 and every place in 0..place_count { @heats[place] <= (old @heats)[place] }
+  }
+
+  // One that's burning always spends some, and goes out exactly when it has none left.
+  claim if old @state == :burning {
+    (result > 0 or old @charcoal == 0) and (@state == :burned_out) == (@charcoal == 0)
   }
 
   if @state != :burning {
@@ -60,6 +73,32 @@ pub fn Grill.tick(edit self, airs: [Air; place_count]) -> Milligrams {
   @charcoal -= spent
   if @charcoal == 0 { @state = :burned_out }
   spent
+}
+
+// A copy of the grill after one tick, which lets a claim compare two ways of fanning it.
+pub fn Grill.after_tick(self, airs: [Air; place_count]) -> Grill {
+  var ticked = copy self
+  _ = ticked.tick(airs)
+  ticked
+}
+
+// More air over one place of a burning grill makes that place hotter and no other, and uses more
+// charcoal, unless none is left either way.
+pub proof fn air_brightens_coals(
+  grill: Grill,
+  less: [Air; place_count],
+  more: [Air; place_count],
+  place: Place,
+) {
+  require grill.state == :burning and less[place] < more[place]
+  require every other in 0..place_count { other == place or less[other] == more[other] }
+
+  spec calm = grill.after_tick(less)
+  spec fanned = grill.after_tick(more)
+
+  claim fanned.heats[place] > calm.heats[place]
+  claim every other in 0..place_count { other == place or fanned.heats[other] == calm.heats[other] }
+  claim fanned.charcoal < calm.charcoal or fanned.charcoal == calm.charcoal == 0
 }
 
 // Gives up some burning charcoal as an ember, which starts as hot as the place that it left.
@@ -86,9 +125,7 @@ pub fn Grill.receive(edit self, place: Place, landed: Ember) {
 
   // No single ember can light a place that isn't well warmed already, and a dead one lights
   // nothing.
-  claim if (old @heats)[place] < catching_heat * 4 / 5 or not landed.is_alive() {
-    @state == old @state
-  }
+  claim if (old @heats)[place] < 800 or not landed.is_alive() { @state == old @state }
 
   @charcoal += landed.charcoal
   @heats[place] = min(@heats[place] + landed.warmth(), max_heat)
