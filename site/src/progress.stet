@@ -15,6 +15,17 @@ pub fn of(fire: Fire) -> Progress {
     fire.grills[from].state == :burning and fire.grills[to].state == :cold
   }
 
+  // No cold grill comes before `to`, and no burning one is a better `from`.
+  claim if result is :passing(from, to) {
+    every id, grill in fire.grills {
+      match grill.state {
+        :cold => id >= to
+        :burning => if from < to { id <= from or id > to } else { id >= from }
+        :burned_out => true
+      }
+    }
+  }
+
   to = fire.grills.find_where(grill => grill.state == :cold) else return :all_lit
   first_burning = fire.grills.find_where(grill => grill.state == :burning) else return :gone_out
   from = fire.grills[..to].find_last_where(grill => grill.state == :burning) else first_burning

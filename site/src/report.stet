@@ -21,6 +21,13 @@ const milligrams_per_unit = 10_000
 pub fn of(fire: Fire) -> Report {
   claim result.unburned.units + result.spent.units == 9000
   claim 0 <= fire.spent - result.spent.units * milligrams_per_unit < milligrams_per_unit
+  claim result.progress == progress.of(fire)
+  claim result.states == fire.grills.map(grill => grill.state)
+
+  // The gauge follows the hottest place, so it's never full while the grill is cold.
+  claim if result.progress is :passing(_, to) {
+    result.warmth == fire.grills[to].peak_heat() / 10 and result.warmth < 100
+  }
 
   now = progress.of(fire)
   Report {

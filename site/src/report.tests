@@ -30,3 +30,13 @@ test "the weights are in kilograms, and the report says when the fire is out" {
   expect "{of(fire).unburned} {of(fire).spent}" == "75.00 15.00"
   expect of(fire).headline() == "The fire has gone out"
 }
+
+test "the gauge shows the hottest place of the next grill, and not their sum" {
+  var fire = Fire()
+  light(edit fire, 1, 2)
+  for _ in 0..5 {
+    fire.land(fire.lift(0, 0, 1000) else panic("the first grill is lit"), 1, 3)
+  }
+
+  expect of(fire).warmth == 28
+}
