@@ -5,7 +5,7 @@ import shading { Vec2, direction, mix, vec2 }
 import ./clock { tick_seconds }
 import ./ember { Air, Ember }
 import ./exposure { Exposure, ticks_per_stroke }
-import ./fire { Fire, GrillId }
+import ./fire { EmberId, Fire, GrillId }
 import ./flight { Spark }
 import ./grill { Place }
 import ./row
@@ -25,7 +25,22 @@ pub type Sparks {
   ticks: Int = 0,
 }
 
-pub fn Sparks.new(seed: Int) -> Sparks { Sparks { rng: random.new(seed) } }
+pub fn Sparks.new(seed: Int) -> Sparks {
+  claim result.flying.is_empty()
+
+  Sparks { rng: random.new(seed) }
+}
+
+// Each of the fire's live embers is among these sparks exactly once, and nothing else is.
+pub spec fn are_embers_of(sparks: [Spark], fire: Fire) -> Bool {
+  every id: EmberId { copies_in(sparks, id) == live_count(fire, id) }
+}
+
+spec fn copies_in(sparks: [Spark], id: EmberId) -> Int { sparks.count(spark => spark.id == id) }
+
+spec fn live_count(fire: Fire, id: EmberId) -> Int {
+  if fire.embers.has(id) { 1 } else { 0 }
+}
 
 fn Sparks.between(edit self, low: F32, high: F32) -> F32 { mix(low, high, F32(@rng.float())) }
 
@@ -34,6 +49,8 @@ fn Sparks.happens(edit self, per_second: F32) -> Bool { @between(0, 1) < per_sec
 // Gives one place in a grill its chance to throw an ember. Hot coals in a strong draft throw many,
 // and throw them high.
 pub fn Sparks.throw(edit self, edit fire: Fire, from: GrillId, place: Place, air: Air) {
+  claim if are_embers_of(old @flying, old fire) { are_embers_of(@flying, fire) }
+
   heat = F32(fire.grills[from].heats[place]) / 1000
   if not @happens(heat * (0.6 + F32(air) * 0.62)) { return }
 
@@ -45,15 +62,30 @@ pub fn Sparks.throw(edit self, edit fire: Fire, from: GrillId, place: Place, air
 }
 
 pub fn Sparks.tick(edit self, edit fire: Fire, wind: Wind) {
+  proved require are_embers_of(@flying, fire)
+  claim are_embers_of(@flying, fire)
+
   @ticks += 1
   @exposure.fade(@now())
-  for spark in take replace(edit @flying, []) { @move(spark, edit fire, wind) }
+  for done, spark in take replace(edit @flying, []) {
+    invariant every id: EmberId {
+      copies_in(@flying, id) + copies_in((old @flying)[done..], id) == live_count(fire, id)
+    }
+
+    @move(spark, edit fire, wind)
+  }
 }
 
 fn Sparks.now(self) -> F32 { clock.seconds(@ticks) }
 
 // The spark goes back among the flying only if it's still alive and in the air.
 fn Sparks.move(edit self, take spark: Spark, edit fire: Fire, wind: Wind) {
+  proved require fire.embers.has(spark.id)
+  claim every id: EmberId {
+    copies_in(@flying, id) - live_count(fire, id)
+      == copies_in(old @flying + [old spark], id) - live_count(old fire, id)
+  }
+
   draft = wind.at(spark.at)
   fire.tick_ember(spark.id, spark.air_in(draft))
   burning = copy (fire.embers.get(spark.id) else return)

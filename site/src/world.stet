@@ -47,6 +47,8 @@ pub type World {
   closing: Int? = none,
   seed: u16,
 }
+  // Every live ember is in the air exactly once, so none is burned twice or left hanging.
+  claim sparks.are_embers_of(@sparks.flying, @fire)
 
 pub fn World.new(seed: u16) -> World {
   World { sparks: Sparks(seed), wind: Wind(F32(seed % 100) * 7), seed }
