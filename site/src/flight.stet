@@ -12,6 +12,8 @@ pub const gravity: F32 = 3.1
 // `path` goes back to the grill that the ember left, through any splits, and ends at `traced_to`.
 pub data Spark { id: EmberId, at: Vec2, velocity: Vec2, traced_to: Vec2, path: List<Stroke> = [] }
 
+pub spec fn Spark.has_whole_path(self) -> Bool { exposure.leads_from_coals(@path, @traced_to) }
+
 pub fn Spark.new(id: EmberId, at: Vec2, velocity: Vec2) -> Spark {
   Spark { id, at, velocity, traced_to: at }
 }

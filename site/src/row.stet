@@ -1,5 +1,5 @@
 // Where the grills stand along the quay, in meters.
-import shading { Vec2, vec2 }
+import shading { Vec2, mix, vec2 }
 import ./fire { GrillId, grill_count }
 import ./grill { Place, place_count }
 
@@ -18,6 +18,21 @@ pub fn bed_center(id: GrillId) -> Vec2 { vec2(grill_xs[id], bed_y) }
 
 pub fn place_center(id: GrillId, place: Place) -> Vec2 {
   bed_center(id) + vec2((F32(place) + 0.5) * place_width - bed_width / 2, 0)
+}
+
+// Whether this is a point on top of some grill's bed, give or take a few centimeters.
+pub spec fn is_on_coals(at: Vec2) -> Bool {
+  (at.y - bed_y).abs() <= 0.03 and any center in grill_xs { (at.x - center).abs() <= 0.71 }
+}
+
+// A point just above one place's coals. `across` runs from 0 at its left edge to 1 at its right.
+pub fn point_on_coals(id: GrillId, place: Place, across: F32) -> Vec2 {
+  proved require 0 <= across <= 1
+  claim is_on_coals(result)
+
+  point = place_center(id, place) + vec2(mix(-0.5, 0.5, across) * place_width, -0.02)
+  prove (point.x - grill_xs[id]).abs() <= 0.71 by { cases id }
+  point
 }
 
 // The grill and the place in it that lie under x, if there are any.

@@ -24,6 +24,8 @@ pub type Sparks {
   rng: Rng,
   ticks: Int = 0,
 }
+  // Every ember's path goes back to a grill without a break, through any splits.
+  claim every spark in @flying { spark.has_whole_path() }
 
 pub fn Sparks.new(seed: Int) -> Sparks {
   claim result.flying.is_empty()
@@ -56,7 +58,7 @@ pub fn Sparks.throw(edit self, edit fire: Fire, from: GrillId, place: Place, air
 
   charcoal = lightest * (heaviest / lightest).pow(@between(0, 1))
   id = fire.lift(from, place, charcoal.to_int_clamped(0, 10_000)) else return
-  at = row.place_center(from, place) + vec2(@between(-0.5, 0.5) * row.place_width, -0.02)
+  at = row.point_on_coals(from, place, F32(@rng.float()))
   speed = @between(0.6, 1.3) * (0.9 + heat * 1.75)
   @flying.push(Spark(id, at, direction(@between(-0.3, 0.4) - tau / 4) * speed))
 }
@@ -80,7 +82,7 @@ fn Sparks.now(self) -> F32 { clock.seconds(@ticks) }
 
 // The spark goes back among the flying only if it's still alive and in the air.
 fn Sparks.move(edit self, take spark: Spark, edit fire: Fire, wind: Wind) {
-  proved require fire.embers.has(spark.id)
+  proved require fire.embers.has(spark.id) and spark.has_whole_path()
   claim every id: EmberId {
     copies_in(@flying, id) - live_count(fire, id)
       == copies_in(old @flying + [old spark], id) - live_count(old fire, id)
@@ -111,6 +113,8 @@ fn Sparks.move(edit self, take spark: Spark, edit fire: Fire, wind: Wind) {
 // The hotter an ember is, the likelier it is to crack. The pieces fly apart, the lighter one
 // faster.
 fn Sparks.split_now_and_then(edit self, edit fire: Fire, edit spark: Spark, whole: Ember) {
+  proved require spark.has_whole_path()
+
   if whole.charcoal < least_to_split or not @happens((F32(whole.heat) / 1000).powi(2) * 0.9) {
     return
   }

@@ -1,4 +1,4 @@
-import ./ember { Milligrams }
+import ./ember { Heat, Milligrams }
 import ./wind { Draft, Gust }
 
 fn Sparks.add(edit self, edit fire: Fire, charcoal: Milligrams, at: Vec2, velocity: Vec2) {
@@ -65,6 +65,65 @@ test "embers split as they fly" {
   for _ in 0..20 { sparks.add(edit fire, 5000, vec2(1, -3), vec2(0, -4)) }
   for _ in 0..40 { sparks.tick(edit fire, Wind(0)) }
   expect sparks.flying.size > 23 and sparks.flying.size == fire.embers.size
+}
+
+// Gives an ember one chance after another to split, and returns the chip once it does.
+fn split_once(edit sparks: Sparks, edit fire: Fire, edit spark: Spark) -> Spark {
+  whole = copy (fire.embers.get(spark.id) else panic("it's alive"))
+  while sparks.flying.is_empty() { sparks.split_now_and_then(edit fire, edit spark, whole) }
+  sparks.flying.remove(0)
+}
+
+test "a chip starts where its ember is, with that ember's path behind it" {
+  var fire = Fire(), sparks = Sparks(1)
+  sparks.add(edit fire, 5000, row.bed_center(0), vec2(0, -4))
+  for _ in 0..10 { sparks.tick(edit fire, Wind(0)) }
+  var spark = sparks.flying.remove(0)
+  expect spark.path.size == 3 and sparks.flying.is_empty()
+
+  chip = split_once(edit sparks, edit fire, edit spark)
+  expect chip.path == spark.path and chip.path[0].from == row.bed_center(0)
+  expect chip.at == spark.at and chip.traced_to == spark.traced_to
+}
+
+test "the pieces of an ember fly apart, the lighter one faster" (seed: u16) {
+  var fire = Fire(), sparks = Sparks(seed)
+  sparks.add(edit fire, 5000, vec2(1, -3), Vec2.zero())
+  var spark = sparks.flying.remove(0)
+  chip = split_once(edit sparks, edit fire, edit spark)
+
+  weight = F32(fire.embers.get(chip.id)?.charcoal else 0) / 5000
+  expect chip.velocity.length() > max(spark.velocity.length(), 0.5)
+  expect (chip.velocity * weight + spark.velocity * (1 - weight)).length() < 0.01
+}
+
+fn splits_in_a_minute(heat: Heat) -> Int {
+  var fire = Fire(), sparks = Sparks(1), splits = 0
+  for _ in 0..3600 {
+    sparks.add(edit fire, 1000, vec2(1, -3), Vec2.zero())
+    var spark = sparks.flying.remove(0)
+    sparks.split_now_and_then(edit fire, edit spark, Ember { charcoal: 1000, heat })
+    splits += replace(edit sparks.flying, []).size
+  }
+
+  splits
+}
+
+test "a hot ember splits far more often than a cool one" {
+  expect splits_in_a_minute(1500) > splits_in_a_minute(500) * 4 > 0
+}
+
+test "an ember is thrown upward from its own place, and is as hot as that place" {
+  place = each(0..4)
+  var fire = Fire(), sparks = Sparks(1), airs: [Air; 4] = [0; 4]
+  airs[place] = 20
+  for _ in 0..60 { fire.tick_grill(0, airs) }
+  for _ in 0..200 { sparks.throw(edit fire, 0, place, 20) }
+
+  expect sparks.flying.size > 30 and fire.embers.all((_, thrown) => thrown.heat > 1500)
+  for spark in sparks.flying {
+    expect row.place_under(spark.at.x) == (0, place) and spark.velocity.y < 0
+  }
 }
 
 test "only a path that ends in a cold grill is kept, and it's kept whole" {
