@@ -5,10 +5,18 @@ import gpu
 import graphics
 import ./clock
 import ./controls
+import ./exposure { Exposure }
+import ./fire { Fire }
 import ./panel { Panel }
 import ./report { Report }
 import ./scene/picture
+import ./sparks { Sparks }
 import ./world { World }
+
+// Sparks.move claims when an ember burns, lands and has its path kept. Nothing goes around it.
+claim never uses Fire.tick_ember except [Sparks.move]
+claim never uses Fire.land except [Sparks.move]
+claim never uses Exposure.keep except [Sparks.move]
 
 const tick_ms = 1000.0 / F64(clock.ticks_per_second)
 

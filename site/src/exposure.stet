@@ -16,6 +16,8 @@ pub data Stroke { from: Vec2, to: Vec2, heat: F32, size: F32, time: F32 }
 pub type Exposure { pub readonly fading: List<Stroke> = [], pub readonly kept: List<Stroke> = [] }
   // No kept arc begins in mid-air.
   claim every k, stroke in @kept { joins_on(@kept, k) or row.is_on_coals(stroke.from) }
+  // What's kept stays, and only `keep` adds to it.
+  claim every method except [keep] { identical(@kept, old @kept) }
 
 // Whether stroke k begins just where the one before it ends.
 spec fn joins_on(strokes: [Stroke], k: Int) -> Bool {

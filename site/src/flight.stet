@@ -35,6 +35,13 @@ pub fn Spark.fly(edit self, flying: Ember, draft: Draft) {
   @at += @velocity * tick_seconds
 }
 
+// Where one tick's flight would take the spark, which lets a claim say where it comes down.
+pub fn Spark.next_at(self, flying: Ember, draft: Draft) -> Vec2 {
+  var flown = copy self
+  flown.fly(flying, draft)
+  flown.at
+}
+
 // An ember that hits the paving skips off it, unless it's too slow. This returns whether it did.
 pub fn Spark.bounce(edit self) -> Bool {
   if @velocity.y < 0.5 { return false }

@@ -37,6 +37,15 @@ pub fn point_on_coals(id: GrillId, place: Place, across: F32) -> Vec2 {
 
 // The grill and the place in it that lie under x, if there are any.
 pub fn place_under(x: F32) -> (GrillId, Place)? {
+  // A bed is 1.4 meters wide, and each place is a quarter of it. A millimeter allows for rounding.
+  claim every id, center in grill_xs {
+    if (x - center).abs() <= 0.699 { result?.0 == id }
+  }
+
+  claim if result is some((id, place)) {
+    (x - grill_xs[id] + 0.525 - F32(place) * 0.35).abs() <= 0.176
+  }
+
   id = try grill_xs.find_where(center => (x - center).abs() <= bed_width / 2)
   from_left = x - grill_xs[id] + bed_width / 2
   (id, (from_left / place_width).floor().to_int_clamped(0, place_count - 1))

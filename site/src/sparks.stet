@@ -83,9 +83,40 @@ fn Sparks.now(self) -> F32 { clock.seconds(@ticks) }
 // The spark goes back among the flying only if it's still alive and in the air.
 fn Sparks.move(edit self, take spark: Spark, edit fire: Fire, wind: Wind) {
   proved require fire.embers.has(spark.id) and spark.has_whole_path()
+
+  spec start = old spark
+  spec whole = (old fire.embers).get(start.id) else Ember { charcoal: 0, heat: 0 }
+  spec burned = whole.after_tick(start.air_in(wind.at(start.at)))
+  spec end = start.next_at(burned, wind.at(start.at))
+  spec comes_down = burned.is_alive() and start.at.y < row.bed_y <= end.y
+  spec landing = if comes_down { row.place_under(end.x) } else { none }
+  spec was_kept = old @exposure.kept
+
+  // It burns for one tick, in the air that it feels where it is.
+  claim fire.spent == old fire.spent + whole.charcoal - burned.charcoal
+
+  // It lands exactly when it comes down alive on a bed, and then in the place that's under it.
+  claim if landing is some((on, place)) {
+    spec before = (old fire.grills)[on]
+    fire.grills[on].charcoal == before.charcoal + burned.charcoal
+      and fire.grills[on].heats[place] == min(before.heats[place] + burned.warmth(), ember.max_heat)
+      and fire.keeps_other_grills(old fire, on)
+  } else {
+    fire.grills == old fire.grills
+  }
+
+  // Its path is kept exactly when that grill was cold, and then all the way to where it landed.
+  claim if landing is some((on, _)) and (old fire.grills)[on].state == :cold {
+    exposure.leads_from_coals(@exposure.kept[was_kept.size..], end)
+      and @exposure.kept.size == was_kept.size + start.path.size + 1
+  } else {
+    identical(@exposure.kept, was_kept)
+  }
+
+  // No ember is lost or doubled.
   claim every id: EmberId {
     copies_in(@flying, id) - live_count(fire, id)
-      == copies_in(old @flying + [old spark], id) - live_count(old fire, id)
+      == copies_in(old @flying + [start], id) - live_count(old fire, id)
   }
 
   draft = wind.at(spark.at)

@@ -60,6 +60,18 @@ test "an ember that falls beside a grill, or passes under it, warms nothing" {
   expect sparks.flying.is_empty() and fire.grills[1].peak_heat() == 0 and fire.fallen > 6000
 }
 
+test "an ember that rises through a bed doesn't land until it comes down again" {
+  var fire = Fire(), sparks = Sparks(1)
+  sparks.add(edit fire, 490, vec2(3, row.bed_y + 0.01), vec2(0, -1))
+  for _ in 0..3 { sparks.tick(edit fire, Wind(0)) }
+  expect sparks.flying.first() is some(spark) and spark.at.y < row.bed_y
+  expect fire.grills[1].peak_heat() == 0 and sparks.exposure.kept.is_empty()
+
+  sparks.flying[0].velocity = vec2(0, 3)
+  for _ in 0..3 { sparks.tick(edit fire, Wind(0)) }
+  expect sparks.flying.is_empty() and fire.grills[1].peak_heat() > 0
+}
+
 test "embers split as they fly" {
   var fire = Fire(), sparks = Sparks(1)
   for _ in 0..20 { sparks.add(edit fire, 5000, vec2(1, -3), vec2(0, -4)) }
@@ -138,6 +150,41 @@ test "only a path that ends in a cold grill is kept, and it's kept whole" {
   path = sparks.exposure.kept
   expect path[0].from == vec2(3, -1.8) and path[path.size - 1].to.y >= row.bed_y
   for k in 1..path.size { expect path[k].from == path[k - 1].to }
+}
+
+// Lets an ember fall into the second grill, and gives the number of strokes that this keeps.
+fn Sparks.drop_in_second(edit self, edit fire: Fire) -> Int {
+  kept_before = @exposure.kept.size
+  @add(edit fire, 480, vec2(2.8, row.bed_y - 0.01), vec2(0, 2))
+  @tick(edit fire, Wind(0))
+  @exposure.kept.size - kept_before
+}
+
+test "the ember that lights a grill has its path kept, and no later one does, even once it's out" {
+  var fire = Fire(), sparks = Sparks(1)
+  while fire.grills[1].state == :cold { expect sparks.drop_in_second(edit fire) == 1 }
+  expect sparks.drop_in_second(edit fire) == 0
+
+  while fire.grills[1].state == :burning { fire.tick_grill(1, [20; 4]) }
+  expect sparks.drop_in_second(edit fire) == 0 and fire.grills[1].charcoal > 400
+}
+
+test "an ember that dies just above a cold grill warms nothing, and its path isn't kept" {
+  var fire = Fire(), sparks = Sparks(1)
+  sparks.add(edit fire, 2, vec2(3, row.bed_y - 0.01), vec2(0, 2))
+  sparks.tick(edit fire, Wind(0))
+  expect sparks.flying.is_empty() and sparks.exposure.kept.is_empty()
+  expect fire.grills[1].peak_heat() == 0
+}
+
+test "a streak lasts a second and a half" {
+  var fire = Fire(), sparks = Sparks(1)
+  _ = sparks.drop_in_second(edit fire)
+  for _ in 0..85 { sparks.tick(edit fire, Wind(0)) }
+  expect sparks.exposure.fading.size == 1
+
+  for _ in 0..10 { sparks.tick(edit fire, Wind(0)) }
+  expect sparks.exposure.fading.is_empty() and sparks.exposure.kept.size == 1
 }
 
 test "an ember skips off the paving before it goes out" {
