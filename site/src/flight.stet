@@ -26,6 +26,20 @@ pub fn Spark.air_in(self, draft: Draft) -> Air {
   ((draft.velocity - @velocity).length() * 4.2 + draft.stir * 1.6 + 1).to_int_clamped(0, max_air)
 }
 
+// In the same wind, an ember that the fan stirs harder by a meter a second or more ends the tick
+// hotter and lighter, unless it had all the air that it can take, or nothing is left of it.
+pub proof fn fanning_heats_and_consumes(spark: Spark, flying: Ember, draft: Draft, stir: F32) {
+  require 0 <= (draft.velocity - spark.velocity).length() <= 100
+  require 0 <= draft.stir <= 100 and draft.stir + 1 <= stir <= 100
+  require spark.air_in(draft) < max_air
+
+  spec calm = flying.after_tick(spark.air_in(draft))
+  spec fanned = flying.after_tick(spark.air_in(Draft { velocity: draft.velocity, stir }))
+
+  claim fanned.heat > calm.heat
+  claim fanned.charcoal < calm.charcoal or fanned.charcoal == calm.charcoal == 0
+}
+
 // The wind's drag and the ember's own heat both count for more as it burns lighter.
 pub fn Spark.fly(edit self, flying: Ember, draft: Draft) {
   size = size_of(flying)

@@ -7,23 +7,22 @@ fn Sparks.add(edit self, edit fire: Fire, charcoal: Milligrams, at: Vec2, veloci
 }
 
 // Throws an ember from the first grill into a steady fanning, and gives the x at which it sinks to
-// the height of the beds, or none if it dies first.
-fn reach_of(charcoal: Milligrams) -> F32? {
-  var fire = Fire(), sparks = Sparks(1), wind = Wind(0), ticks = 0
+// the height of the beds, or none if it dies first. If it splits, it's thrown again with new luck.
+fn reach_of(charcoal: Milligrams, seed: Int = 1) -> F32? {
+  var fire = Fire(), sparks = Sparks(seed), wind = Wind(0)
   sparks.add(edit fire, charcoal, row.bed_center(0), vec2(0.1, -3))
-  var spark = copy sparks.flying[0]
-  while spark.at.y <= row.bed_y {
-    if ticks % 13 == 0 {
+  while sparks.flying.size == 1 and sparks.flying[0].at.y <= row.bed_y {
+    if sparks.ticks % 13 == 0 {
       wind.blow(Gust { at: vec2(-0.3, -1.1), velocity: vec2(3.7, -1.6) })
     }
 
-    ticks += 1
     wind.tick()
-    fire.tick_ember(spark.id, spark.air_in(wind.at(spark.at)))
-    spark.fly(try fire.embers.get(spark.id), wind.at(spark.at))
+    sparks.tick(edit fire, wind)
   }
 
-  spark.at.x
+  if sparks.flying.size > 1 { return reach_of(charcoal, seed: seed + 1) }
+  if sparks.flying.first() is some(spark) { return spark.at.x }
+  sparks.exposure.kept.last()?.to.x
 }
 
 test "a heavy ember falls short, a light one dies on the way, and a middling one arrives" {
@@ -32,6 +31,28 @@ test "a heavy ember falls short, a light one dies on the way, and a middling one
   expect 0.7 < heavy < 2.3
   expect row.place_under(middling)?.0 == 1
   expect reach_of(600) is none
+}
+
+// An ember that's too small to split, after it has hung for a third of a second amid these gusts.
+fn ember_amid(gusts: [Gust]) -> Ember {
+  var fire = Fire(), sparks = Sparks(1), wind = Wind(0)
+  sparks.add(edit fire, 490, vec2(1, -3), Vec2.zero())
+  for gust in gusts { wind.blow(gust) }
+  for _ in 0..20 { sparks.tick(edit fire, wind) }
+  fire.embers.values().first() else panic("it's still alive")
+}
+
+test "the fan makes an ember in flight hotter and uses it up sooner, even without moving it" {
+  forward = Gust { at: vec2(1, -3), velocity: vec2(4, 0), radius: 3 }
+  calm = ember_amid([])
+  fanned = ember_amid([forward, Gust { ..forward, velocity: -forward.velocity }])
+  expect fanned.heat > calm.heat + 200 and fanned.charcoal < calm.charcoal - 80
+}
+
+test "an ember feels the air that rushes past it, and not the wind that it drifts with" {
+  spark = Spark(0, Vec2.zero(), vec2(3, 0))
+  expect spark.air_in(Draft { velocity: Vec2.zero(), stir: 0 }) == 13
+  expect spark.air_in(Draft { velocity: vec2(3, 0), stir: 0 }) == 1
 }
 
 test "in still air an ember climbs only if it's both light and hot" {
