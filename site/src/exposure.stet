@@ -19,6 +19,12 @@ pub type Exposure { pub readonly fading: List<Stroke> = [], pub readonly kept: L
   // What's kept stays, and only `keep` adds to it.
   claim every method except [keep] { identical(@kept, old @kept) }
 
+// Whether all that was kept earlier is still here, just as it was.
+pub spec fn Exposure.still_keeps(self, earlier: Exposure) -> Bool {
+  @kept.size >= earlier.kept.size
+    and every k, stroke in earlier.kept { identical(@kept[k], stroke) }
+}
+
 // Whether stroke k begins just where the one before it ends.
 spec fn joins_on(strokes: [Stroke], k: Int) -> Bool {
   0 < k < strokes.size and identical(strokes[k].from, strokes[k - 1].to)

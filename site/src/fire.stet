@@ -58,6 +58,13 @@ spec fn is_no_nearer_catching(before: Grill, after: Grill) -> Bool {
 
 spec fn Fire.is_dead(self, id: EmberId) -> Bool { id < @next_id and not @embers.has(id) }
 
+// No less is spent than was earlier, and no grill that had caught by then is cold.
+pub spec fn Fire.comes_after(self, earlier: Fire) -> Bool {
+  @spent >= earlier.spent and every id in 0..grill_count {
+    earlier.grills[id].state == :cold or @grills[id].state != :cold
+  }
+}
+
 // Every grill but this one is just as it was.
 pub spec fn Fire.keeps_other_grills(self, before: Fire, id: GrillId) -> Bool {
   every other in 0..grill_count { other == id or @grills[other] == before.grills[other] }

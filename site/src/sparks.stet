@@ -26,6 +26,7 @@ pub type Sparks {
 }
   // Every ember's path goes back to a grill without a break, through any splits.
   claim every spark in @flying { spark.has_whole_path() }
+  claim every method { @exposure.still_keeps(old @exposure) }
 
 pub fn Sparks.new(seed: Int) -> Sparks {
   claim result.flying.is_empty()
@@ -65,11 +66,12 @@ pub fn Sparks.throw(edit self, edit fire: Fire, from: GrillId, place: Place, air
 
 pub fn Sparks.tick(edit self, edit fire: Fire, wind: Wind) {
   proved require are_embers_of(@flying, fire)
-  claim are_embers_of(@flying, fire)
+  claim are_embers_of(@flying, fire) and fire.comes_after(old fire)
 
   @ticks += 1
   @exposure.fade(@now())
   for done, spark in take replace(edit @flying, []) {
+    invariant fire.comes_after(old fire) and @exposure.still_keeps(old @exposure)
     invariant every id: EmberId {
       copies_in(@flying, id) + copies_in((old @flying)[done..], id) == live_count(fire, id)
     }

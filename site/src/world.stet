@@ -49,6 +49,14 @@ pub type World {
 }
   // Every live ember is in the air exactly once, so none is burned twice or left hanging.
   claim sparks.are_embers_of(@sparks.flying, @fire)
+  // A stall's lamp and its people go by `caught_at`, so they never come before its grill catches.
+  claim every id, grill in @fire.grills { @caught_at[id] is none or grill.state != :cold }
+  // Until an evening begins to fade, nothing swaps its fire for a fresh one or wipes its sky.
+  claim every method {
+    if old @closing is none {
+      @fire.comes_after(old @fire) and @sparks.exposure.still_keeps(old @sparks.exposure)
+    }
+  }
 
 pub fn World.new(seed: u16) -> World {
   World { sparks: Sparks(seed), wind: Wind(F32(seed % 100) * 7), seed }
@@ -103,6 +111,13 @@ pub fn World.brightness(self) -> F32 {
 }
 
 pub fn World.tick(edit self) {
+  claim every id, grill in @fire.grills { (@caught_at[id] is none) == (grill.state == :cold) }
+
+  // An evening never closes by itself while someone is playing, or there's a grill to light.
+  claim if old @closing is none and (old @player is not none or old @progress() is :passing(_, _)) {
+    @closing is none
+  }
+
   @tick_closing()
   @ticks += 1
   @still_ticks = if @player?.is_fluttering == true { 0 } else { @still_ticks + 1 }
@@ -122,6 +137,10 @@ pub fn World.tick(edit self) {
 }
 
 fn World.tick_closing(edit self) {
+  claim if old @closing is none {
+    identical(@fire, old @fire) and identical(@sparks, old @sparks)
+  }
+
   @lingered = if @progress() is :passing(_, _) or @player is not none { 0 } else { @lingered + 1 }
   if @lingered > lingering_ticks { @close() }
 
@@ -150,6 +169,9 @@ fn World.shot(self) -> Shot {
 }
 
 fn World.tick_grills(edit self) {
+  claim @fire.comes_after(old @fire) and identical(@sparks.exposure, old @sparks.exposure)
+  claim @closing == old @closing
+
   for id in 0..grill_count {
     var airs: [Air; place_count] = [0; place_count]
     for place in 0..place_count {
@@ -168,6 +190,9 @@ fn World.flare(self, id: GrillId) -> Air {
 }
 
 fn World.note_catches(edit self) {
+  claim every id, grill in @fire.grills { (@caught_at[id] is none) == (grill.state == :cold) }
+  claim identical(self, World { ..old self, caught_at: @caught_at })
+
   for id, grill in @fire.grills {
     if @caught_at[id] is none and grill.state != :cold { @caught_at[id] = @time() }
   }
