@@ -21,6 +21,37 @@ test "waving the fan over the coals brightens them, and spends more charcoal" {
   expect near.fire.spent > far.fire.spent * 3
 }
 
+test "a fan at one end of a bed brightens that end" {
+  var world = World(1)
+  for _ in 0..120 {
+    world.hold_fan(vec2(0.8, -0.92), is_fluttering: true)
+    world.tick()
+  }
+
+  heats = world.fire.grills[0].heats
+  expect heats[3] > heats[0] + 300
+}
+
+test "taking the fan from afar makes no gust on the way" {
+  var world = World(1)
+  world.hold_fan(vec2(3, -1.1))
+  for _ in 0..10 {
+    world.tick()
+    expect world.wind.at(world.fan.at).stir == 0
+  }
+}
+
+test "the keys can't carry the fan out of the window" {
+  (heading, corner) = each((vec2(-1, -1), vec2(0, 0)), (vec2(1, 1), vec2(1, 1)))
+  var world = World(1)
+  for _ in 0..240 {
+    world.nudge_hand(heading, is_fluttering: false)
+    world.tick()
+  }
+
+  expect (world.fan.at - world.view().top_left - corner * world.view().size).length() < 0.05
+}
+
 test "a fan that's held still does nothing, until it's fluttered" {
   var world = World(1)
   for is_fluttering in [false, true] {
@@ -88,6 +119,9 @@ test "the fan stays with the player until they've kept still for eight seconds" 
   world.hold_fan(vec2(3, -4))
   world.run_for(8)
   expect (world.fan.at - vec2(3, -4)).length() < 0.01
+
+  for _ in 0..15 { world.tick() }
+  expect (world.fan.at - vec2(3, -4)).length() > 0.3
 
   world.run_for(4)
   expect (world.fan.at - row.bed_center(0)).length() < 1.5
