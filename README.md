@@ -9,7 +9,7 @@ Six charcoal grills stand on a quay in Zanzibar at dusk, and only the first is l
 | See the whole row | Press W, or its button |
 | Begin a new evening | Press N, or its button |
 
-The gaps widen along the row, and a grill that's fanned for too long runs out of charcoal. If you keep still for eight seconds, the fan carries on by itself, and lights the row in two or three minutes. An evening that's over and is left alone fades into a new one, with new charcoal.
+The gaps widen along the row, and a grill that's fanned for too long runs out of charcoal. If you keep still for eight seconds, the fan carries on by itself, and usually lights the row in one and a half to three minutes. An evening that's over and is left alone fades into a new one, with new charcoal.
 
 It's written in Stet, and needs a browser that has WebGPU.
 

@@ -104,6 +104,53 @@ test "left alone, the fan lights the whole row, night falls and the camera draws
   expect world.night > 0.9 and world.shows(0) and world.shows(5)
 }
 
+fn lit_world(seed: u16) -> World {
+  var world = World(seed)
+  while world.progress() is :passing(_, _) and world.time() < 300 { world.tick() }
+  expect world.progress() == :all_lit
+  world
+}
+
+// README.md promises these times, so change it if they change.
+test "the idle fan usually lights the row in one and a half to three minutes" {
+  set_time_limit(10m)
+  times = List.filled_by(24, k => lit_world(u16(k + 1)).time())
+  expect times.all(seconds => 75 < seconds < 240)
+  expect times.count(seconds => 90 <= seconds <= 180) >= 21
+}
+
+test "over a whole evening, each kept arc leaves a grill and ends in one that wasn't lit at first" {
+  set_time_limit(3m)
+  kept = lit_world(1).sparks.exposure.kept
+  var arcs_into = [0; grill_count]
+  for k, stroke in kept {
+    if k == 0 or kept[k - 1].to != stroke.from {
+      expect (stroke.from.y - row.bed_y).abs() < 0.03 and row.place_under(stroke.from.x) is not none
+    }
+
+    if kept.get(k + 1)?.from != stroke.to {
+      expect row.bed_y <= stroke.to.y < row.bed_y + 0.2 and stroke.from.y < stroke.to.y
+      (id, _) = row.place_under(stroke.to.x) else panic("an arc ends beside the grills")
+      arcs_into[id] += 1
+    }
+  }
+
+  // An ember brings at most 160 of the 1,000 degrees.
+  expect arcs_into[0] == 0 and arcs_into[1..].all(arcs => arcs >= 7)
+}
+
+test "a lit row that's left alone gives way to a different evening, in the same window" {
+  set_time_limit(3m)
+  var world = lit_world(1)
+  world.resize(0.5)
+  world.run_for(40)
+  expect world.progress() == :all_lit and world.brightness() == 1
+
+  world.run_for(1)
+  expect world.progress() == :passing(0, 1) and world.lit_for(1) is none
+  expect world.seed == 2 and world.view().size.x == world.view().size.y * 0.5
+}
+
 test "the camera moves on to the next cold grill, in a wide window or a narrow one" {
   var world = World(1)
   world.resize(each(1.8, 0.45))
