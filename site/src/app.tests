@@ -1,4 +1,4 @@
-import test_tabs { becomes_true, css, open_tab, wait }
+import test_tabs { BrowserTab, becomes_true, css, open_tab, wait }
 import ./report { Kilograms }
 import ./viewer { open_market }
 import ./world { World }
@@ -183,6 +183,77 @@ test "the arrow keys carry the fan, and F flutters it until it's let go" {
   viewer.tab.key_up("f")
   viewer.pass_time(2s)
   expect viewer.color(0.0, -0.1).r < resting + 5
+}
+
+// What the panel says is spent in this time. The first grill and its embers spend about 7 g a
+// second at rest and 70 g under a flutter, and take three seconds to settle after one.
+fn spent_in(tab: BrowserTab, time: Duration) -> Kilograms {
+  before = spent(tab)
+  wait(time)
+  spent(tab) - before
+}
+
+fn spent(tab: BrowserTab) -> Kilograms {
+  Kilograms.read(tab.texts(css("dd"))[1].replace(" kg", "")) else panic("the panel has a weight")
+}
+
+// A flutter that was left on would burn a grill out, and keep the idle fan from ever taking over.
+type LettingGo = finger_lifted | touch_canceled | released_over_button | window_left
+
+test "a flutter ends however the player lets go" {
+  set_time_limit(12m)
+  way = each(LettingGo.all)
+  viewer = open_market()
+  tab = viewer.tab
+  tab.set_gpu_drawing(false)
+
+  // The flutter is brief, since a second grill that caught would spend charcoal too.
+  viewer.point(-0.4, -0.8)
+  match way {
+    :finger_lifted | :touch_canceled => tab.finger_down(css("canvas"), 161.0, 187.0)
+    :released_over_button => tab.pointer_down()
+    :window_left => tab.key_down("f")
+  }
+
+  expect spent_in(tab, 1500ms) > 0.08
+  match way {
+    :finger_lifted => tab.finger_up()
+    :touch_canceled => tab.cancel_touch()
+    :released_over_button => {
+      tab.point_at("New evening", 5.0, 5.0)
+      tab.pointer_up()
+      viewer.point(-0.4, -0.8)
+    }
+    :window_left => {
+      tab.hide()
+      tab.show()
+    }
+  }
+
+  wait(3s)
+  expect 0 < spent_in(tab, 2s) < 0.04
+}
+
+test "the left and right arrows carry the fan their own ways, and N begins a new evening" {
+  set_time_limit(12m)
+  viewer = open_market()
+  tab = viewer.tab
+  viewer.point(1.5, -3.0)
+  viewer.pass_time(200ms)
+  for (key, held_for, x) in [("right", 400ms, 2.9), ("left", 800ms, 0.1)] {
+    sky = viewer.color(x + 0.15, -2.97)
+    tab.key_down(key)
+    viewer.pass_time(held_for)
+    tab.key_up(key)
+    viewer.pass_time(200ms)
+    straw = viewer.color(x + 0.15, -2.97)
+    expect sky.r < sky.b + 20 and straw.r > straw.b + 20
+  }
+
+  expect spent(tab) > 0
+  tab.press("n")
+  viewer.pass_time(800ms)
+  expect spent(tab) == 0
 }
 
 test "the whole row can be seen, and a new evening begun" {
