@@ -171,6 +171,9 @@ test "only a path that ends in a cold grill is kept, and it's kept whole" {
   path = sparks.exposure.kept
   expect path[0].from == vec2(3, -1.8) and path[path.size - 1].to.y >= row.bed_y
   for k in 1..path.size { expect path[k].from == path[k - 1].to }
+
+  // The whole arc flares at once, at the moment of the landing.
+  expect path.all(stroke => stroke.time == path[0].time) and 0.2 < path[0].time < 1
 }
 
 // Lets an ember fall into the second grill, and gives the number of strokes that this keeps.
