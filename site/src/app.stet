@@ -13,9 +13,11 @@ import ./scene/picture
 import ./sparks { Sparks }
 import ./world { World }
 
-// Sparks.move claims when an ember burns, lands and has its path kept. Nothing goes around it.
+// Sparks.move claims when an ember burns, lands, falls and has its path kept. Nothing goes
+// around it.
 claim never uses Fire.tick_ember except [Sparks.move]
 claim never uses Fire.land except [Sparks.move]
+claim never uses Fire.drop except [Sparks.move]
 claim never uses Exposure.keep except [Sparks.move]
 
 const tick_ms = 1000.0 / F64(clock.ticks_per_second)

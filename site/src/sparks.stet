@@ -115,6 +115,9 @@ fn Sparks.move(edit self, take spark: Spark, edit fire: Fire, wind: Wind) {
     identical(@exposure.kept, was_kept)
   }
 
+  // One that's alive and hasn't landed flies on, unless it has reached the paving.
+  claim if burned.is_alive() and landing is none and end.y <= 0 { fire.embers.has(start.id) }
+
   // No ember is lost or doubled.
   claim every id: EmberId {
     copies_in(@flying, id) - live_count(fire, id)
