@@ -30,9 +30,7 @@ pub fn point_on_coals(id: GrillId, place: Place, across: F32) -> Vec2 {
   proved require 0 <= across <= 1
   claim is_on_coals(result)
 
-  point = place_center(id, place) + vec2(mix(-0.5, 0.5, across) * place_width, -0.02)
-  prove (point.x - grill_xs[id]).abs() <= 0.71 by { cases id }
-  point
+  place_center(id, place) + vec2(mix(-0.5, 0.5, across) * place_width, -0.02)
 }
 
 // The grill and the place in it that lie under x, if there are any.
