@@ -22,18 +22,40 @@ It's written in Stet, and needs a browser that has WebGPU.
 The charcoal is counted in whole milligrams, and its heat in whole degrees. These rules are **proved**, of any use that the rest of the program makes of an evening's `Fire`:
 
 - **No charcoal is made or lost.** What's in the grills, in the air and fallen, together with what's recorded as spent, always comes to 90 kg. What's spent never goes down. The two weights that are worked out for the page add up to 90.00 kg as well.
+- **Each step sends it to the right place.** Only what burns is recorded as spent. An ember's charcoal comes out of the grill that it left, and all that remains of it goes to the grill that it lands in. If it dies or misses, what remains has fallen, and counts as unburned.
 - **A split loses nothing.** The two pieces weigh what the ember did, and each is as hot as it was.
-- **A cold grill catches exactly when a landing brings one of its four places to 1,000 degrees.** A landing warms only the place that it's in, and nothing else warms a cold grill. No single ember can light a place that's under 800.
-- **A dead ember never glows again.** Once it has left the live embers it's never among them again, and its number is never given to another.
-- **More air makes an ember hotter, and uses more of it,** tick for tick, unless none of it is left either way.
+- **A cold grill catches exactly when a landing brings one of its four places to 1,000 degrees.** A landing warms only the place that it's in, and nothing else warms a cold grill. No single ember can light a place that's under 800. Just how much heat an ember brings is only tested.
+- **A grill that has caught is never cold again, and one that has burned out stays out,** whatever lands in it. It burns out on the tick that leaves it with no charcoal.
+- **A dead ember never glows again.** It's dead once it's under 300 degrees or has no charcoal. Once it has left the live embers it's never among them again, and its number is never given to another.
+- **More air makes an ember hotter, and uses more of it,** tick for tick, unless none of it is left either way. The same goes for the place that's fanned in a burning grill.
 
-Everything that moves is in floating point, and is **only tested**:
+These are **proved** of the embers in flight, wherever the wind takes them:
 
+- **Each live ember is in the air exactly once,** and no dead one is.
+- **An ember lands exactly when it comes down alive on a bed,** and then in the place that's under it at the end of that tick, to within a millimeter. One that rises through a bed doesn't land, and no live one is put out in mid-air.
+- **Its path is kept exactly when that grill was cold,** so the one that lights a grill has its path kept, and none that lands in a burning or burned-out grill does.
+- **A kept path runs without a break from a grill's coals to where it landed,** through any splits. It stays at least until the evening begins to fade.
+- **An ember burns in the air that it feels, and the fan adds to that air.** In the same wind, one that's stirred harder by a meter a second or more ends the tick hotter and lighter, unless it already had all the air that it can take, or none of it is left. That's for speeds up to 100 meters a second. The wind counts too, so a gust that travels along with a fast ember can leave it with less air than it had.
+
+Those proofs are about what happens when an ember is moved. They take the wind and the formula for its flight as they find them, and don't say that any ember is ever thrown, moved or split.
+
+These are **proved** of the evening:
+
+- After each tick, the grills that are marked as having caught are exactly those that aren't cold. The lamps and the people go by those marks, but drawing them is only tested.
+- An evening never begins to close by itself while the player has the fan, or while there's both a cold grill and a burning one.
+- While there's a grill to light, the figures that are worked out for the panel name the first cold one, and give the heat of its hottest place.
+
+The rest is **only tested**:
+
+- that embers are thrown from the place that's fanned, move and burn on every tick, and split more often when they're hot;
 - that heavy embers fall short, light ones die and only light, hot ones climb;
-- that an ember is landed in the place that it falls on, and that each live ember is in the air exactly once;
-- that the fan brightens the coals, that a grill can be lit by hand, and that the idle fan lights the row, on three evenings;
-- that only the paths that end in a cold grill are kept;
+- that the fan's gusts reach the coals and the embers, that the wrist tires and recovers, and that a grill can be lit by hand;
+- that the idle fan takes over after eight seconds and lights the row, on 24 evenings. Measured once on evenings 1 to 1,000, it lit every one, in 76 to 229 seconds, and 19 in 20 took from 90 to 180;
+- that an evening that's over fades into a new one;
+- the pointer, touch, the keys and the buttons;
 - what the page shows. Its tests read the panel, and look in the picture for the sky, the town, a dhow, a palm, the grills, the stalls, the people, a cat, the fan, embers and their streaks, smoke, kept paths, reflections and star trails.
+
+No rule rests on a check at run time. A few sums and counters are checked for overflow as they run.
 
 It has only been drawn on Chromium's software GPU, so its frame rate on a real one hasn't been measured.
 
@@ -41,7 +63,8 @@ It has only been drawn on Chromium's software GPU, so its frame rate on a real o
 
 It's all in site/src.
 
-- **The rules** are in ember.stet, grill.stet and fire.stet. Other modules can't write a Fire's fields, so the wind and the flight can change without another proof.
+- **The rules** are in ember.stet, grill.stet and fire.stet. Other modules can't write a Fire's fields, so those rules hold whatever the wind and the flight do.
+- **The claims about flight** are on `Sparks.move` in sparks.stet, and in flight.stet, exposure.stet and row.stet. app.stet lets no other code burn, land or drop an ember, or keep a path.
 - **The motion** starts at world.stet, which ticks the fan, the wind, the sparks, the smoke and the camera. It needs no GPU, so an evening outlasts the loss of one.
 - **The picture** starts at scene/picture.stet. There are no images: the backdrop is one shader, and the people, stalls and palms are put together from the rods and slabs of scene/shapes.stet.
 - **The page** is app.stet, with controls.stet for input and panel.stet for the words.
