@@ -233,3 +233,11 @@ test "a player who's fluttering the fan still has it when a new evening begins" 
   world.run_for(3)
   expect world.time() < 3 and (world.fan.at - vec2(3, -4)).length() < 0.01
 }
+
+test "a hand that's still as a new evening begins doesn't fan its first grill" {
+  var world = World(1)
+  world.hold_fan(vec2(0.6, -1.1))
+  world.close()
+  for _ in 0..70 { world.tick() }
+  expect world.seed == 2 and world.fire.grills[0].peak_heat() == grill.resting_heat
+}
