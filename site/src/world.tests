@@ -241,3 +241,39 @@ test "a hand that's still as a new evening begins doesn't fan its first grill" {
   for _ in 0..70 { world.tick() }
   expect world.seed == 2 and world.fire.grills[0].peak_heat() == grill.resting_heat
 }
+
+// All that can move the picture under a hand.
+type Upheaval = new_evening | whole_row(Bool) | window(tenths_wide: u8) | next_grill_catches
+type Upheavals = List<(Upheaval, u8)> where it.size <= 6
+
+fn World.light_next_grill(edit self) {
+  :passing(from, to) = @progress() else return
+  while @fire.grills[to].state == :cold {
+    @fire.land(@fire.lift(from, 0, 1000) else panic("it's burning"), to, 0)
+  }
+}
+
+test "whatever the picture does, the fan stays under a still hand and moves no air" (
+  x: u8,
+  y: u8,
+  upheavals: Upheavals,
+) {
+  set_time_limit(2m)
+  hand = Hand { at: vec2(F32(x), F32(y)) / 255 }
+  var world = World(1)
+  for (upheaval, ticks) in upheavals {
+    world.move_hand(hand)
+    match upheaval {
+      :new_evening => world.close()
+      :whole_row(is_shown) => world.show_whole_row(is_shown)
+      :window(tenths_wide) => world.resize(F32(Int(tenths_wide) + 1) / 10)
+      :next_grill_catches => world.light_next_grill()
+    }
+
+    for _ in 0..=ticks {
+      world.tick()
+      expect world.wind.at(world.fan.at).stir == 0
+      expect (world.fan.at - world.from_window(hand.at)).length() < 0.001
+    }
+  }
+}
