@@ -63,7 +63,11 @@ pub fn World.new(seed: u16) -> World {
 }
 
 // `aspect` is the window's width over its height.
-pub fn World.resize(edit self, aspect: F32) { @aspect = aspect }
+pub fn World.resize(edit self, aspect: F32) {
+  fan_in_window = @to_window(@fan.at)
+  @aspect = aspect
+  @carry_fan(fan_in_window)
+}
 
 // The seconds since the evening began.
 pub fn World.time(self) -> F32 { clock.seconds(@ticks) }
@@ -86,6 +90,14 @@ pub fn World.view(self) -> Camera2d { @camera.view(@aspect) }
 
 fn World.from_window(self, at: Vec2) -> Vec2 { @view().top_left + at * @view().size }
 
+fn World.to_window(self, at: Vec2) -> Vec2 { (at - @view().top_left) / @view().size }
+
+// Only a hand's own motion makes a gust. So when the picture moves, a fan that the player holds is
+// put back at this place in the window, without sweeping through the air.
+fn World.carry_fan(edit self, in_window: Vec2) {
+  if @player is not none { @fan.at = @from_window(in_window) }
+}
+
 pub fn World.move_hand(edit self, hand: Hand) {
   // A hand that has just taken the fan hasn't swept through the air on its way there.
   if @player is none { @fan.at = @from_window(hand.at) }
@@ -94,9 +106,8 @@ pub fn World.move_hand(edit self, hand: Hand) {
 
 // Moves the hand by one tick's worth, as a held key does, but not out of the window.
 pub fn World.nudge_hand(edit self, heading: Vec2, is_fluttering: Bool) {
-  view = @view()
-  from = @player?.at else ((@fan.at - view.top_left) / view.size)
-  to = from + heading * (nudging_speed * tick_seconds) / view.size
+  from = @player?.at else @to_window(@fan.at)
+  to = from + heading * (nudging_speed * tick_seconds) / @view().size
   @move_hand(Hand { at: to.map(saturate), is_fluttering })
 }
 
@@ -129,7 +140,10 @@ pub fn World.tick(edit self) {
   @sparks.tick(edit @fire, @wind)
   @smoke.tick(@fire, @wind)
   @note_catches()
+
+  fan_in_window = @to_window(@fan.at)
   @camera.follow(@shot())
+  @carry_fan(fan_in_window)
 
   // Night falls with the clock, and each grill that catches hurries it along.
   darkness = min(@time() / 300 + F32(@lit_count() - 1) * 0.17, 1)
@@ -146,7 +160,9 @@ fn World.tick_closing(edit self) {
 
   @closing = @closing.map(ticks => ticks + 1)
   if @closing == fade_ticks {
+    fan_in_window = @to_window(@fan.at)
     self = World { ..World(@seed +% 1), aspect: @aspect, player: @player }
+    @carry_fan(fan_in_window)
   }
 }
 
