@@ -31,6 +31,16 @@ test "the weights are in kilograms, and the report says when the fire is out" {
   expect of(fire).headline() == "The fire has gone out"
 }
 
+test "the fire isn't said to be out while its last embers can still light a grill" {
+  var fire = Fire()
+  last = List.filled_by(18, _ => fire.lift(0, 0, 1000) else panic("the first grill is lit"))
+  while fire.grills[0].state == :burning { fire.tick_grill(0, [20; 4]) }
+  expect of(fire).headline() != "The fire has gone out"
+
+  for id in last { fire.land(id, 1, 0) }
+  expect of(fire).headline() == "Light the octopus grill"
+}
+
 test "the gauge shows the hottest place of the next grill, and not their sum" {
   var fire = Fire()
   light(edit fire, 1, 2)
