@@ -45,6 +45,17 @@ pub type Fire {
   claim every method except [land] {
     every id in 0..grill_count { is_no_nearer_catching((old @grills)[id], @grills[id]) }
   }
+  // A fire that's out stays out, and no grill catches after that.
+  claim every method {
+    if (old self).is_out() {
+      @is_out() and every id in 0..grill_count { @grills[id].state == (old @grills)[id].state }
+    }
+  }
+
+// Nothing is alight, in a grill or in the air.
+pub spec fn Fire.is_out(self) -> Bool {
+  @embers.is_empty() and every grill in @grills { grill.state != :burning }
+}
 
 spec fn can_become(before: State, after: State) -> Bool {
   after == before or (before, after) is (:cold, :burning) | (:burning, :burned_out)

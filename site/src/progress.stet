@@ -7,9 +7,10 @@ pub type Progress = passing(from: GrillId, to: GrillId) | all_lit | gone_out
 
 pub fn of(fire: Fire) -> Progress {
   claim (result == :all_lit) == every grill in fire.grills { grill.state != :cold }
-  claim if result == :gone_out {
-    every grill in fire.grills { grill.state != :burning }
-  }
+
+  // The player is told that it's lost exactly when it's lost for good.
+  claim (result == :gone_out)
+    == (fire.is_out() and any grill in fire.grills { grill.state == :cold })
 
   claim if result is :passing(from, to) {
     fire.grills[from].state == :burning and fire.grills[to].state == :cold
