@@ -2,8 +2,9 @@
 import ./fire { Fire, GrillId }
 
 // While it's `passing`, `to` is the first cold grill. `from` is the last burning one before that,
-// or failing that, the first one after it.
-pub type Progress = passing(from: GrillId, to: GrillId) | all_lit | gone_out
+// or failing that, the first one after it. At `last_embers` no grill is burning, but what's in the
+// air may still light one.
+pub type Progress = passing(from: GrillId, to: GrillId) | last_embers | all_lit | gone_out
 
 pub fn of(fire: Fire) -> Progress {
   claim (result == :all_lit) == every grill in fire.grills { grill.state != :cold }
@@ -11,6 +12,10 @@ pub fn of(fire: Fire) -> Progress {
   // The player is told that it's lost exactly when it's lost for good.
   claim (result == :gone_out)
     == (fire.is_out() and any grill in fire.grills { grill.state == :cold })
+
+  claim if result == :last_embers {
+    every grill in fire.grills { grill.state != :burning }
+  }
 
   claim if result is :passing(from, to) {
     fire.grills[from].state == :burning and fire.grills[to].state == :cold
@@ -28,7 +33,10 @@ pub fn of(fire: Fire) -> Progress {
   }
 
   to = fire.grills.find_where(grill => grill.state == :cold) else return :all_lit
-  first_burning = fire.grills.find_where(grill => grill.state == :burning) else return :gone_out
+  first_burning = fire.grills.find_where(grill => grill.state == :burning) else {
+    return if fire.embers.is_empty() { :gone_out } else { :last_embers }
+  }
+
   from = fire.grills[..to].find_last_where(grill => grill.state == :burning) else first_burning
   :passing(from, to)
 }

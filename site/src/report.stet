@@ -46,6 +46,7 @@ pub fn of(fire: Fire) -> Report {
 pub fn Report.headline(self) -> Text {
   match @progress {
     :passing(_, to) => "Light the {menu.dish_at(to).title} grill"
+    :last_embers => "The last embers are in the air"
     :all_lit => "Karibu! The market is open"
     :gone_out => "The fire has gone out"
   }
@@ -57,6 +58,7 @@ pub table advice(now: Progress) -> Str {
   :passing(_, 3) => "Your wrist tires, so flutter in short bouts."
   :passing(_, 4) => "Sweep the fan through falling embers to carry them farther."
   :passing(_, _) => "The heat has to gather in one place. Watch the four vents."
+  :last_embers   => "The charcoal is used up, but they may still light a grill."
   :all_lit       => "Each golden arc is an ember that landed alive. Fan any grill you like."
   :gone_out      => "Its charcoal was used up before the next grill caught."
 }

@@ -35,7 +35,7 @@ test "the fire isn't said to be out while its last embers can still light a gril
   var fire = Fire()
   last = List.filled_by(18, _ => fire.lift(0, 0, 1000) else panic("the first grill is lit"))
   while fire.grills[0].state == :burning { fire.tick_grill(0, [20; 4]) }
-  expect of(fire).headline() != "The fire has gone out"
+  expect of(fire).headline() == "The last embers are in the air"
 
   for id in last { fire.land(id, 1, 0) }
   expect of(fire).headline() == "Light the octopus grill"

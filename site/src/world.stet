@@ -125,7 +125,8 @@ pub fn World.tick(edit self) {
   claim every id, grill in @fire.grills { (@caught_at[id] is none) == (grill.state == :cold) }
 
   // An evening never closes by itself while someone is playing, or there's a grill to light.
-  claim if old @closing is none and (old @player is not none or old @progress() is :passing(_, _)) {
+  claim if old @closing is none
+    and (old @player is not none or old @progress() is :passing(_, _) | :last_embers) {
     @closing is none
   }
 
@@ -155,7 +156,8 @@ fn World.tick_closing(edit self) {
     identical(@fire, old @fire) and identical(@sparks, old @sparks)
   }
 
-  @lingered = if @progress() is :passing(_, _) or @player is not none { 0 } else { @lingered + 1 }
+  is_over = @progress() is :all_lit | :gone_out
+  @lingered = if is_over and @player is none { @lingered + 1 } else { 0 }
   if @lingered > lingering_ticks { @close() }
 
   @closing = @closing.map(ticks => ticks + 1)
