@@ -60,3 +60,12 @@ test "a grill that has burned out stays out, and keeps what lands in it unburned
   expect fire.grills[1].state == :burned_out and fire.lift(1, 0, 1000) is none
   expect (fire.grills[1].charcoal, fire.spent) == (30_000, spent)
 }
+
+test "a grill that has burned out and gone dark doesn't glow again" {
+  var fire = Fire()
+  for _ in 0..18 { fire.land(lift_ember(edit fire, 1000), 1, 0) }
+  while fire.grills[1].peak_heat() > 0 { fire.tick_grill(1, [20; place_count]) }
+
+  for _ in 0..30 { fire.land(lift_ember(edit fire, 1000), 1, 0) }
+  expect fire.grills[1].peak_heat() == 0
+}
