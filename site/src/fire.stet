@@ -41,6 +41,12 @@ pub type Fire {
   claim every method {
     every id in 0..grill_count { can_become((old @grills)[id].state, @grills[id].state) }
   }
+  // Nothing warms a grill that has burned out, so once it's dark it never glows again.
+  claim every method {
+    every id in 0..grill_count {
+      (old @grills)[id].state != :burned_out or is_no_warmer((old @grills)[id], @grills[id])
+    }
+  }
   // Only a landing can light a cold grill, or warm any part of it.
   claim every method except [land] {
     every id in 0..grill_count { is_no_nearer_catching((old @grills)[id], @grills[id]) }
@@ -63,8 +69,11 @@ spec fn can_become(before: State, after: State) -> Bool {
 
 spec fn is_no_nearer_catching(before: Grill, after: Grill) -> Bool {
   if before.state != :cold { return after.state != :cold }
-  after.state == :cold
-    and every place in 0..place_count { after.heats[place] <= before.heats[place] }
+  after.state == :cold and is_no_warmer(before, after)
+}
+
+spec fn is_no_warmer(before: Grill, after: Grill) -> Bool {
+  every place in 0..place_count { after.heats[place] <= before.heats[place] }
 }
 
 spec fn Fire.is_dead(self, id: EmberId) -> Bool { id < @next_id and not @embers.has(id) }

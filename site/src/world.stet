@@ -126,7 +126,7 @@ pub fn World.tick(edit self) {
 
   // An evening never closes by itself while someone is playing, or there's a grill to light.
   claim if old @closing is none
-    and (old @player is not none or old @progress() is :passing(_, _) | :last_embers) {
+      and (old @player is not none or old @progress() is :passing(_, _) | :last_embers) {
     @closing is none
   }
 
