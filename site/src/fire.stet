@@ -223,7 +223,8 @@ pub fn Fire.land(edit self, id: EmberId, on: GrillId, place: Place) {
     other == place or @grills[on].heats[other] == before.heats[other]
   }
 
-  claim @grills[on].heats[place] == min(gathered, ember.max_heat)
+  claim @grills[on].heats[place]
+    == if before.state == :burned_out { before.heats[place] } else { min(gathered, ember.max_heat) }
   claim @keeps_other_grills(old self, on)
 
   landed = @embers.swap_remove(id) else return

@@ -113,12 +113,14 @@ pub fn Grill.give(edit self, place: Place, charcoal: Milligrams) -> Ember? {
   given
 }
 
-// An ember lands, and adds its charcoal to the bed and its warmth to that one place.
+// An ember lands, and adds its charcoal to the bed and its warmth to that one place. The ashes of a
+// grill that has burned out smother it, and get no warmer.
 pub fn Grill.receive(edit self, place: Place, landed: Ember) {
   spec gathered = (old @heats)[place] + landed.warmth()
 
   claim @charcoal == old @charcoal + landed.charcoal
-  claim @heats[place] == min(gathered, max_heat)
+  claim @heats[place]
+    == if old @state == :burned_out { (old @heats)[place] } else { min(gathered, max_heat) }
   claim every other in 0..place_count { other == place or @heats[other] == (old @heats)[other] }
   claim @state
     == if old @state == :cold and gathered >= catching_heat { :burning } else { old @state }
@@ -128,6 +130,7 @@ pub fn Grill.receive(edit self, place: Place, landed: Ember) {
   claim if (old @heats)[place] < 800 or not landed.is_alive() { @state == old @state }
 
   @charcoal += landed.charcoal
+  if @state == :burned_out { return }
   @heats[place] = min(@heats[place] + landed.warmth(), max_heat)
   if @state == :cold and @heats[place] >= catching_heat { @state = :burning }
 }

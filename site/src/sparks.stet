@@ -100,8 +100,9 @@ fn Sparks.move(edit self, take spark: Spark, edit fire: Fire, wind: Wind) {
   // It lands exactly when it comes down alive on a bed, and then in the place that's under it.
   claim if landing is some((on, place)) {
     spec before = (old fire.grills)[on]
+    spec warmth = if before.state == :burned_out { 0 } else { burned.warmth() }
     fire.grills[on].charcoal == before.charcoal + burned.charcoal
-      and fire.grills[on].heats[place] == min(before.heats[place] + burned.warmth(), ember.max_heat)
+      and fire.grills[on].heats[place] == min(before.heats[place] + warmth, ember.max_heat)
       and fire.keeps_other_grills(old fire, on)
   } else {
     fire.grills == old fire.grills
