@@ -3,10 +3,8 @@ import icons { Icon }
 import ./report { Report }
 
 pub view Panel(shown: Report) {
-  lit_count = shown.states.count(state => state != :cold)
-
   <footer class="panel">
-    <div class="flames" role="img" aria-label="{lit_count} of {shown.states.size} grills lit">
+    <div class="flames" role="img" aria-label={report.flames_in_words(shown.states)}>
       for id, state in shown.states key id {
         <span class="flame-{state.name}"><Icon name={icons.flame}/></span>
       }

@@ -52,6 +52,11 @@ pub fn Report.headline(self) -> Text {
   }
 }
 
+// What a screen reader says for the row of flames.
+pub fn flames_in_words(states: [State]) -> Text {
+  "{states.count(state => state != :cold)} of {states.size} grills lit"
+}
+
 pub table advice(now: Progress) -> Str {
   :passing(_, 1) => "Wave the fan over the coals, or press and hold to flutter it."
   :passing(_, 2) => "Heavy embers fall short, and light ones die on the way."

@@ -31,6 +31,14 @@ test "the weights are in kilograms, and the report says when the fire is out" {
   expect of(fire).headline() == "The fire has gone out"
 }
 
+test "a screen reader isn't told that a grill is lit once the fire has gone out" {
+  var fire = Fire()
+  expect flames_in_words(of(fire).states) == "1 of 6 grills lit"
+
+  while fire.grills[0].state == :burning { fire.tick_grill(0, [20; 4]) }
+  expect flames_in_words(of(fire).states) == "0 of 6 grills lit, and 1 burned out"
+}
+
 test "the fire isn't said to be out while its last embers can still light a grill" {
   var fire = Fire()
   last = List.filled_by(18, _ => fire.lift(0, 0, 1000) else panic("the first grill is lit"))
