@@ -39,6 +39,16 @@ test "a screen reader isn't told that a grill is lit once the fire has gone out"
   expect flames_in_words(of(fire).states) == "0 of 6 grills lit, and 1 burned out"
 }
 
+test "whenever a flame changes, so do the words for the row" (
+  states: [State; 6],
+  id: GrillId,
+  state: State,
+) {
+  var changed = states
+  changed[id] = state
+  expect (flames_in_words(changed) == flames_in_words(states)) == (changed == states)
+}
+
 test "the fire isn't said to be out while its last embers can still light a grill" {
   var fire = Fire()
   last = List.filled_by(18, _ => fire.lift(0, 0, 1000) else panic("the first grill is lit"))
