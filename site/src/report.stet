@@ -54,7 +54,9 @@ pub fn Report.headline(self) -> Text {
 
 // What a screen reader says for the row of flames.
 pub fn flames_in_words(states: [State]) -> Text {
-  "{states.count(state => state != :cold)} of {states.size} grills lit"
+  lit = "{states.count(state => state == :burning)} of {states.size} grills lit"
+  out = states.count(state => state == :burned_out)
+  if out == 0 { lit } else { "{lit}, and {out} burned out" }
 }
 
 pub table advice(now: Progress) -> Str {
