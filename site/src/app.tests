@@ -198,7 +198,13 @@ fn spent(tab: BrowserTab) -> Kilograms {
 }
 
 // A flutter that was left on would burn a grill out, and keep the idle fan from ever taking over.
-type LettingGo = finger_lifted | touch_canceled | released_over_button | window_left
+type LettingGo =
+  | finger_lifted
+  | touch_canceled
+  | released_over_button
+  | window_left
+  | window_left_while_pressed
+  | menu_opened
 
 test "a flutter ends however the player lets go" {
   set_time_limit(12m)
@@ -211,7 +217,7 @@ test "a flutter ends however the player lets go" {
   viewer.point(-0.4, -0.8)
   match way {
     :finger_lifted | :touch_canceled => tab.finger_down(css("canvas"), 161.0, 187.0)
-    :released_over_button => tab.pointer_down()
+    :released_over_button | :window_left_while_pressed | :menu_opened => tab.pointer_down()
     :window_left => tab.key_down("f")
   }
 
@@ -224,14 +230,42 @@ test "a flutter ends however the player lets go" {
       tab.pointer_up()
       viewer.point(-0.4, -0.8)
     }
-    :window_left => {
+    :window_left | :window_left_while_pressed => {
       tab.hide()
       tab.show()
     }
+    :menu_opened => tab.right_click(css("canvas"))
   }
 
   wait(3s)
   expect 0 < spent_in(tab, 2s) < 0.04
+}
+
+type Meanwhile = arrow_tapped | second_finger_tapped
+
+test "a flutter lasts as long as it's held, whatever else the player touches" {
+  set_time_limit(12m)
+  viewer = open_market()
+  tab = viewer.tab
+  tab.set_gpu_drawing(false)
+  viewer.point(-0.4, -0.8)
+  match each(Meanwhile.all) {
+    :arrow_tapped => {
+      tab.pointer_down()
+      tab.key_down("up")
+      wait(100ms)
+      tab.key_up("up")
+    }
+    :second_finger_tapped => {
+      tab.finger_down(css("canvas"), 161.0, 187.0)
+      tab.finger_down(css("canvas"), 450.0, 100.0, finger: 2)
+      wait(100ms)
+      tab.finger_up(finger: 2)
+    }
+  }
+
+  wait(1s)
+  expect spent_in(tab, 1500ms) > 0.08
 }
 
 test "the left and right arrows carry the fan their own ways, and N begins a new evening" {
