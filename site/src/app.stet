@@ -72,9 +72,10 @@ view Page() {
       aria-label="A row of charcoal grills on a quay in Zanzibar, at dusk. Move a palm fan with the pointer or the arrow keys, and hold F to flutter it."
       on.mount={@screen = element}
       on.pointermove={controls.point(event)}
-      on.pointerdown={controls.press(event, true)}
-      on.pointerup={controls.press(event, false)}
-      on.pointercancel={controls.press(event, false)}
+      on.pointerdown={controls.press(event)}
+      on.pointerup={controls.release(event)}
+      on.pointercancel={controls.release(event)}
+      on.contextmenu={controls.open_menu()}
     ></canvas>
     <header class="top">
       <h1>"Sparks over the Night Market"</h1>

@@ -1,8 +1,7 @@
 // The pointer, the keys and the buttons. What they ask for is kept here until the next frame.
 import icons { Icon }
-import shading { vec2 }
 import widgets/shortcuts { Command, Listener }
-import ./fan { Hand }
+import ./grip { Grip }
 import ./world { World }
 
 type Action = whole_row | new_evening
@@ -15,23 +14,15 @@ const commands: List<Command<Action>> = [
 var listener = Listener()
 var shows_whole_row = false
 var wants_new_evening = false
-var is_pressed = false
-var pointer_move: Hand? = none
-var held_keys = Set<Text>()
+var grip = Grip()
 
-// A key that's let go has to be passed on too, so that the fan stops fluttering.
-var were_keys_held = false
+pub fn point(event: PointerEvent) { @grip.point(event) }
 
-pub fn point(event: PointerEvent) {
-  at = vec2(F32(event.x / max(event.width, 1.0)), F32(event.y / max(event.height, 1.0)))
-  @pointer_move = Hand { at, is_fluttering: @is_pressed }
-}
+pub fn press(event: PointerEvent) { @grip.press(event) }
 
-// Only the main button flutters the fan, since a menu may swallow the release of another.
-pub fn press(event: PointerEvent, is_down: Bool) {
-  @is_pressed = is_down and event.button == 0
-  point(event)
-}
+pub fn release(event: PointerEvent) { @grip.release(event) }
+
+pub fn open_menu() { @grip.open_menu() }
 
 pub fn key_down(event: KeyEvent) {
   if @listener.press(event, commands) is some(chosen) {
@@ -39,21 +30,15 @@ pub fn key_down(event: KeyEvent) {
     return
   }
 
-  key = event.key.lower_ascii()
-  if event.ctrl or event.meta or event.alt { return }
-  if key is "f" | "arrowleft" | "arrowright" | "arrowup" | "arrowdown" {
-    event.prevent_default()
-    _ = @held_keys.add(key)
-  }
+  if @grip.key_down(event) { event.prevent_default() }
 }
 
-pub fn key_up(event: KeyEvent) { _ = @held_keys.swap_remove(event.key.lower_ascii()) }
+pub fn key_up(event: KeyEvent) { @grip.key_up(event) }
 
-// A key that's let go in another window is never reported.
-task release_keys {
+task watch_window {
   loop {
     await Window.wait_for(["blur"])
-    @held_keys = Set()
+    @grip.leave_window()
   }
 }
 
@@ -64,18 +49,9 @@ fn run(chosen: Action) {
   }
 }
 
-fn held(key: Str) -> F32 {
-  if @held_keys.has(key) { 1 } else { 0 }
-}
-
 // Tells the world what the player is doing. Call it before each tick.
 pub fn steer(edit evening: World) {
-  if @pointer_move.take() is some(hand) { evening.move_hand(hand) }
-  if replace(edit @were_keys_held, @held_keys.size > 0) or @were_keys_held {
-    heading = vec2(held("arrowright") - held("arrowleft"), held("arrowdown") - held("arrowup"))
-    evening.nudge_hand(heading, is_fluttering: @held_keys.has("f"))
-  }
-
+  @grip.steer(edit evening)
   evening.show_whole_row(@shows_whole_row)
   if replace(edit @wants_new_evening, false) { evening.close() }
 }

@@ -1,0 +1,74 @@
+table Pointer | is_finger: Bool {
+  mouse       | false
+  thumb       | true
+  forefinger  | true
+}
+
+fn Pointer.event(self, x: u8) -> PointerEvent {
+  PointerEvent {
+    id: Int(self),
+    touch: @is_finger,
+    x: F64(x),
+    y: 100.0,
+    width: 255.0,
+    height: 255.0,
+  }
+}
+
+// A key's name can change while it's down, as when Shift or a Mac's Option key is pressed.
+table Key       | code: Str   | down_name: Str | up_name: Str {
+  f             | "KeyF"      | "f"            | "f"
+  f_then_shift  | "KeyF"      | "f"            | "F"
+  f_then_option | "KeyF"      | "f"            | "ƒ"
+  left          | "ArrowLeft" | "ArrowLeft"    | "ArrowLeft"
+}
+
+type Step =
+  | press(Pointer, x: u8)
+  | move(Pointer, x: u8)
+  | release(Pointer, x: u8)
+  | key_down(Key)
+  | key_up(Key)
+  | open_menu
+  | leave_window
+
+type Steps = List<Step> where it.size <= 30
+
+test "the fan flutters exactly while F, the button or a finger is held" (steps: Steps) {
+  var grip = Grip(), world = World(1), down = Set<Pointer>(), is_f_down = false
+
+  // The idle fan flutters by itself, so the player takes it first.
+  grip.point(Pointer.mouse.event(0))
+  for step in steps {
+    match step {
+      :press(pointer, x) => if down.add(pointer) { grip.press(pointer.event(x)) }
+      :move(pointer, x) => grip.point(pointer.event(x))
+      :release(pointer, x) => {
+        _ = down.swap_remove(pointer)
+        grip.release(pointer.event(x))
+      }
+      :key_down(key) => {
+        if key != :left { is_f_down = true }
+        expect grip.key_down(KeyEvent { code: key.code, key: key.down_name })
+      }
+      :key_up(key) => {
+        if key != :left { is_f_down = false }
+        grip.key_up(KeyEvent { code: key.code, key: key.up_name })
+      }
+      // A phone asks for a menu at each long press, and the finger stays down.
+      :open_menu => {
+        _ = down.swap_remove(:mouse)
+        grip.open_menu()
+      }
+      :leave_window => {
+        (down, is_f_down) = (Set(), false)
+        grip.leave_window()
+      }
+    }
+
+    tiredness = world.fan.tiredness
+    grip.steer(edit world)
+    world.tick()
+    expect (world.fan.tiredness > tiredness) == (is_f_down or down.size > 0)
+  }
+}
