@@ -234,7 +234,7 @@ test "a flutter ends however the player lets go" {
       tab.hide()
       tab.show()
     }
-    :menu_opened => tab.right_click(css("canvas"))
+    :menu_opened => tab.fire_event(css("canvas"), "contextmenu")
   }
 
   wait(3s)

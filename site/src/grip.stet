@@ -1,33 +1,40 @@
-// What the player is doing to the fan, with the pointer and the keys. It's kept until the next
-// tick.
-import shading { vec2 }
+// What the player is doing to the fan, with the pointer and the keys.
+import shading { Vec2, vec2 }
 import ./fan { Hand }
 import ./world { World }
 
-// A key that's let go has to be passed on too, so that the fan stops fluttering.
+data Press { id: Int, is_mouse: Bool }
+
+// `held_keys` has each key's name under its code, since the name can change while the key is down.
+// `pointed_at` is where a pointer has moved to since the last tick.
 pub type Grip {
-  is_pressed: Bool = false,
-  pointer_move: Hand? = none,
-  held_keys: Set<Text> = Set(),
-  were_keys_held: Bool = false,
+  presses: List<Press> = [],
+  held_keys: Map<Text, Text> = Map(),
+  pointed_at: Vec2? = none,
+  was_holding: Bool = false,
 }
 
 pub fn Grip.new() -> Grip { Grip {} }
 
+// The pointer that was pressed first keeps the fan, so that a stray finger doesn't snatch it.
 pub fn Grip.point(edit self, event: PointerEvent) {
-  at = vec2(F32(event.x / max(event.width, 1.0)), F32(event.y / max(event.height, 1.0)))
-  @pointer_move = Hand { at, is_fluttering: @is_pressed }
+  if @presses.first() is some(first) and first.id != event.id { return }
+  @pointed_at = vec2(F32(event.x / max(event.width, 1.0)), F32(event.y / max(event.height, 1.0)))
 }
 
-// Only the main button flutters the fan, since a menu may swallow the release of another.
+// Only the main button flutters the fan.
 pub fn Grip.press(edit self, event: PointerEvent) {
-  @is_pressed = event.button == 0
+  @presses.retain(press => press.id != event.id)
+  if event.button == 0 {
+    @presses.push(Press { id: event.id, is_mouse: not event.touch and not event.pen })
+  }
+
   @point(event)
 }
 
 pub fn Grip.release(edit self, event: PointerEvent) {
-  @is_pressed = false
   @point(event)
+  @presses.retain(press => press.id != event.id)
 }
 
 // Returns whether it's one of the fan's keys.
@@ -35,28 +42,38 @@ pub fn Grip.key_down(edit self, event: KeyEvent) -> Bool {
   key = event.key.lower_ascii()
   if event.ctrl or event.meta or event.alt { return false }
   if key is not ("f" | "arrowleft" | "arrowright" | "arrowup" | "arrowdown") { return false }
-  _ = @held_keys.add(key)
+  @held_keys[event.code] = key
   true
 }
 
-pub fn Grip.key_up(edit self, event: KeyEvent) {
-  _ = @held_keys.swap_remove(event.key.lower_ascii())
-}
+pub fn Grip.key_up(edit self, event: KeyEvent) { _ = @held_keys.swap_remove(event.code) }
 
-// A key that's let go in another window is never reported.
-pub fn Grip.leave_window(edit self) { @held_keys = Set() }
+// What's let go in another window is never reported.
+pub fn Grip.leave_window(edit self) { (@presses, @held_keys) = ([], Map()) }
 
-pub fn Grip.open_menu(edit self) {}
+// A menu may swallow the release of the mouse's button. A phone asks for one at each long press,
+// but still says when the finger is lifted.
+pub fn Grip.open_menu(edit self) { @presses.retain(press => not press.is_mouse) }
 
-fn Grip.held(self, key: Str) -> F32 {
-  if @held_keys.has(key) { 1 } else { 0 }
+fn Grip.holds(self, key: Str) -> Bool { @held_keys.any((_, name) => name == key) }
+
+fn Grip.push_of(self, key: Str) -> F32 {
+  if @holds(key) { 1 } else { 0 }
 }
 
 // Moves the player's hand in the world. Call it before each tick.
 pub fn Grip.steer(edit self, edit evening: World) {
-  if @pointer_move.take() is some(hand) { evening.move_hand(hand) }
-  if replace(edit @were_keys_held, @held_keys.size > 0) or @were_keys_held {
-    heading = vec2(@held("arrowright") - @held("arrowleft"), @held("arrowdown") - @held("arrowup"))
-    evening.nudge_hand(heading, is_fluttering: @held_keys.has("f"))
+  is_fluttering = @presses.size > 0 or @holds("f")
+  if @pointed_at.take() is some(at) { evening.move_hand(Hand { at, is_fluttering }) }
+
+  // Letting go has to be passed on too, so that the fan stops fluttering.
+  is_holding = @presses.size > 0 or @held_keys.size > 0
+  if replace(edit @was_holding, is_holding) or is_holding {
+    heading = vec2(
+      @push_of("arrowright") - @push_of("arrowleft"),
+      @push_of("arrowdown") - @push_of("arrowup"),
+    )
+
+    evening.nudge_hand(heading, is_fluttering)
   }
 }
