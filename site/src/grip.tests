@@ -72,3 +72,14 @@ test "the fan flutters exactly while F, the button or a finger is held" (steps: 
     expect (world.fan.tiredness > tiredness) == (is_f_down or down.size > 0)
   }
 }
+
+test "a finger that's lifted and put down elsewhere hasn't swept the fan there" {
+  var grip = Grip(), world = World(1)
+  for x in [u8(200), 60] {
+    grip.press(Pointer.thumb.event(x))
+    grip.steer(edit world)
+    world.tick()
+    expect world.fan.velocity.length() < 0.01
+    grip.release(Pointer.thumb.event(x))
+  }
+}
