@@ -83,3 +83,36 @@ test "a finger that's lifted and put down elsewhere hasn't swept the fan there" 
     grip.release(Pointer.thumb.event(x))
   }
 }
+
+test "only a pointer's own motion or an arrow sweeps the fan" (steps: Steps) {
+  var grip = Grip(), world = World(1), spots: [u8; 3] = [0, 100, 200], has_used_arrow = false
+  grip.point(Pointer.mouse.event(0))
+  for step in steps {
+    // The mouse never moves, and a finger moves only while it's off the glass.
+    match step {
+      :press(pointer, x) => {
+        if pointer.is_finger {
+          grip.release(pointer.event(spots[Int(pointer)]))
+          spots[Int(pointer)] = x
+        }
+
+        grip.press(pointer.event(spots[Int(pointer)]))
+      }
+      :move(pointer, _) => grip.point(pointer.event(spots[Int(pointer)]))
+      :release(pointer, _) => grip.release(pointer.event(spots[Int(pointer)]))
+      :key_down(key) => {
+        if key == :left { has_used_arrow = true }
+        _ = grip.key_down(KeyEvent { code: key.code, key: key.down_name })
+      }
+      :key_up(key) => grip.key_up(KeyEvent { code: key.code, key: key.up_name })
+      :open_menu => grip.open_menu()
+      :leave_window => grip.leave_window()
+    }
+
+    grip.steer(edit world)
+    world.tick()
+
+    // An arrow carries it at 3.5 meters a second.
+    expect world.fan.velocity.length() < if has_used_arrow { 3.6 } else { 0.01 }
+  }
+}
