@@ -6,11 +6,14 @@ import ./world { World }
 data Press { id: Int, is_mouse: Bool }
 
 // `held_keys` has each key's name under its code, since the name can change while the key is down.
-// `pointed_at` is where a pointer has moved to since the last tick.
+// `pointed_at` is where a pointer has moved to since the last tick. `leader` is the pointer that
+// the fan is under, and `has_new_leader` says that it has only just come there.
 pub type Grip {
   presses: List<Press> = [],
   held_keys: Map<Text, Text> = Map(),
   pointed_at: Vec2? = none,
+  leader: Int? = none,
+  has_new_leader: Bool = false,
   was_holding: Bool = false,
 }
 
@@ -19,14 +22,17 @@ pub fn Grip.new() -> Grip { Grip {} }
 // The pointer that was pressed first keeps the fan, so that a stray finger doesn't snatch it.
 pub fn Grip.point(edit self, event: PointerEvent) {
   if @presses.first() is some(first) and first.id != event.id { return }
+  if replace(edit @leader, event.id) != event.id { @has_new_leader = true }
   @pointed_at = vec2(F32(event.x / max(event.width, 1.0)), F32(event.y / max(event.height, 1.0)))
 }
+
+fn is_mouse(event: PointerEvent) -> Bool { not event.touch and not event.pen }
 
 // Only the main button flutters the fan.
 pub fn Grip.press(edit self, event: PointerEvent) {
   @presses.retain(press => press.id != event.id)
   if event.button == 0 {
-    @presses.push(Press { id: event.id, is_mouse: not event.touch and not event.pen })
+    @presses.push(Press { id: event.id, is_mouse: is_mouse(event) })
   }
 
   @point(event)
@@ -35,6 +41,9 @@ pub fn Grip.press(edit self, event: PointerEvent) {
 pub fn Grip.release(edit self, event: PointerEvent) {
   @point(event)
   @presses.retain(press => press.id != event.id)
+
+  // A finger that's lifted may come down anywhere, and with the same id.
+  if @leader == event.id and not is_mouse(event) { @leader = none }
 }
 
 // Returns whether it's one of the fan's keys.
@@ -64,7 +73,9 @@ fn Grip.push_of(self, key: Str) -> F32 {
 // Moves the player's hand in the world. Call it before each tick.
 pub fn Grip.steer(edit self, edit evening: World) {
   is_fluttering = @presses.size > 0 or @holds("f")
-  if @pointed_at.take() is some(at) { evening.move_hand(Hand { at, is_fluttering }) }
+  if @pointed_at.take() is some(at) {
+    evening.move_hand(Hand { at, is_fluttering }, is_new: replace(edit @has_new_leader, false))
+  }
 
   // Letting go has to be passed on too, so that the fan stops fluttering.
   is_holding = @presses.size > 0 or @held_keys.size > 0
@@ -75,5 +86,6 @@ pub fn Grip.steer(edit self, edit evening: World) {
     )
 
     evening.nudge_hand(heading, is_fluttering)
+    if heading != Vec2.zero() { @leader = none }
   }
 }

@@ -84,6 +84,19 @@ test "a finger that's lifted and put down elsewhere hasn't swept the fan there" 
   }
 }
 
+test "a pointer that slides sweeps the fan, pressed or not" {
+  (pointer, is_pressed) = each((Pointer.mouse, false), (Pointer.mouse, true), (Pointer.thumb, true))
+  var grip = Grip(), world = World(1)
+  if is_pressed { grip.press(pointer.event(100)) }
+  for x in [u8(100), 110] {
+    grip.point(pointer.event(x))
+    grip.steer(edit world)
+    world.tick()
+  }
+
+  expect world.fan.velocity.x > 5
+}
+
 test "only a pointer's own motion or an arrow sweeps the fan" (steps: Steps) {
   var grip = Grip(), world = World(1), spots: [u8; 3] = [0, 100, 200], has_used_arrow = false
   grip.point(Pointer.mouse.event(0))

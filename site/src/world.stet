@@ -98,9 +98,10 @@ fn World.carry_fan(edit self, in_window: Vec2) {
   if @player is not none { @fan.at = @from_window(in_window) }
 }
 
-pub fn World.move_hand(edit self, hand: Hand) {
+// `is_new` says that this isn't the hand that last had the fan, as when another finger comes down.
+pub fn World.move_hand(edit self, hand: Hand, is_new: Bool = false) {
   // A hand that has just taken the fan hasn't swept through the air on its way there.
-  if @player is none { @fan.at = @from_window(hand.at) }
+  if is_new or @player is none { @fan.at = @from_window(hand.at) }
   (@player, @still_ticks) = (hand, 0)
 }
 
