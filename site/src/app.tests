@@ -335,4 +335,7 @@ test "a browser that has no GPU is told so" {
   tab = open_tab("/")
   wait(50ms)
   expect tab.is_visible("This page needs WebGPU.")
+
+  // The canvas hides the pointer, and there's no fan to stand in for it.
+  expect not tab.is_visible(css("canvas"))
 }
