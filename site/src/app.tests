@@ -339,3 +339,20 @@ test "a browser that has no GPU is told so" {
   // The canvas hides the pointer, and there's no fan to stand in for it.
   expect not tab.is_visible(css("canvas"))
 }
+
+test "as a GPU goes and comes back, the page shows the canvas or the notice, and never both" {
+  set_time_limit(12m)
+  tab = open_market().tab
+  tab.set_gpu_drawing(false)
+  tab.lose_gpu(missing_for: 3s)
+
+  var notices = List<Bool>()
+  for _ in 0..12 {
+    wait(500ms)
+    has_notice = tab.is_visible("This page needs WebGPU.")
+    expect tab.is_visible(css("canvas")) != has_notice
+    notices.push(has_notice)
+  }
+
+  expect notices.has(true) and notices.last() == false
+}
