@@ -70,6 +70,7 @@ view Page() {
     <canvas
       role="img"
       aria-label="A row of charcoal grills on a quay in Zanzibar, at dusk. Move a palm fan with the pointer or the arrow keys, and hold F to flutter it."
+      hidden={@has_gpu == false}
       on.mount={@screen = element}
       on.pointermove={controls.point(event)}
       on.pointerdown={controls.press(event)}
