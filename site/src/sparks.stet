@@ -119,6 +119,18 @@ fn Sparks.move(edit self, take spark: Spark, edit fire: Fire, wind: Wind) {
   // One that's alive and hasn't landed flies on, unless it has reached the paving.
   claim if burned.is_alive() and landing is none and end.y <= 0 { fire.embers.has(start.id) }
 
+  // It and any chip of it are then just where that flight ended, so neither slips through a bed.
+  claim if end.y <= 0 {
+    every k in (old @flying).size..@flying.size { identical(@flying[k].at, end) }
+  }
+
+  // Nothing falls but this ember, and only if it has died or reached the paving. So no chip of it,
+  // and no other ember, is put out in mid-air.
+  claim fire.fallen == old fire.fallen
+    or (fire.fallen == old fire.fallen + burned.charcoal
+      and not fire.embers.has(start.id)
+      and (not burned.is_alive() or end.y > 0))
+
   // No ember is lost or doubled.
   claim every id: EmberId {
     copies_in(@flying, id) - live_count(fire, id)
