@@ -20,6 +20,9 @@ claim never uses Fire.land except [Sparks.move]
 claim never uses Fire.drop except [Sparks.move]
 claim never uses Exposure.keep except [Sparks.move]
 
+// An evening is closed only by its own clock, or by the player.
+claim never uses World.close except [World.tick, controls.steer]
+
 const tick_ms = 1000.0 / F64(clock.ticks_per_second)
 
 var screen: HTMLCanvasElement? = none

@@ -47,7 +47,7 @@ pub type World {
   closing: Int? = none,
   seed: u16,
 }
-  // Every live ember is in the air exactly once, so none is burned twice or left hanging.
+  // Every live ember is in the air exactly once. That each is moved once a tick is only tested.
   claim sparks.are_embers_of(@sparks.flying, @fire)
   // A stall's lamp and its people go by `caught_at`, so they never come before its grill catches.
   claim every id, grill in @fire.grills { @caught_at[id] is none or grill.state != :cold }
@@ -55,6 +55,13 @@ pub type World {
   claim every method {
     if old @closing is none {
       @fire.comes_after(old @fire) and @sparks.exposure.still_keeps(old @sparks.exposure)
+    }
+  }
+  // An evening never closes by itself while someone is playing, or there's a grill to light.
+  claim every method except [close] {
+    if old @closing is none
+        and (old @player is not none or (old self).progress() is :passing(_, _) | :last_embers) {
+      @closing is none
     }
   }
 
@@ -124,12 +131,6 @@ pub fn World.brightness(self) -> F32 {
 
 pub fn World.tick(edit self) {
   claim every id, grill in @fire.grills { (@caught_at[id] is none) == (grill.state == :cold) }
-
-  // An evening never closes by itself while someone is playing, or there's a grill to light.
-  claim if old @closing is none
-      and (old @player is not none or old @progress() is :passing(_, _) | :last_embers) {
-    @closing is none
-  }
 
   @tick_closing()
   @ticks += 1
