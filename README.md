@@ -6,7 +6,7 @@ Six charcoal grills stand on a quay in Zanzibar at dusk, and only the first is l
 |-|-|
 | Wave the fan | Move the pointer or a finger, or hold the arrow keys |
 | Flutter it, which blows along the row | Press and hold, or hold F. The wrist tires, so short bouts do more |
-| See the whole row | Press W, or its button |
+| See the whole row | Press W, or its button. A window that's taller than it's wide shows part of the row, and drifts along it |
 | Begin a new evening | Press N, or its button |
 
 The gaps widen along the row, and a grill that's fanned for too long runs out of charcoal. If you keep still for eight seconds, the fan carries on by itself, and usually lights the row in one and a half to three minutes. An evening that's over and is left alone fades into a new one, with new charcoal.
@@ -17,6 +17,16 @@ It's written in Stet, and needs a browser that has WebGPU.
     stet prove    # proves the claims
     stet test     # runs the tests. Those that look at the picture need Chromium, and take a few minutes
 
+## Open questions
+
+SPEC.md doesn't settle these. Each says what the world does today, and the alternative.
+
+1. **Should the fan ever cool an ember?** An ember feels air relative to its own motion, so a gust that travels with it gives it less. On evening 1, that's about a third of the times that a gust changes an ember's air at all. If the fan only ever added air, embers would die sooner, and the gaps would need tuning again.
+2. **Should a finished long exposure be harder to lose?** One press of N wipes it without asking, and so does a reload, or 40 seconds with nobody playing once the evening is over. It could stay until the player confirms, but then a page that's left alone would stop for good.
+3. **Should "Whole row" fit a phone that's held upright?** It shows about three grills at a time, which may not include a burning one. All six would fit at less than half the size.
+4. **Should a burned-out grill go dark at once?** It cools at 20 degrees a second, so one that was being fanned glows and smokes for about a minute, even after the panel says that the fire has gone out. Its stall stays open too, and a row that was all lit is called open even once every grill has burned out.
+5. **Should a grill's iron stop an ember?** Only the top of a bed does. An ember passes in front of the rest, as it does the cooks and the tables, so it can rise past a bed from below and then land on it. That rise came once in each of three evenings, and none of those paths was kept. It could bounce off instead.
+
 ## The rules that it keeps
 
 The charcoal is counted in whole milligrams, and its heat in whole degrees. These rules are **proved**, of any use that the rest of the program makes of an evening's `Fire`:
@@ -25,14 +35,15 @@ The charcoal is counted in whole milligrams, and its heat in whole degrees. Thes
 - **Each step sends it to the right place.** Only what burns is recorded as spent. An ember's charcoal comes out of the grill that it left, and all that remains of it goes to the grill that it lands in. If it dies or misses, what remains has fallen, and counts as unburned.
 - **A split loses nothing.** The two pieces weigh what the ember did, and each is as hot as it was.
 - **A cold grill catches exactly when a landing brings one of its four places to 1,000 degrees.** A landing warms only the place that it's in, and nothing else warms a cold grill. No single ember can light a place that's under 800. Just how much heat an ember brings is only tested.
-- **A grill that has caught is never cold again, and one that has burned out stays out,** whatever lands in it. It burns out on the tick that leaves it with no charcoal.
+- **A grill that has caught is never cold again, and one that has burned out stays out,** whatever lands in it. It burns out on the tick that leaves it with no charcoal, and nothing warms it after that.
+- **A fire that's out is out for good.** Once no grill is burning and no ember is alive, no grill catches.
 - **A dead ember never glows again.** It's dead once it's under 300 degrees or has no charcoal. Once it has left the live embers it's never among them again, and its number is never given to another.
 - **More air makes an ember hotter, and uses more of it,** tick for tick, unless none of it is left either way. The same goes for the place that's fanned in a burning grill.
 
 These are **proved** of the embers in flight, wherever the wind takes them:
 
 - **Each live ember is in the air exactly once,** and no dead one is.
-- **An ember lands exactly when it comes down alive on a bed,** and then in the place that's under it at the end of that tick, to within a millimeter. One that rises through a bed doesn't land, and no live one is put out in mid-air.
+- **An ember lands exactly when it comes down alive on a bed,** and then in the place that's under it at the end of that tick, to within a millimeter. One that rises through a bed doesn't land, and no live one is put out in mid-air, even a chip that has just split off.
 - **Its path is kept exactly when that grill was cold,** so the one that lights a grill has its path kept, and none that lands in a burning or burned-out grill does.
 - **A kept path runs without a break from a grill's coals to where it landed,** through any splits. It stays at least until the evening begins to fade.
 - **An ember burns in the air that it feels, and the fan adds to that air.** In the same wind, one that's stirred harder by a meter a second or more ends the tick hotter and lighter, unless it already had all the air that it can take, or none of it is left. That's for speeds up to 100 meters a second. The wind counts too, so a gust that travels along with a fast ember can leave it with less air than it had.
@@ -42,17 +53,19 @@ Those proofs are about what happens when an ember is moved. They take the wind a
 These are **proved** of the evening:
 
 - After each tick, the grills that are marked as having caught are exactly those that aren't cold. The lamps and the people go by those marks, but drawing them is only tested.
-- An evening never begins to close by itself while the player has the fan, or while there's both a cold grill and a burning one.
-- While there's a grill to light, the figures that are worked out for the panel name the first cold one, and give the heat of its hottest place.
+- An evening never begins to close by itself while the player has the fan, or while there's a cold grill and anything is alight, in a grill or in the air.
+- While there's a cold grill and a burning one, the figures that are worked out for the panel name the first cold one, and give the heat of its hottest place.
+- Those figures say that the fire has gone out exactly when a grill is still cold and nothing is alight. Putting them into words is only tested.
 
 The rest is **only tested**:
 
-- that embers are thrown from the place that's fanned, move and burn on every tick, and split more often when they're hot;
+- that embers are thrown from the place that's fanned, move and burn once on every tick, and split more often when they're hot;
 - that heavy embers fall short, light ones die and only light, hot ones climb;
 - that the fan's gusts reach the coals and the embers, that the wrist tires and recovers, and that a grill can be lit by hand;
 - that the idle fan takes over after eight seconds and lights the row, on 24 evenings. Measured once on evenings 1 to 1,000, it lit every one, in 76 to 229 seconds, and 19 in 20 took from 90 to 180;
 - that an evening that's over fades into a new one;
-- the pointer, touch, the keys and the buttons;
+- the pointer, touch, the keys and the buttons. The fan flutters exactly while F, the button or a finger is held, and the first finger down keeps it;
+- that a still hand makes no gust when the picture moves under it, and nor does a finger that's put down somewhere new;
 - what the page shows. Its tests read the panel, and look in the picture for the sky, the town, a dhow, a palm, the grills, the stalls, the people, a cat, the fan, embers and their streaks, smoke, kept paths, reflections and star trails.
 
 No rule rests on a check at run time. A few sums and counters are checked for overflow as they run.
@@ -67,6 +80,6 @@ It's all in site/src.
 - **The claims about flight** are on `Sparks.move` in sparks.stet, and in flight.stet, exposure.stet and row.stet. app.stet lets no other code burn, land or drop an ember, or keep a path.
 - **The motion** starts at world.stet, which ticks the fan, the wind, the sparks, the smoke and the camera. It needs no GPU, so an evening outlasts the loss of one.
 - **The picture** starts at scene/picture.stet. There are no images: the backdrop is one shader, and the people, stalls and palms are put together from the rods and slabs of scene/shapes.stet.
-- **The page** is app.stet, with controls.stet for input and panel.stet for the words.
+- **The page** is app.stet, with controls.stet for input, grip.stet for what the player is holding, and panel.stet for the words.
 
 The page uses Stet's look, its icons and widgets/shortcuts. It leaves out extra/zoomable and extra/gestures, because dragging waves the fan and the camera moves by itself. The arrows and F have their own handlers, because a shortcut doesn't say when its key is let go.
