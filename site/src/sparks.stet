@@ -163,6 +163,10 @@ fn Sparks.move(edit self, take spark: Spark, edit fire: Fire, wind: Wind) {
 // faster.
 fn Sparks.split_now_and_then(edit self, edit fire: Fire, edit spark: Spark, whole: Ember) {
   proved require spark.has_whole_path()
+  claim every id: EmberId {
+    copies_in(@flying, id) - live_count(fire, id)
+      == copies_in(old @flying, id) - live_count(old fire, id)
+  }
 
   if whole.charcoal < least_to_split or not @happens((F32(whole.heat) / 1000).powi(2) * 0.9) {
     return
