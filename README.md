@@ -6,7 +6,7 @@ Six charcoal grills stand on a quay in Zanzibar at dusk, and only the first is l
 |-|-|
 | Wave the fan | Move the pointer or a finger, or hold the arrow keys |
 | Flutter it, which blows along the row | Press and hold, or hold F. The wrist tires, so short bouts do more |
-| See the whole row | Press W, or its button. A window that's taller than it's wide shows part of the row, and drifts along it |
+| See the whole row | Press W, or its button |
 | Begin a new evening | Press N, or its button |
 
 The gaps widen along the row, and a grill that's fanned for too long runs out of charcoal. If you keep still for eight seconds, the fan carries on by itself, and usually lights the row in one and a half to three minutes. An evening that's over and is left alone fades into a new one, with new charcoal.
@@ -17,15 +17,17 @@ It's written in Stet, and needs a browser that has WebGPU.
     stet prove    # proves the claims
     stet test     # runs the tests. Those that look at the picture need Chromium, and take a few minutes
 
-## Open questions
+## How an evening goes
 
-SPEC.md doesn't settle these. Each says what the world does today, and the alternative.
+SPEC.md leaves these open, and the owner has decided them.
 
-1. **Should the fan ever cool an ember?** An ember feels air relative to its own motion, so a gust that travels with it gives it less. On evening 1, that's about a third of the times that a gust changes an ember's air at all. If the fan only ever added air, embers would die sooner, and the gaps would need tuning again.
-2. **Should a finished long exposure be harder to lose?** One press of N wipes it without asking, and so does a reload, or 40 seconds with nobody playing once the evening is over. It could stay until the player confirms, but then a page that's left alone would stop for good.
-3. **Should "Whole row" fit a phone that's held upright?** It shows about three grills at a time, which may not include a burning one. All six would fit at less than half the size.
-4. **Should a burned-out grill go dark at once?** It cools at 20 degrees a second, so one that was being fanned glows and smokes for about a minute, even after the panel says that the fire has gone out. Its stall stays open too, and a row that was all lit is called open even once every grill has burned out.
-5. **Should a grill's iron stop an ember?** Only the top of a bed does. An ember passes in front of the rest, as it does the cooks and the tables, so it can rise past a bed from below and then land on it. That rise came once in each of three evenings, and none of those paths was kept. It could bounce off instead.
+- **"Whole row" shows all six grills,** in a window of any shape, and the view keeps still once the camera has settled. With it off, an evening that's over is seen from closer in a tall window, and the view drifts along the row.
+- **The market is open only while a grill is burning.** Once all six have burned out, the panel says "The last grill has burned out", and the evening is over.
+- **A grill that burns out dims, and is plain ash within five seconds,** with no glow, no light cast and no new smoke. Its stall keeps its lamp and its people. A cold grill loses 20 degrees a second.
+- **F, W and N work in any alphabet.** A key that types a Latin letter goes by that letter. One that types a letter of another alphabet counts as the letter in its place on a US keyboard. Ctrl, Alt and Meta leave the key to the browser.
+- **An evening that's over waits five minutes if the player has had the fan** at any moment of it, and 40 seconds if nobody has, and then fades into a new one. The wait runs only while the fan carries on by itself, and starts afresh if the player takes it again. N and a reload begin anew without asking.
+- **An ember feels air relative to its own motion,** so a gust that travels with it can give it less.
+- **Only the top of a bed stops an ember.** It passes in front of the rest of a grill, so it can rise past a bed from below and then land on it.
 
 ## The rules that it keeps
 
