@@ -277,3 +277,56 @@ test "whatever the picture does, the fan stays under a still hand and moves no a
     }
   }
 }
+
+fn World.shows_every_grill(self) -> Bool {
+  (top, bottom) = (@view().top_left.y, @view().top_left.y + @view().size.y)
+  top < row.bed_y and bottom > row.waterline_y and List.filled_by(6, id => @shows(id)).all(it => it)
+}
+
+test "the whole row comes into view and keeps still, on a phone too" {
+  set_time_limit(3m)
+  (width, height) = each((F32(390), F32(844)), (320, 900), (600, 600), (960, 600))
+  var world = World(1)
+  world.resize(width / height)
+  world.run_for(4)
+  world.show_whole_row(true)
+  world.run_for(10)
+  expect world.shows_every_grill()
+
+  settled = List.filled_by(6, id => world.to_window(row.bed_center(id)))
+  for _ in 0..30 {
+    world.run_for(1)
+    for id, was in settled {
+      expect ((world.to_window(row.bed_center(id)) - was) * vec2(width, height)).length() < 0.1
+    }
+  }
+}
+
+test "a wide window frames the whole row with two and a half meters to spare at each end" {
+  var world = World(1)
+  world.resize(960 / F32(600))
+  world.show_whole_row(true)
+  world.run_for(10)
+  expect (world.view().top_left - vec2(-2.5, -9.7625)).length() < 0.01
+  expect (world.view().size - vec2(22, 13.75)).length() < 0.01
+}
+
+test "on a phone a lit row drifts past, until the whole of it is asked for" {
+  set_time_limit(3m)
+  var world = lit_world(1)
+  world.resize(390 / F32(844))
+  world.run_for(10)
+  left = world.view().top_left.x
+  world.run_for(10)
+  expect (world.view().size.x - 9.24).abs() < 0.01 and (world.view().top_left.x - left).abs() > 1
+
+  // The pointer rests high in the sky, where the idle fan's last gusts don't reach.
+  world.show_whole_row(true)
+  for _ in 0..600 {
+    world.move_hand(Hand { at: vec2(0.2, 0.1) })
+    world.tick()
+    expect world.fan.velocity.length() < 0.01 and world.wind.at(world.fan.at).stir == 0
+  }
+
+  expect world.shows_every_grill()
+}
