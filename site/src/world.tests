@@ -253,6 +253,15 @@ fn World.light_next_grill(edit self) {
   }
 }
 
+fn World.undergo(edit self, upheaval: Upheaval) {
+  match upheaval {
+    :new_evening => @close()
+    :whole_row(is_shown) => @show_whole_row(is_shown)
+    :window(tenths_wide) => @resize(F32(Int(tenths_wide) + 1) / 10)
+    :next_grill_catches => @light_next_grill()
+  }
+}
+
 test "whatever the picture does, the fan stays under a still hand and moves no air" (
   x: u8,
   y: u8,
@@ -263,13 +272,7 @@ test "whatever the picture does, the fan stays under a still hand and moves no a
   var world = World(1)
   for (upheaval, ticks) in upheavals {
     world.move_hand(hand)
-    match upheaval {
-      :new_evening => world.close()
-      :whole_row(is_shown) => world.show_whole_row(is_shown)
-      :window(tenths_wide) => world.resize(F32(Int(tenths_wide) + 1) / 10)
-      :next_grill_catches => world.light_next_grill()
-    }
-
+    world.undergo(upheaval)
     for _ in 0..=ticks {
       world.tick()
       expect world.wind.at(world.fan.at).stir == 0
@@ -329,4 +332,31 @@ test "on a phone a lit row drifts past, until the whole of it is asked for" {
   }
 
   expect world.shows_every_grill()
+}
+
+type Pixels = Int where 1 <= it <= 8000
+
+test "whatever came before, the whole row settles into a window of any shape, and stays" (
+  width: Pixels,
+  height: Pixels,
+  upheavals: Upheavals,
+) {
+  set_time_limit(3m)
+  var world = World(1)
+  for (upheaval, ticks) in upheavals {
+    world.undergo(upheaval)
+    for _ in 0..=ticks { world.tick() }
+  }
+
+  // An evening that was fading is given time to end.
+  world.run_for(1)
+  world.resize(F32(width) / F32(height))
+  world.show_whole_row(true)
+  world.run_for(10)
+  settled = world.view()
+  for _ in 0..5 {
+    expect world.shows_every_grill()
+    expect (world.view().top_left.x - settled.top_left.x).abs() < 0.01
+    world.run_for(1)
+  }
 }
