@@ -1,6 +1,6 @@
 import test_tabs { BrowserTab, becomes_true, css, open_tab, wait }
 import ./report { Kilograms }
-import ./viewer { open_market }
+import ./viewer { Viewer, open_market }
 import ./world { World }
 
 with test_tabs
@@ -148,6 +148,26 @@ test "left alone, the market opens under star trails, with arcs over every gap" 
   // Stars that were only points would seldom be hit by a line of pixels.
   high_sky = List.filled_by(50, k => viewer.color(6.0, -6.0 - F64(k) / 23.3).g)
   expect high_sky.count(green => green > 30) >= 4 and (high_sky.min() else 0) < 15
+}
+
+test "on a phone, the whole row shows six lit grills and their arcs, between sky and water" {
+  set_time_limit(12m)
+  tab = open_market().tab
+  tab.set_gpu_drawing(false)
+  tab.resize(39, 84)
+  expect becomes_true(4m, () => tab.count(css(".flame-burning")) == 6)
+  tab.press("w")
+  wait(9s)
+  tab.resize(390, 844)
+  viewer = Viewer { tab, center: 8.5, scale: 17.73, origin: (195.0, 599.0) }
+  viewer.pass_time(1s)
+
+  for x in [0.0, 3.0, 6.2, 9.6, 13.2, 17.0] { expect viewer.redness(x - 0.5, x + 0.5, -0.89) > 120 }
+  for x in [0.0, 3.0, 6.2, 9.6, 13.2] { expect viewer.gold_in_sky(x + 0.5) >= 3 }
+
+  (sky, water) = (viewer.color(8.5, -33.0), viewer.color(8.5, 13.0))
+  expect sky.b > sky.r + 5 and water.b > water.r
+  expect tab.bounding_box(css(".panel")).y > 599.0
 }
 
 test "the panel names the next grill, shows it warming, and accounts for the charcoal" {

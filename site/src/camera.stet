@@ -20,10 +20,26 @@ pub fn shot_of(from: GrillId, to: GrillId) -> Shot {
   }
 }
 
-// The whole row would be tiny in a narrow window, so there the shot drifts along it instead.
-pub fn whole_row(aspect: F32, time: F32) -> Shot {
+pub fn whole_row() -> Shot {
   whole = shot_of(0, grill_count - 1)
-  span = min(whole.span + 2, 20 * aspect)
+  Shot { ..whole, span: whole.span + 2 }
+}
+
+// A camera that has settled on the whole row shows every grill, with a meter to each side of its
+// middle, the air above it and the water below, however narrow or wide the window is.
+pub proof fn whole_row_fits(aspect: F32) {
+  require 0.0001 <= aspect <= 10_000
+
+  spec view = Camera(whole_row()).view(aspect)
+
+  claim every x in grill_xs { view.top_left.x <= x - 1 and x + 1 <= view.top_left.x + view.size.x }
+  claim view.top_left.y <= -4 and view.top_left.y + view.size.y >= 1
+}
+
+// The whole row is tiny in a narrow window, so there this shot stays closer and drifts along it.
+pub fn along_row(aspect: F32, time: F32) -> Shot {
+  whole = shot_of(0, grill_count - 1)
+  span = min(whole_row().span, 20 * aspect)
   Shot { center: whole.center + sin(time * 0.15) * max(whole.span - span, 0) / 2, span }
 }
 

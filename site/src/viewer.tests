@@ -2,7 +2,13 @@
 import test_tabs { BrowserTab, TestColor, css, open_blank_tab, wait }
 
 // `center` is where the test expects the camera to be, and `scale` is the pixels in a meter.
-pub data Viewer { tab: BrowserTab, center: F64 = 1.5, scale: F64 = 50.0 }
+// `origin` is the pixel that shows the top of the quay there.
+pub data Viewer {
+  tab: BrowserTab,
+  center: F64 = 1.5,
+  scale: F64 = 50.0,
+  origin: (F64, F64) = (256.0, 227.0),
+}
 
 pub fn open_market() -> Viewer {
   tab = open_blank_tab()
@@ -24,7 +30,7 @@ pub fn Viewer.pass_time(self, time: Duration) {
 }
 
 fn Viewer.to_pixels(self, x: F64, y: F64) -> (F64, F64) {
-  (256.0 + (x - @center) * @scale, 227.0 + y * @scale)
+  (@origin.0 + (x - @center) * @scale, @origin.1 + y * @scale)
 }
 
 pub fn Viewer.point(self, x: F64, y: F64) {

@@ -181,10 +181,12 @@ fn World.hand(self) -> Hand {
 }
 
 fn World.shot(self) -> Shot {
-  if not @shows_whole_row and @progress() is :passing(from, to) {
+  if @shows_whole_row {
+    camera.whole_row()
+  } else if @progress() is :passing(from, to) {
     camera.shot_of(from, to)
   } else {
-    camera.whole_row(@aspect, @time())
+    camera.along_row(@aspect, @time())
   }
 }
 
