@@ -1,4 +1,5 @@
 import ./fire { GrillId }
+import ./report
 
 fn World.hold_fan(edit self, at: Vec2, is_fluttering: Bool = false) {
   @move_hand(Hand { at: (at - @view().top_left) / @view().size, is_fluttering })
@@ -359,4 +360,42 @@ test "whatever came before, the whole row settles into a window of any shape, an
     expect (world.view().top_left.x - settled.top_left.x).abs() < 0.01
     world.run_for(1)
   }
+}
+
+fn World.fan_until_out(edit self, id: GrillId) {
+  while @fire.grills[id].state == :burning {
+    @hold_fan(row.bed_center(id) + vec2(-0.4, -0.2), is_fluttering: true)
+    @tick()
+  }
+}
+
+test "the market is open until its last grill burns out, and then the panel says so" {
+  set_time_limit(3m)
+  var world = lit_world(1)
+  arcs = copy world.sparks.exposure.kept
+  for id in 0..5 { world.fan_until_out(id) }
+  open = report.of(world.fire)
+  expect open.states.count(state => state == :burning) == 1
+  expect open.headline() == "Karibu! The market is open"
+  expect report.advice(open.progress).ends_with("Fan any grill you like.")
+
+  world.fan_until_out(5)
+  closed = report.of(world.fire)
+  expect closed.headline() == "The last grill has burned out"
+  expect report.advice(closed.progress) == "Begin a new evening for fresh charcoal."
+  expect closed.unburned + closed.spent == 90 and world.sparks.exposure.kept == arcs
+}
+
+test "an evening whose six grills have all burned out fades as any other does" {
+  set_time_limit(3m)
+  var world = World(1)
+  for _ in 1..6 { world.light_next_grill() }
+  for id in 0..6 {
+    while world.fire.grills[id].state == :burning { world.fire.tick_grill(id, [20; place_count]) }
+  }
+
+  world.run_for(40)
+  expect world.seed == 1 and world.brightness() == 1
+  world.run_for(1)
+  expect world.seed == 2
 }
