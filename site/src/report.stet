@@ -52,6 +52,17 @@ pub fn Report.headline(self) -> Text {
   }
 }
 
+// The panel calls the market open, and offers a grill to fan, exactly when the whole row has caught
+// and some of it is burning.
+pub proof fn is_open_only_while_burning(fire: Fire) {
+  spec shown = of(fire)
+  spec is_open = (any grill in fire.grills { grill.state == :burning })
+    and every grill in fire.grills { grill.state != :cold }
+
+  claim (shown.headline() == "Karibu! The market is open") == is_open
+  claim advice(shown.progress).ends_with("Fan any grill you like.") == is_open
+}
+
 // What a screen reader says for the row of flames.
 pub fn flames_in_words(states: [State]) -> Text {
   lit = "{states.count(state => state == :burning)} of {states.size} grills lit"
