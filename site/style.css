@@ -64,6 +64,7 @@ canvas { position: fixed; inset: 0; width: 100%; height: 100%; touch-action: non
   .flames { font-size: 0.8rem; }
   .goal { box-shadow: 0 0 0.5rem 0.3rem #04040c80; }
   .goal h2 { display: none; }
+  .goal.burned-out h2 { display: block; font-size: 0.85rem; }
   .goal progress { margin-top: 0.2rem; }
   .ledger { gap: 0.6rem; }
 }

@@ -32,7 +32,10 @@ pub proof fn whole_row_fits(aspect: F32) {
 
   spec view = Camera(whole_row()).view(aspect)
 
-  claim every x in grill_xs { view.top_left.x <= x - 1 and x + 1 <= view.top_left.x + view.size.x }
+  claim every x in grill_xs {
+    view.top_left.x <= x - 1 and x + 1 <= view.top_left.x + view.size.x
+  }
+
   claim view.top_left.y <= -4 and view.top_left.y + view.size.y >= 1
 }
 

@@ -9,7 +9,7 @@ pub view Panel(shown: Report) {
         <span class="flame-{state.name}"><Icon name={icons.flame}/></span>
       }
     </div>
-    <div class="goal">
+    <div class="goal" class.burned-out={shown.progress == :all_burned_out}>
       <div role="status">
         <h2>{shown.headline()}</h2>
         <p>{report.advice(shown.progress)}</p>

@@ -3,11 +3,18 @@ import ./fire { Fire, GrillId }
 
 // While it's `passing`, `to` is the first cold grill. `from` is the last burning one before that,
 // or failing that, the first one after it. At `last_embers` no grill is burning, but what's in the
-// air may still light one.
-pub type Progress = passing(from: GrillId, to: GrillId) | last_embers | all_lit | gone_out
+// air may still light one. At `all_lit` every grill has caught, and at least one still burns.
+pub type Progress =
+  | passing(from: GrillId, to: GrillId)
+  | last_embers
+  | all_lit
+  | all_burned_out
+  | gone_out
 
 pub fn of(fire: Fire) -> Progress {
-  claim (result == :all_lit) == every grill in fire.grills { grill.state != :cold }
+  claim (result is :all_lit | :all_burned_out)
+    == every grill in fire.grills { grill.state != :cold }
+  claim (result == :all_burned_out) == every grill in fire.grills { grill.state == :burned_out }
 
   // The player is told that it's lost exactly when it's lost for good.
   claim (result == :gone_out)
@@ -32,6 +39,7 @@ pub fn of(fire: Fire) -> Progress {
     }
   }
 
+  if fire.grills.all(grill => grill.state == :burned_out) { return :all_burned_out }
   to = fire.grills.find_where(grill => grill.state == :cold) else return :all_lit
   first_burning = fire.grills.find_where(grill => grill.state == :burning) else {
     return if fire.embers.is_empty() { :gone_out } else { :last_embers }

@@ -48,6 +48,7 @@ pub fn Report.headline(self) -> Text {
     :passing(_, to) => "Light the {menu.dish_at(to).title} grill"
     :last_embers => "The last embers are in the air"
     :all_lit => "Karibu! The market is open"
+    :all_burned_out => "The last grill has burned out"
     :gone_out => "The fire has gone out"
   }
 }
@@ -71,12 +72,13 @@ pub fn flames_in_words(states: [State]) -> Text {
 }
 
 pub table advice(now: Progress) -> Str {
-  :passing(_, 1) => "Wave the fan over the coals, or press and hold to flutter it."
-  :passing(_, 2) => "Heavy embers fall short, and light ones die on the way."
-  :passing(_, 3) => "Your wrist tires, so flutter in short bouts."
-  :passing(_, 4) => "Sweep the fan through falling embers to carry them farther."
-  :passing(_, _) => "The heat has to gather in one place. Watch the four vents."
-  :last_embers   => "The charcoal is used up, but they may still light a grill."
-  :all_lit       => "Each golden arc is an ember that landed alive. Fan any grill you like."
-  :gone_out      => "Its charcoal was used up before the next grill caught."
+  :passing(_, 1)  => "Wave the fan over the coals, or press and hold to flutter it."
+  :passing(_, 2)  => "Heavy embers fall short, and light ones die on the way."
+  :passing(_, 3)  => "Your wrist tires, so flutter in short bouts."
+  :passing(_, 4)  => "Sweep the fan through falling embers to carry them farther."
+  :passing(_, _)  => "The heat has to gather in one place. Watch the four vents."
+  :last_embers    => "The charcoal is used up, but they may still light a grill."
+  :all_lit        => "Each golden arc is an ember that landed alive. Fan any grill you like."
+  :all_burned_out => "Begin a new evening for fresh charcoal."
+  :gone_out       => "Its charcoal was used up before the next grill caught."
 }

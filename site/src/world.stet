@@ -158,7 +158,7 @@ fn World.tick_closing(edit self) {
     identical(@fire, old @fire) and identical(@sparks, old @sparks)
   }
 
-  is_over = @progress() is :all_lit | :gone_out
+  is_over = @progress() is :all_lit | :all_burned_out | :gone_out
   @lingered = if is_over and @player is none { @lingered + 1 } else { 0 }
   if @lingered > lingering_ticks { @close() }
 
