@@ -1,4 +1,6 @@
 import shading { Camera2d }
+import ../fan { Hand }
+import ../world { World }
 
 const dusk = Light {
   time: 0,
@@ -20,4 +22,43 @@ test "a grill that has burned out has sunk to a bed of pale ash" {
   expect fresh.color_at(dusk, fresh.center + top).a == 1
   expect spent.color_at(dusk, spent.center + vent).b
     > fresh.color_at(dusk, fresh.center + vent).b * 1.5
+}
+
+// The red in a grid of points over the bed, its vents and its flames.
+fn Trough.redness(self) -> F32 {
+  points = List.filled_by(63, k => vec2(F32(k % 7 - 3) * 0.17, 0.21 - F32(k / 7) * 0.075))
+  points.sum(at => @color_at(dusk, @center + at).r)
+}
+
+// How much redder the first grill is drawn than it would be with no heat in it.
+fn first_glow(fire: Fire) -> F32 {
+  trough = troughs(fire)[0]
+  trough.redness() - Trough { ..trough, heats: [0; place_count] }.redness()
+}
+
+// One tick of a wave over the first grill, once a second and this many meters each way.
+fn wave(edit world: World, reach: F32) {
+  at = vec2(sin(world.time() * 6.2832) * reach, -1.1)
+  world.move_hand(Hand { at: (at - world.view().top_left) / world.view().size })
+  world.tick()
+}
+
+test "a grill that's waved until it burns out still glows, and is plain ash five seconds later" {
+  set_time_limit(3m)
+  var world = World(1)
+  while world.fire.grills[0].state == :burning { wave(edit world, 0.4) }
+  expect 350 < world.time() < 450
+
+  for _ in 0..30 { wave(edit world, 0.4) }
+  expect first_glow(world.fire) > 5 and brightness(world.fire.grills[0]) > 0.2
+
+  for _ in 30..300 { wave(edit world, 0.4) }
+  for _ in 0..300 {
+    expect first_glow(world.fire) == 0 and brightness(world.fire.grills[0]) == 0
+    wave(edit world, 0.8)
+    expect world.smoke.puffs.all(puff => puff.age > 0.02 or puff.at.x > 1)
+  }
+
+  // Its lamp and its people go by this.
+  expect (world.lit_for(0) else 0) > 2
 }
