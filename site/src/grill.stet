@@ -53,6 +53,16 @@ pub fn Grill.tick(edit self, airs: [Air; place_count]) -> Milligrams {
     result == 0 and every place in 0..place_count { @heats[place] <= (old @heats)[place] }
   }
 
+  // Ashes cool fast enough for the hottest to have no heat in five seconds, and slowly enough for a
+  // bed that was at rest to glow for half a second.
+  claim if old @state == :burned_out {
+    every place in 0..place_count {
+      spec loss = (old @heats)[place] - @heats[place]
+      (@heats[place] == 0 or loss * 300 >= max_heat)
+        and resting_heat - loss * 30 >= ember.glowing_heat
+    }
+  }
+
   // One that's burning always spends some, and goes out exactly when it has none left.
   claim if old @state == :burning {
     (result > 0 or old @charcoal == 0) and (@state == :burned_out) == (@charcoal == 0)

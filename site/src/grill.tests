@@ -28,6 +28,15 @@ test "embers that come too slowly never light it" {
   expect grill.state == :cold and grill.peak_heat() == 0
 }
 
+test "a cold grill loses 20 degrees a second, however it's fanned" (airs: [Air; place_count]) {
+  var grill = Grill.unlit(1000)
+  for _ in 0..9 { grill.receive(2, hot_ember) }
+  for ticks in 1..=600 {
+    _ = grill.tick(airs)
+    expect grill.heats == [0, 0, 900 - ticks / 3, 0]
+  }
+}
+
 test "air alone does nothing to a cold grill" {
   var grill = Grill.unlit(1000)
   expect grill.tick([20; place_count]) == 0

@@ -1,5 +1,8 @@
 import shading { Camera2d }
+import ../ember { Air }
 import ../fan { Hand }
+import ../smoke { Smoke }
+import ../wind { Wind }
 import ../world { World }
 
 const dusk = Light {
@@ -61,4 +64,36 @@ test "a grill that's waved until it burns out still glows, and is plain ash five
 
   // Its lamp and its people go by this.
   expect (world.lit_for(0) else 0) > 2
+}
+
+// The first grill keeps enough charcoal for its heat to settle in this air, and is then brought to
+// the last tick of its burning.
+fn about_to_burn_out(airs: [Air; place_count]) -> Fire {
+  var fire = Fire()
+  for _ in 0..120 { fire.tick_grill(0, airs) }
+  _ = fire.lift(0, 0, fire.grills[0].charcoal - 1)
+  fire
+}
+
+test "however it's fanned, a grill that burns out dims by small steps, to nothing" (
+  before: [Air; place_count],
+  after: [Air; place_count],
+) {
+  set_time_limit(3m)
+  var fire = about_to_burn_out(before)
+  (full_light, full_red) = (brightness(fire.grills[0]), troughs(fire)[0].redness())
+  var light = full_light, red = full_red
+  for ticks in 0..=300 {
+    fire.tick_grill(0, if ticks == 0 { before } else { after })
+    was_light = replace(edit light, brightness(fire.grills[0]))
+    was_red = replace(edit red, troughs(fire)[0].redness())
+    expect 0 <= was_light - light < full_light / 20 and (was_red - red).abs() < full_red / 20
+    if ticks == 30 {
+      expect light > full_light / 2 and first_glow(fire) > full_red / 10
+    }
+  }
+
+  var smoke = Smoke()
+  for _ in 0..60 { smoke.tick(fire, Wind(0)) }
+  expect light == 0 and first_glow(fire) == 0 and smoke.puffs.is_empty()
 }
