@@ -37,7 +37,7 @@ The charcoal is counted in whole milligrams, and its heat in whole degrees. Thes
 - **Each step sends it to the right place.** Only what burns is recorded as spent. An ember's charcoal comes out of the grill that it left, and all that remains of it goes to the grill that it lands in. If it dies or misses, what remains has fallen, and counts as unburned.
 - **A split loses nothing.** The two pieces weigh what the ember did, and each is as hot as it was.
 - **A cold grill catches exactly when a landing brings one of its four places to 1,000 degrees.** A landing warms only the place that it's in, and nothing else warms a cold grill. No single ember can light a place that's under 800. Just how much heat an ember brings is only tested.
-- **A grill that has caught is never cold again, and one that has burned out stays out,** whatever lands in it. It burns out on the tick that leaves it with no charcoal, and nothing warms it after that.
+- **A grill that has caught is never cold again, and one that has burned out stays out,** whatever lands in it. It burns out on the tick that leaves it with no charcoal, and nothing warms it after that. From then on each tick takes enough of its heat to leave none in five seconds, and so little that a bed that was at rest glows for half a second. How that's drawn is only tested.
 - **A fire that's out is out for good.** Once no grill is burning and no ember is alive, no grill catches.
 - **A dead ember never glows again.** It's dead once it's under 300 degrees or has no charcoal. Once it has left the live embers it's never among them again, and its number is never given to another.
 - **More air makes an ember hotter, and uses more of it,** tick for tick, unless none of it is left either way. The same goes for the place that's fanned in a burning grill.

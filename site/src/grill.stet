@@ -10,8 +10,11 @@ pub const catching_heat = 1000
 // A burning bed settles at this heat when nobody fans it.
 pub const resting_heat = 560
 
-// A bed that isn't burning takes this many ticks to lose one degree.
+// A cold bed takes this many ticks to lose one degree.
 const ticks_per_degree = 3
+
+// One that has burned out loses this many degrees on each tick.
+const ash_cooling = 6
 
 pub type State = cold | burning | burned_out
 
@@ -70,7 +73,8 @@ pub fn Grill.tick(edit self, airs: [Air; place_count]) -> Milligrams {
 
   if @state != :burning {
     @cooling_ticks = @cooling_ticks % ticks_per_degree + 1
-    loss = if @cooling_ticks == ticks_per_degree { 1 } else { 0 }
+    cold_loss = if @cooling_ticks == ticks_per_degree { 1 } else { 0 }
+    loss = if @state == :cold { cold_loss } else { ash_cooling }
     for place in 0..place_count { @heats[place] = max(@heats[place] - loss, 0) }
     return 0
   }

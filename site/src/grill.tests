@@ -56,5 +56,5 @@ test "a grill burns out with its last charcoal, and then cools" {
   expect grill.tick(still) == 100 and grill.state == :burning
   expect grill.tick(still) == 50 and grill.state == :burned_out
   for _ in 0..60 { expect grill.tick(still) == 0 }
-  expect grill.peak_heat() == resting_heat - 20
+  expect grill.peak_heat() == resting_heat - 360
 }

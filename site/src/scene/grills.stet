@@ -1,7 +1,8 @@
 // The grills: iron troughs on legs, heaped with charcoal. `at` is measured from the top of the bed.
 import shading { Quad, Rgb, Rgba, Vec2, abs, floor, gray, noise, saturate, sin, smoothstep, vec2 }
+import ../ember { glowing_heat }
 import ../fire { Fire, charcoal_per_grill, grill_count }
-import ../grill { Grill, place_count }
+import ../grill { Grill, State, place_count, resting_heat }
 import ../row { bed_width, place_width }
 import ./light { Light, glow }
 import ./outline { box_distance, hash, limb_distance }
@@ -10,7 +11,7 @@ const rim_y: F32 = 0.07
 const half_width: F32 = bed_width / 2
 
 // `used` is the share of its charcoal that has gone.
-pub data Trough { center: Vec2, heats: [F32; place_count], is_burning: Bool, used: F32 }
+pub data Trough { center: Vec2, heats: [F32; place_count], state: State, used: F32 }
 
 pub fn troughs(fire: Fire) -> List<Trough> {
   List.filled_by(grill_count, id => {
@@ -18,14 +19,14 @@ pub fn troughs(fire: Fire) -> List<Trough> {
     var heats: [F32; place_count] = [0; place_count]
     for place in 0..place_count { heats[place] = F32(shown.heats[place]) }
     used = saturate(1 - F32(shown.charcoal) / F32(charcoal_per_grill))
-    Trough { center: row.bed_center(id), heats, is_burning: shown.state == :burning, used }
+    Trough { center: row.bed_center(id), heats, state: shown.state, used }
   })
 }
 
 // How much light a grill casts on what's around it.
 pub fn brightness(shown: Grill) -> F32 {
-  F32(shown.heats.sum()) / F32(place_count * grill.resting_heat)
-    * if shown.state == :burning { 1 } else { 0.3 }
+  F32(shown.heats.sum()) / F32(place_count * resting_heat)
+    * if shown.state == :cold { 0.3 } else { 1 }
 }
 
 pub fn Trough.quad(self) -> Quad { Quad.rectangle(@center + vec2(0, 0.2), vec2(1.7, 1.7), 0) }
@@ -77,7 +78,7 @@ fn Trough.coals(self, light: Light, place: Vec2) -> Rgb {
   breath = sin(light.time * (1 + lump * 2) + lump * 40) * 0.08
   heat = @heat_at(place.x) * (0.42 + crack * 0.7 + lump * 0.3 + breath)
   crust = gray(0.04 + (1 - crack) * lump * 0.3 + @used.powi(2) * 0.6) * light.ambient()
-  crust + glow(heat * if @is_burning { 1 } else { 0.8 })
+  crust + glow(heat * if @state == :cold { 0.8 } else { 1 })
 }
 
 // How near this is to a crack, from 0 to 1, and a random number for the lump that it's on.
@@ -93,15 +94,18 @@ fn lumps(at: Vec2) -> (F32, F32) {
   (smoothstep(0.38, 0, second - nearest), lump)
 }
 
-// Charcoal burns with hardly any flame, until it's fanned.
+// Charcoal burns with hardly any flame, until it's fanned. Once it has burned out, the flames die
+// down with its heat.
 fn Trough.flames(self, light: Light, place: Vec2) -> Rgb {
   at = place - @center
-  if not @is_burning or at.y > rim_y + 0.02 { return gray(0) }
+  if @state == :cold or at.y > rim_y + 0.02 { return gray(0) }
 
-  height = 0.1 + saturate((@heat_at(place.x) - 520) / 800) * 0.6
+  heat = @heat_at(place.x)
+  life = if @state == :burning { 1 } else { smoothstep(F32(glowing_heat), F32(resting_heat), heat) }
+  height = 0.1 + saturate((heat - 520) / 800) * 0.6
   rising = vec2(place.x * 9 + at.y * 3, at.y * 4 + light.time * 4.5)
   lick = noise(rising) * 0.65 + noise(rising * 2.3) * 0.35
   body =
     lick * smoothstep(half_width, half_width - 0.2, abs(at.x)) - 0.33 + (at.y - 0.04) / height * 0.6
-  glow(650 + body * 1300) * (smoothstep(0, 0.25, body) * smoothstep(0.06, -0.06, at.y) * 0.6)
+  glow(650 + body * 1300) * (smoothstep(0, 0.25, body) * smoothstep(0.06, -0.06, at.y) * 0.6 * life)
 }
