@@ -170,6 +170,39 @@ test "on a phone, the whole row shows six lit grills and their arcs, between sky
   expect tab.bounding_box(css(".panel")).y > 599.0
 }
 
+test "grills that are fanned until they're out go dark under their lamps, and the panel says so" {
+  set_time_limit(25m)
+  viewer = Viewer { ..open_market(), center: 8.5, scale: 23.3 }
+  tab = viewer.tab
+  tab.set_gpu_drawing(false)
+  tab.press("w")
+  expect becomes_true(4m, () => tab.count(css(".flame-burning")) == 6)
+
+  tab.key_down("f")
+  for done, x in [0.0, 3.0, 6.2, 9.6, 13.2, 17.0] {
+    expect tab.has_text(css(".goal"), "Fan any grill you like.")
+    viewer.point(x - 0.4, -0.6)
+    expect becomes_true(10m, () => tab.count(css(".flame-burned_out")) > done)
+  }
+
+  // The window is a low one, where most headlines are hidden.
+  tab.key_up("f")
+  viewer.point(8.5, -6.0)
+  expect tab.texts(css("h2")) == ["The last grill has burned out"] and tab.is_visible(css("h2"))
+  expect tab.texts(css(".goal p")) == ["Begin a new evening for fresh charcoal."]
+  weights = tab.texts(css("dd")).filter_map(text => Kilograms.read(try text.strip_suffix(" kg")))
+  expect weights[0] + weights[1] == 90
+
+  viewer.pass_time(500ms)
+  expect viewer.redness(16.5, 17.5, -0.86) > 120
+  viewer.pass_time(4500ms)
+  expect viewer.redness(16.5, 17.5, -0.86) < 70 and viewer.color(15.5, -0.8).g > 150
+
+  // With no fire left, nothing but the arcs is red in the night sky.
+  for x in [0.0, 3.0, 6.2, 9.6, 13.2] { expect viewer.redness(x + 0.5, x + 1.5, -2.3) > 70 }
+  expect viewer.redness(-2.2, -1.2, -2.3) < 30
+}
+
 test "the panel names the next grill, shows it warming, and accounts for the charcoal" {
   set_time_limit(12m)
   viewer = open_market()
