@@ -24,8 +24,10 @@ pub fn release(event: PointerEvent) { @grip.release(event) }
 
 pub fn open_menu() { @grip.open_menu() }
 
+fn action_for(edit keys: Listener, event: KeyEvent) -> Action? { keys.press(event, commands) }
+
 pub fn key_down(event: KeyEvent) {
-  if @listener.press(event, commands) is some(chosen) {
+  if action_for(edit @listener, event) is some(chosen) {
     if not event.repeat { run(chosen) }
     return
   }
