@@ -36,3 +36,56 @@ test "on a French keyboard, the key that types w shows the whole row" {
   expect effect_of(KeyEvent { key: "z", code: "KeyW" }) == :nothing
   expect effect_of(KeyEvent { key: "w", code: "KeyZ" }) == :runs(:whole_row)
 }
+
+// Arabic, Cyrillic, Greek, Hebrew, Armenian, Georgian, Korean, Thai and Devanagari. The last three
+// are a Thai and a Hindi vowel that are written on a consonant, and two letters on one Arabic key.
+const other_letters: List<Text> = [
+  "ب",
+  "ц",
+  "Ц",
+  "ς",
+  "כ",
+  "ֆ",
+  "წ",
+  "ㅈ",
+  "ด",
+  "ल",
+  "\u{0e37}",
+  "\u{093f}",
+  "لا",
+]
+
+const latin_letters: List<Text> = ["f", "F", "w", "W", "n", "z", "é", "ü", "ş", "ƒ"]
+const non_letters: List<Text> = ["'", ";", "1", "٣", "؟", "\u{0301}", "Dead", "Shift", ""]
+
+table Position | code: Str   | us_key: Str {
+  f            | "KeyF"      | "f"
+  w            | "KeyW"      | "w"
+  n            | "KeyN"      | "n"
+  z            | "KeyZ"      | "z"
+  semicolon    | "Semicolon" | ";"
+  unknown      | ""          | ""
+}
+
+test "a Latin letter goes by itself, any other letter by its place, and nothing else counts" (
+  shift: Bool,
+  ctrl: Bool,
+  alt: Bool,
+  meta: Bool,
+) {
+  for position in Position.all {
+    for key in other_letters + latin_letters + non_letters {
+      letter = if other_letters.has(key) { Text(position.us_key) } else { key.lower_ascii() }
+      wanted: Effect = match letter {
+        _ if ctrl or alt or meta => :nothing
+        "f" => :flutters
+        "w" if not shift => :runs(:whole_row)
+        "n" if not shift => :runs(:new_evening)
+        else => :nothing
+      }
+
+      event = KeyEvent { key, code: position.code, shift, ctrl, alt, meta }
+      expect (key, position, effect_of(event)) == (key, position, wanted)
+    }
+  }
+}

@@ -20,6 +20,7 @@ table Key       | code: Str   | down_name: Str | up_name: Str {
   f             | "KeyF"      | "f"            | "f"
   f_then_shift  | "KeyF"      | "f"            | "F"
   f_then_option | "KeyF"      | "f"            | "ƒ"
+  arabic_f      | "KeyF"      | "ب"            | "ب"
   left          | "ArrowLeft" | "ArrowLeft"    | "ArrowLeft"
 }
 
