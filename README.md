@@ -68,7 +68,7 @@ The rest is **only tested**:
 - that the fan's gusts reach the coals and the embers, that the wrist tires and recovers, and that a grill can be lit by hand;
 - that the idle fan takes over after eight seconds and lights the row, on 24 evenings. Measured once on evenings 1 to 1,000, it lit every one, in 76 to 229 seconds, and 19 in 20 took from 90 to 180;
 - that an evening that's over fades into a new one;
-- the pointer, touch, the keys and the buttons. The fan flutters exactly while F, the button or a finger is held, and the first finger down keeps it;
+- the pointer, touch, the keys and the buttons. The fan flutters exactly while F, the button or a finger is held, and the first finger down keeps it. A test's browser only has a US keyboard, so other keyboards' keys are passed straight to the code that reads them;
 - that a still hand makes no gust when the picture moves under it, and nor does a finger that's put down somewhere new;
 - what the page shows. Its tests read the panel, and look in the picture for the sky, the town, a dhow, a palm, the grills, the stalls, the people, a cat, the fan, embers and their streaks, smoke, kept paths, reflections and star trails.
 
@@ -84,6 +84,6 @@ It's all in site/src.
 - **The claims about flight** are on `Sparks.move` in sparks.stet, and in flight.stet, exposure.stet and row.stet. app.stet lets no other code burn, land or drop an ember, or keep a path.
 - **The motion** starts at world.stet, which ticks the fan, the wind, the sparks, the smoke and the camera. It needs no GPU, so an evening outlasts the loss of one.
 - **The picture** starts at scene/picture.stet. There are no images: the backdrop is one shader, and the people, stalls and palms are put together from the rods and slabs of scene/shapes.stet.
-- **The page** is app.stet, with controls.stet for input, grip.stet for what the player is holding, and panel.stet for the words.
+- **The page** is app.stet, with controls.stet for input, grip.stet for what the player is holding, keyboard.stet for other alphabets, and panel.stet for the words.
 
 The page uses Stet's look, its icons and widgets/shortcuts. It leaves out extra/zoomable and extra/gestures, because dragging waves the fan and the camera moves by itself. The arrows and F have their own handlers, because a shortcut doesn't say when its key is let go.

@@ -2,6 +2,7 @@
 import icons { Icon }
 import widgets/shortcuts { Command, Listener }
 import ./grip { Grip }
+import ./keyboard
 import ./world { World }
 
 type Action = whole_row | new_evening
@@ -24,7 +25,9 @@ pub fn release(event: PointerEvent) { @grip.release(event) }
 
 pub fn open_menu() { @grip.open_menu() }
 
-fn action_for(edit keys: Listener, event: KeyEvent) -> Action? { keys.press(event, commands) }
+fn action_for(edit keys: Listener, event: KeyEvent) -> Action? {
+  keys.press(keyboard.in_latin(event), commands)
+}
 
 pub fn key_down(event: KeyEvent) {
   if action_for(edit @listener, event) is some(chosen) {

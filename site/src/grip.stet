@@ -1,6 +1,7 @@
 // What the player is doing to the fan, with the pointer and the keys.
 import shading { Vec2, vec2 }
 import ./fan { Hand }
+import ./keyboard
 import ./world { World }
 
 data Press { id: Int, is_mouse: Bool }
@@ -48,7 +49,7 @@ pub fn Grip.release(edit self, event: PointerEvent) {
 
 // Returns whether it's one of the fan's keys.
 pub fn Grip.key_down(edit self, event: KeyEvent) -> Bool {
-  key = event.key.lower_ascii()
+  key = keyboard.in_latin(event).key.lower_ascii()
   if event.ctrl or event.meta or event.alt { return false }
   if key is not ("f" | "arrowleft" | "arrowright" | "arrowup" | "arrowdown") { return false }
   @held_keys[event.code] = key
