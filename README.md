@@ -25,7 +25,7 @@ SPEC.md leaves these open, and the owner has decided them.
 - **The market is open only while a grill is burning.** Once all six have burned out, the panel says "The last grill has burned out", and the evening is over.
 - **A grill that burns out dims, and is plain ash within five seconds,** with no glow, no light cast and no new smoke. Its stall keeps its lamp and its people. A cold grill loses 20 degrees a second.
 - **F, W and N work in any alphabet.** A key that types a Latin letter goes by that letter. One that types a letter of another alphabet counts as the letter in its place on a US keyboard. Ctrl, Alt and Meta leave the key to the browser.
-- **An evening that's over waits five minutes if the player has had the fan** at any moment of it, and 40 seconds if nobody has, and then fades into a new one. The wait runs only while the fan carries on by itself, and starts afresh if the player takes it again. N and a reload begin anew without asking.
+- **An evening that's over waits five minutes if the player has had the fan** at any moment of it, and 40 seconds if nobody has, and then fades into a new one. The wait runs only while the fan carries on by itself, and starts afresh if the player takes it again. A fan that's still in the player's hand as an evening begins counts for that evening too. N and a reload begin anew without asking.
 - **An ember feels air relative to its own motion,** so a gust that travels with it can give it less.
 - **Only the top of a bed stops an ember.** It passes in front of the rest of a grill, so it can rise past a bed from below and then land on it.
 
@@ -56,6 +56,7 @@ These are **proved** of the evening:
 
 - After each tick, the grills that are marked as having caught are exactly those that aren't cold. The lamps and the people go by those marks, but drawing them is only tested.
 - An evening never begins to close by itself while the player has the fan, or while there's a cold grill and anything is alight, in a grill or in the air.
+- Once the player has had the fan, the evening doesn't close by itself until it has counted five minutes of ticks without them. That it counts only while it's over, and does close then, is only tested.
 - While there's a cold grill and a burning one, the figures that are worked out for the panel name the first cold one, and give the heat of its hottest place.
 - Those figures say that the fire has gone out exactly when a grill is still cold and nothing is alight, and that the last grill has burned out exactly when all six have. Putting those into words is only tested.
 - The headline is "Karibu! The market is open" exactly when every grill has caught and at least one is burning.
@@ -67,7 +68,8 @@ The rest is **only tested**:
 - that heavy embers fall short, light ones die and only light, hot ones climb;
 - that the fan's gusts reach the coals and the embers, that the wrist tires and recovers, and that a grill can be lit by hand;
 - that the idle fan takes over after eight seconds and lights the row, on 24 evenings. Measured once on evenings 1 to 1,000, it lit every one, in 76 to 229 seconds, and 19 in 20 took from 90 to 180;
-- that an evening that's over fades into a new one;
+- that an evening that's over fades into a new one, after 40 seconds or five minutes;
+- that a grill that burns out is drawn dimming, and then with no glow, no light and no new smoke, and that a cold one loses 20 degrees a second;
 - the pointer, touch, the keys and the buttons. The fan flutters exactly while F, the button or a finger is held, and the first finger down keeps it. A test's browser only has a US keyboard, so other keyboards' keys are passed straight to the code that reads them;
 - that a still hand makes no gust when the picture moves under it, and nor does a finger that's put down somewhere new;
 - what the page shows. Its tests read the panel, and look in the picture for the sky, the town, a dhow, a palm, the grills, the stalls, the people, a cat, the fan, embers and their streaks, smoke, kept paths, reflections and star trails.

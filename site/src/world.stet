@@ -19,16 +19,18 @@ const letting_go_ticks = 8 * ticks_per_second
 // In meters a second.
 const nudging_speed: F32 = 3.5
 
-// Once there's no more to light, the evening closes if it's left alone for this long.
+// Once there's no more to light, the evening closes if it's left alone for this long. A picture
+// that the player had a hand in stays for longer.
 const lingering_ticks = 40 * ticks_per_second
+const played_lingering_ticks = 5 * 60 * ticks_per_second
 
 // One evening fades out, and the next fades in, in this long each.
 const fade_ticks = 45
 
 // `player` is the player's hand, whose place runs from (0, 0) to (1, 1) across the window.
-// `caught_at` has the time at which each grill caught. `lingered` counts the ticks for which
-// there's been nothing to light and nobody playing, and `closing` those since the evening began to
-// fade.
+// `was_played` says whether they've had the fan this evening. `caught_at` has the time at which
+// each grill caught. `lingered` counts the ticks for which there's been nothing to light and nobody
+// playing, and `closing` those since the evening began to fade.
 pub type World {
   pub readonly fire: Fire = Fire(),
   pub readonly fan: Fan = Fan { at: vec2(-0.85, -1.17) },
@@ -38,6 +40,7 @@ pub type World {
   pub readonly night: F32 = 0,
   wind: Wind,
   player: Hand? = none,
+  was_played: Bool = false,
   still_ticks: Int = 0,
   ticks: Int = 0,
   camera: Camera = Camera(camera.shot_of(0, 1)),
@@ -62,6 +65,14 @@ pub type World {
     if old @closing is none
         and (old @player is not none or (old self).progress() is :passing(_, _) | :last_embers) {
       @closing is none
+    }
+  }
+  // Once the player has had the fan, the evening doesn't close by itself until it has lingered for
+  // five minutes.
+  claim @player is none or @was_played
+  claim every method except [close] {
+    if old @closing is none and old @was_played {
+      @was_played and (@closing is none or @lingered > 18_000)
     }
   }
 
@@ -109,7 +120,7 @@ fn World.carry_fan(edit self, in_window: Vec2) {
 pub fn World.move_hand(edit self, hand: Hand, is_new: Bool = false) {
   // A hand that has just taken the fan hasn't swept through the air on its way there.
   if is_new or @player is none { @fan.at = @from_window(hand.at) }
-  (@player, @still_ticks) = (hand, 0)
+  (@player, @was_played, @still_ticks) = (hand, true, 0)
 }
 
 // Moves the hand by one tick's worth, as a held key does, but not out of the window.
@@ -131,6 +142,9 @@ pub fn World.brightness(self) -> F32 {
 
 pub fn World.tick(edit self) {
   claim every id, grill in @fire.grills { (@caught_at[id] is none) == (grill.state == :cold) }
+
+  // The wait grows by one tick at a time, and starts afresh while the player has the fan.
+  claim @lingered == 0 or (old @player is none and @lingered == old @lingered + 1)
 
   @tick_closing()
   @ticks += 1
@@ -160,12 +174,19 @@ fn World.tick_closing(edit self) {
 
   is_over = @progress() is :all_lit | :all_burned_out | :gone_out
   @lingered = if is_over and @player is none { @lingered + 1 } else { 0 }
-  if @lingered > lingering_ticks { @close() }
+  longest = if @was_played { played_lingering_ticks } else { lingering_ticks }
+  if @lingered > longest { @close() }
 
   @closing = @closing.map(ticks => ticks + 1)
   if @closing == fade_ticks {
     fan_in_window = @to_window(@fan.at)
-    self = World { ..World(@seed +% 1), aspect: @aspect, player: @player }
+    self = World {
+      ..World(@seed +% 1),
+      aspect: @aspect,
+      player: @player,
+      was_played: @player is not none,
+    }
+
     @carry_fan(fan_in_window)
   }
 }

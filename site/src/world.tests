@@ -216,9 +216,66 @@ test "an evening that's over fades into a new one, with fresh charcoal" {
 }
 
 test "an evening doesn't close while someone is playing" {
+  set_time_limit(3m)
   var world = burned_out_world()
-  world.wave_fan(vec2(3, -2), 60)
+  world.wave_fan(vec2(3, -2), 320)
   expect world.progress() == :gone_out
+}
+
+// Runs until the evening is over, and then returns the whole seconds until it begins to fade.
+fn World.seconds_lingered(edit self) -> Int {
+  while @progress() is :passing(_, _) | :last_embers { @tick() }
+  var ticks = 0
+  while @closing is none {
+    @tick()
+    ticks += 1
+  }
+
+  ticks / 60
+}
+
+test "an evening that nobody touched is lit at 96 seconds, and begins to fade 40 seconds later" {
+  set_time_limit(3m)
+  var world = lit_world(1)
+  expect world.time().floor() == 96 and world.seconds_lingered() == 40
+}
+
+test "one touch keeps an evening for five minutes, and the next for only 40 seconds" {
+  set_time_limit(3m)
+  var world = World(1)
+  for _ in 0..30 { world.tick() }
+  world.hold_fan(vec2(3, -4))
+  expect world.seconds_lingered() == 300 and world.seed == 1
+
+  world.run_for(1)
+  expect world.seed == 2 and world.seconds_lingered() == 40
+}
+
+test "taking the fan when the evening is over starts five minutes afresh, once it's let go" {
+  set_time_limit(3m)
+  var world = burned_out_world()
+  for wait in [35, 290] {
+    world.run_for(wait)
+    world.nudge_hand(vec2(1, 0), is_fluttering: false)
+  }
+
+  expect world.seconds_lingered() == 8 + 300 and world.seed == 1
+}
+
+test "an evening that begins with the fan in the player's hand has been played" {
+  set_time_limit(3m)
+  var world = World(1)
+  world.hold_fan(vec2(3, -4))
+  world.close()
+  world.run_for(1)
+  expect world.seed == 2 and world.seconds_lingered() == 300
+}
+
+test "asking for the whole row or resizing the window isn't having the fan" {
+  var world = burned_out_world()
+  world.show_whole_row(true)
+  world.resize(0.5)
+  expect world.seconds_lingered() == 40
 }
 
 test "the idle fan leaves the first cold grill alone for ten seconds" {
