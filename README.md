@@ -59,7 +59,7 @@ These are **proved** of the evening:
 - Once the player has had the fan, the evening doesn't close by itself until it has counted five minutes of ticks without them. That it counts only while it's over, and does close then, is only tested.
 - While there's a cold grill and a burning one, the figures that are worked out for the panel name the first cold one, and give the heat of its hottest place.
 - Those figures say that the fire has gone out exactly when a grill is still cold and nothing is alight, and that the last grill has burned out exactly when all six have. Putting those into words is only tested.
-- The headline is "Karibu! The market is open" exactly when every grill has caught and at least one is burning.
+- The headline that's worked out for the panel is "Karibu! The market is open" exactly when every grill has caught and at least one is burning.
 - A camera that's on the shot for "Whole row" shows all six grills, in any window up to 10,000 times as wide as it's tall, or as tall as it's wide. That the button brings it there, and that it then keeps still, is only tested.
 
 The rest is **only tested**:

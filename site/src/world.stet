@@ -70,6 +70,7 @@ pub type World {
   // Once the player has had the fan, the evening doesn't close by itself until it has lingered for
   // five minutes.
   claim @player is none or @was_played
+  claim every method except [tick, tick_closing] { @lingered == old @lingered }
   claim every method except [close] {
     if old @closing is none and old @was_played {
       @was_played and (@closing is none or @lingered > 18_000)
