@@ -1,6 +1,6 @@
 # Sparks over the Night Market
 
-Six charcoal grills stand on a quay in Zanzibar at dusk, and only the first is lit. Fan it, and embers rise, burn lighter, climb on their own heat and split. Heavy ones fall short, and light ones die on the way. Land enough live ones in one part of the next grill and it catches: its lamp comes on, its cook cheers and customers arrive. The path of every ember that landed alive in a cold grill stays in the sky. Once the whole row is lit, the camera draws back to show the long exposure.
+Six charcoal grills stand on a quay in Zanzibar at dusk, and only the first is lit. Fan it, and embers rise, burn lighter, climb on their own heat and split. Heavy ones fall short, and light ones die on the way. Land enough live ones in one part of the next grill and it catches: its lamp comes on, its cook cheers and people gather. The path of every ember that landed alive in a cold grill stays in the sky. Once the whole row is lit, the camera draws back to show the long exposure, and supper begins: thirty customers come, and you cook for them with the fan.
 
 | To | Do this |
 |-|-|
@@ -28,6 +28,20 @@ SPEC.md leaves these open, and the owner has decided them.
 - **An evening that's over waits five minutes if the player has had the fan** at any moment of it, and 40 seconds if nobody has, and then fades into a new one. The wait runs only while the fan carries on by itself, and starts afresh if the player takes it again. A fan that's still in the player's hand as an evening begins counts for that evening too. N and a reload begin anew without asking.
 - **An ember feels air relative to its own motion,** so a gust that travels with it can give it less.
 - **Only the top of a bed stops an ember.** It passes in front of the rest of a grill, so it can rise past a bed from below and then land on it.
+
+## Supper
+
+It begins when the last cold grill catches. An evening whose fire goes out before that has no supper and no result, and a new evening clears everything.
+
+- **Thirty customers come,** one every 4 seconds, the first after 4. Each picks at random, by the evening's number, a burning grill where nobody is waiting, and orders one to four portions of its dish. If there's no such grill, they leave hungry at once.
+- **They're served as soon as all their portions are done.** They leave hungry after 20 seconds, or when their grill burns out, and their food is cleared away. Serving wins a tie with leaving.
+- **The portions go on raw,** one over each of the bed's places, from the left. On each tick, of which there are 60 a second, a portion gains a point for each degree that its place is over 500. At 150,000 it's done, and is set aside where it can't burn.
+- **On its 60th tick over 1,200 degrees a portion is burnt,** in a row or not, even if that tick would have finished it. A raw one replaces it 2 seconds later. Food takes no heat or charcoal, and stops no ember.
+- **The panel** counts "Served", "Waiting", "Left hungry" and "To come", and marks the flames where someone waits. Its advice names the dish of whoever has waited longest and says to fan steadily, or to ease off while any portion is too hot.
+- **A window too narrow for the row** goes to whoever has waited longest, and keeps still when nobody waits, unless "Whole row" is on.
+- **The idle fan cooks too,** by the same rules, and badly enough to be beaten.
+- **Supper ends when all thirty are served or gone.** If the last grill burns out, those still to come count as left hungry at once. The result is how many were served, the portions burnt, the time that lighting the row took, and the charcoal spent by then. It stays fixed until the evening fades.
+- **An evening isn't over during supper,** so its wait of 40 seconds or five minutes starts only afterwards.
 
 ## The rules that it keeps
 
