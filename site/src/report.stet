@@ -72,7 +72,7 @@ pub fn flames_in_words(states: [State]) -> Text {
 }
 
 pub table advice(now: Progress) -> Str {
-  :passing(_, 1)  => "Wave the fan over the coals, or press and hold to flutter it."
+  :passing(_, 1)  => "Wave the fan briskly over the coals, or press and hold to flutter it."
   :passing(_, 2)  => "Heavy embers fall short, and light ones die on the way."
   :passing(_, 3)  => "Your wrist tires, so flutter in short bouts."
   :passing(_, 4)  => "Sweep the fan through falling embers to carry them farther."

@@ -68,3 +68,7 @@ test "the gauge shows the hottest place of the next grill, and not their sum" {
 
   expect of(fire).warmth == 28
 }
+
+test "the first advice is to wave briskly" {
+  expect advice(of(Fire()).progress).starts_with("Wave the fan briskly over the coals")
+}
