@@ -1,0 +1,47 @@
+// One of supper's customers, from before they come until they're served or gone.
+import ./clock { ticks_per_second }
+import ./fire { GrillId }
+import ./grill { Grill, place_count }
+import ./portion { Portion }
+
+pub const patience_ticks = 20 * ticks_per_second
+
+// The portions lie one over each of the grill's places, from the left. Times are in ticks since
+// supper began.
+pub data Order { grill: GrillId, portions: List<Portion>, placed_at: Size }
+  where 1 <= portions.size <= place_count
+
+// Someone who left hungry without ever ordering has no grill that they left `from`.
+pub type Customer =
+  | to_come
+  | waiting(Order)
+  | served(Order, at: Size)
+  | left_hungry(from: GrillId?, at: Size)
+
+pub fn Customer.has_gone(self) -> Bool { self is :served(_, _) | :left_hungry(_, _) }
+
+// What they're waiting for, if they're waiting.
+pub fn Customer.order(self) -> Order? {
+  if self is :waiting(order) { order } else { none }
+}
+
+// Cooks for one tick, and returns how many portions that burnt.
+pub fn Order.cook(edit self, bed: Grill) -> Int {
+  claim @grill == old @grill and @placed_at == old @placed_at
+  claim @portions.size == (old @portions).size
+  claim every place, was in old @portions { @portions[place] == was.after_tick(bed.heats[place]) }
+
+  for place in 0..@portions.size { @portions[place] = @portions[place].after_tick(bed.heats[place]) }
+  @portions.count(cooked => cooked == portion.just_burnt)
+}
+
+// What becomes of the customer whose order is like this now. Serving wins a tie with leaving.
+pub fn Order.settle(take self, bed: Grill, now: Size) -> Customer {
+  if @portions.all(cooked => cooked == :done) {
+    :served(self, now)
+  } else if bed.state != :burning or now - @placed_at >= patience_ticks {
+    :left_hungry(@grill, now)
+  } else {
+    :waiting(self)
+  }
+}
