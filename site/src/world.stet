@@ -11,6 +11,7 @@ import ./progress { Progress }
 import ./row
 import ./smoke { Smoke }
 import ./sparks { Sparks }
+import ./supper { Supper }
 import ./wind { Wind }
 
 // The player lets go of the fan by keeping still for this long.
@@ -19,8 +20,8 @@ const letting_go_ticks = 8 * ticks_per_second
 // In meters a second.
 const nudging_speed: F32 = 3.5
 
-// Once there's no more to light, the evening closes if it's left alone for this long. A picture
-// that the player had a hand in stays for longer.
+// Once there's no more to light or cook, the evening closes if it's left alone for this long. A
+// picture that the player had a hand in stays for longer.
 const lingering_ticks = 40 * ticks_per_second
 const played_lingering_ticks = 5 * 60 * ticks_per_second
 
@@ -29,13 +30,15 @@ const fade_ticks = 45
 
 // `player` is the player's hand, whose place runs from (0, 0) to (1, 1) across the window.
 // `was_played` says whether they've had the fan this evening. `caught_at` has the time at which
-// each grill caught. `lingered` counts the ticks for which there's been nothing to light and nobody
-// playing, and `closing` those since the evening began to fade.
+// each grill caught. `lingered` counts the ticks for which it's been over with nobody
+// playing, and `closing` those since the evening began to fade. There's a `supper` from the moment
+// that the row is lit, which stays once it has ended.
 pub type World {
   pub readonly fire: Fire = Fire(),
   pub readonly fan: Fan = Fan { at: vec2(-0.85, -1.17) },
   pub readonly sparks: Sparks,
   pub readonly smoke: Smoke = Smoke(),
+  pub readonly supper: Supper? = none,
   caught_at: [F32?; grill_count] = [-60, none, none, none, none, none],
   pub readonly night: F32 = 0,
   wind: Wind,
@@ -158,6 +161,7 @@ pub fn World.tick(edit self) {
   @sparks.tick(edit @fire, @wind)
   @smoke.tick(@fire, @wind)
   @note_catches()
+  @tick_supper()
 
   fan_in_window = @to_window(@fan.at)
   @camera.follow(@shot())
@@ -173,7 +177,7 @@ fn World.tick_closing(edit self) {
     identical(@fire, old @fire) and identical(@sparks, old @sparks)
   }
 
-  is_over = @progress() is :all_lit | :all_burned_out | :gone_out
+  is_over = @supper?.has_ended() else (@progress() == :gone_out)
   @lingered = if is_over and @player is none { @lingered + 1 } else { 0 }
   longest = if @was_played { played_lingering_ticks } else { lingering_ticks }
   if @lingered > longest { @close() }
@@ -231,6 +235,14 @@ fn World.tick_grills(edit self) {
 fn World.flare(self, id: GrillId) -> Air {
   seconds = @lit_for(id) else return 0
   (45 - seconds * 30).to_int_clamped(0, ember.max_air)
+}
+
+fn World.tick_supper(edit self) {
+  if edit @supper is some(meal) {
+    meal.tick(@fire)
+  } else if @fire.grills.all(grill => grill.state != :cold) {
+    @supper = Supper(@seed, @ticks)
+  }
 }
 
 fn World.note_catches(edit self) {

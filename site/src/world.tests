@@ -1,5 +1,6 @@
 import ./fire { GrillId }
 import ./report
+import ./supper { Counts }
 
 fn World.hold_fan(edit self, at: Vec2, is_fluttering: Bool = false) {
   @move_hand(Hand { at: (at - @view().top_left) / @view().size, is_fluttering })
@@ -112,6 +113,12 @@ fn lit_world(seed: u16) -> World {
   world
 }
 
+fn World.meal(self) -> Supper { @supper else panic("supper has begun") }
+
+fn World.finish_supper(edit self) {
+  while @supper?.has_ended() == false { @tick() }
+}
+
 // README.md promises these times, so change it if they change.
 test "the idle fan usually lights the row in one and a half to three minutes" {
   set_time_limit(10m)
@@ -144,6 +151,7 @@ test "a lit row that's left alone gives way to a different evening, in the same 
   set_time_limit(3m)
   var world = lit_world(1)
   world.resize(0.5)
+  world.finish_supper()
   world.run_for(40)
   expect world.progress() == :all_lit and world.brightness() == 1
 
@@ -225,6 +233,7 @@ test "an evening doesn't close while someone is playing" {
 // Runs until the evening is over, and then returns the whole seconds until it begins to fade.
 fn World.seconds_lingered(edit self) -> Int {
   while @progress() is :passing(_, _) | :last_embers { @tick() }
+  @finish_supper()
   var ticks = 0
   while @closing is none {
     @tick()
@@ -234,7 +243,7 @@ fn World.seconds_lingered(edit self) -> Int {
   ticks / 60
 }
 
-test "an evening that nobody touched is lit at 96 seconds, and begins to fade 40 seconds later" {
+test "an evening that nobody touched is lit at 96 seconds, and fades 40 seconds after supper" {
   set_time_limit(3m)
   var world = lit_world(1)
   expect world.time().floor() == 96 and world.seconds_lingered() == 40
@@ -455,4 +464,92 @@ test "an evening whose six grills have all burned out fades as any other does" {
   expect world.seed == 1 and world.brightness() == 1
   world.run_for(1)
   expect world.seed == 2
+}
+
+test "untouched evenings light the row on the ticks that they always have, and supper begins then" {
+  set_time_limit(5m)
+  seed = each(1..13)
+  tick = [5802, 8871, 7263, 9609, 8857, 7989, 7901, 10_546, 6154, 6786, 7929, 8924][seed - 1]
+  var world = lit_world(u16(seed))
+  expect world.ticks == tick and world.meal().lighting_ticks == tick and world.meal().ticks == 0
+
+  world.finish_supper()
+  expect world.seconds_lingered() == 40
+}
+
+fn World.hold_fan_aloft(edit self, ticks: Int) {
+  for _ in 0..ticks {
+    @move_hand(Hand { at: vec2(0.5, 0.05) })
+    @tick()
+  }
+}
+
+test "with the fan kept in the sky nobody is served, and supper ends at 140 seconds" {
+  set_time_limit(3m)
+  var world = lit_world(1)
+  world.hold_fan_aloft(10 * 60)
+  expect world.meal().counts() == Counts { served: 0, waiting: 2, left_hungry: 0, to_come: 28 }
+  world.hold_fan_aloft(16 * 60)
+  expect world.meal().counts() == Counts { served: 0, waiting: 5, left_hungry: 1, to_come: 24 }
+  world.hold_fan_aloft(114 * 60 - 1)
+  expect not world.meal().has_ended()
+
+  world.hold_fan_aloft(1)
+  spent = world.fire.spent
+  expect world.meal().counts() == Counts { served: 0, waiting: 0, left_hungry: 30, to_come: 0 }
+  expect world.meal().burnt == 0 and world.meal().spent_by_end == spent
+
+  world.hold_fan_aloft(60 * 60)
+  expect world.fire.spent > spent and world.meal().spent_by_end == spent
+}
+
+// Waves 10 cm over the middle of the grill of whoever has waited longest, all through supper.
+fn supper_by_hand(seed: u16, waves_per_second: F32, reach: F32) -> Supper {
+  var world = lit_world(seed), tended: GrillId = 4
+  world.resize(960 / F32(600))
+  while not world.meal().has_ended() {
+    tended = world.meal().orders().first()?.grill else tended
+    swing = (world.time() * waves_per_second * 6.2832).sin() * reach
+    world.hold_fan(row.bed_center(tended) + vec2(swing, -0.1))
+    world.tick()
+  }
+
+  world.meal()
+}
+
+test "a steady wave serves nearly everyone, and a frantic one serves fewer and burns the food" {
+  set_time_limit(5m)
+  seed = each(u16(1), 2)
+  (steady, frantic) = (supper_by_hand(seed, 1, 0.8), supper_by_hand(seed, 2, 0.6))
+  expect steady.counts().served >= 27 and steady.burnt <= 5
+  expect frantic.counts().served < steady.counts().served and frantic.burnt >= 20
+}
+
+test "a fire that goes out before the row is lit has no supper" {
+  var world = burned_out_world()
+  world.run_for(10)
+  expect world.supper is none
+}
+
+test "supper begins when the last cold grill catches, even if another has burned out by then" {
+  var world = World(1)
+  for _ in 1..5 { world.light_next_grill() }
+  while world.fire.grills[0].state == :burning { world.fire.tick_grill(0, [20; place_count]) }
+  world.tick()
+  expect world.supper is none
+
+  world.light_next_grill()
+  world.tick()
+  expect world.meal().counts().to_come == 30
+}
+
+test "a new evening has none of the last one's supper" {
+  set_time_limit(3m)
+  var world = lit_world(1)
+  world.hold_fan_aloft(12 * 60)
+  expect world.meal().counts().waiting == 3
+
+  world.close()
+  world.run_for(1)
+  expect world.supper is none and world.fire.unburned() + world.fire.spent == 90_000_000
 }
