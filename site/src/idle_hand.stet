@@ -1,4 +1,5 @@
-// While nobody holds the fan, it carries on by itself, at an easier pace than a player's.
+// While nobody holds the fan, it carries on by itself, at an easier pace than a player's. It cooks
+// just as it lights a grill, in fits and starts, so a player who fans steadily can beat it.
 import shading { Vec2, direction, modulo, sin, smoothstep, vec2 }
 import ./fan { Hand }
 import ./fire { GrillId }

@@ -196,8 +196,12 @@ fn World.tick_closing(edit self) {
   }
 }
 
+// The grill of whoever has waited longest.
+fn World.longest_wait(self) -> GrillId? { (try @supper).orders().first()?.grill }
+
 fn World.hand(self) -> Hand {
   if @player is some(hand) { return Hand { ..hand, at: @from_window(hand.at) } }
+  if @longest_wait() is some(id) { return idle_hand.tending(id, @fan.at, @time()) }
   tended = match @progress() {
     :passing(from, _) => from
     else => (@ticks / (18 * ticks_per_second)).floor_mod(grill_count)

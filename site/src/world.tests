@@ -466,7 +466,7 @@ test "an evening whose six grills have all burned out fades as any other does" {
   expect world.seed == 2
 }
 
-test "untouched evenings light the row on the ticks that they always have, and supper begins then" {
+test "untouched evenings light the row on the ticks that they always have, and serve 10 to 25" {
   set_time_limit(5m)
   seed = each(1..13)
   tick = [5802, 8871, 7263, 9609, 8857, 7989, 7901, 10_546, 6154, 6786, 7929, 8924][seed - 1]
@@ -474,7 +474,7 @@ test "untouched evenings light the row on the ticks that they always have, and s
   expect world.ticks == tick and world.meal().lighting_ticks == tick and world.meal().ticks == 0
 
   world.finish_supper()
-  expect world.seconds_lingered() == 40
+  expect 10 <= world.meal().counts().served <= 25 and world.seconds_lingered() == 40
 }
 
 fn World.hold_fan_aloft(edit self, ticks: Int) {
