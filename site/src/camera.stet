@@ -42,8 +42,18 @@ pub proof fn whole_row_fits(aspect: F32) {
 // The whole row is tiny in a narrow window, so there this shot stays closer and drifts along it.
 pub fn along_row(aspect: F32, time: F32) -> Shot {
   whole = shot_of(0, grill_count - 1)
-  span = min(whole_row().span, 20 * aspect)
+  span = closer_span(aspect)
   Shot { center: whole.center + sin(time * 0.15) * max(whole.span - span, 0) / 2, span }
+}
+
+fn closer_span(aspect: F32) -> F32 { min(whole_row().span, 20 * aspect) }
+
+pub fn is_too_narrow_for_row(aspect: F32) -> Bool {
+  closer_span(aspect) < shot_of(0, grill_count - 1).span
+}
+
+pub fn at_stall(id: GrillId, aspect: F32) -> Shot {
+  Shot { center: grill_xs[id], span: closer_span(aspect) }
 }
 
 fn Shot.toward(self, goal: Shot) -> Shot {
@@ -60,6 +70,8 @@ pub fn Camera.follow(edit self, goal: Shot) {
   @lead = @lead.toward(goal)
   @shot = @shot.toward(@lead)
 }
+
+pub fn Camera.stop(edit self) { @lead = @shot }
 
 // `aspect` is the window's width over its height.
 pub fn Camera.view(self, aspect: F32) -> Camera2d {

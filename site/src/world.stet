@@ -164,7 +164,7 @@ pub fn World.tick(edit self) {
   @tick_supper()
 
   fan_in_window = @to_window(@fan.at)
-  @camera.follow(@shot())
+  if @shot() is some(goal) { @camera.follow(goal) } else { @camera.stop() }
   @carry_fan(fan_in_window)
 
   // Night falls with the clock, and each grill that catches hurries it along.
@@ -210,11 +210,14 @@ fn World.hand(self) -> Hand {
   idle_hand.tending(tended, @fan.at, @time())
 }
 
-fn World.shot(self) -> Shot {
+// Where the camera should go, or none if it should keep still.
+fn World.shot(self) -> Shot? {
   if @shows_whole_row {
     camera.whole_row()
   } else if @progress() is :passing(from, to) {
     camera.shot_of(from, to)
+  } else if @supper?.has_ended() == false and camera.is_too_narrow_for_row(@aspect) {
+    camera.at_stall(try @longest_wait(), @aspect)
   } else {
     camera.along_row(@aspect, @time())
   }

@@ -381,10 +381,11 @@ test "a wide window frames the whole row with two and a half meters to spare at 
   expect (world.view().size - vec2(22, 13.75)).length() < 0.01
 }
 
-test "on a phone a lit row drifts past, until the whole of it is asked for" {
+test "on a phone the row drifts past after supper, until the whole of it is asked for" {
   set_time_limit(3m)
   var world = lit_world(1)
   world.resize(390 / F32(844))
+  world.finish_supper()
   world.run_for(10)
   left = world.view().top_left.x
   world.run_for(10)
@@ -552,4 +553,77 @@ test "a new evening has none of the last one's supper" {
   world.close()
   world.run_for(1)
   expect world.supper is none and world.fire.unburned() + world.fire.spent == 90_000_000
+}
+
+// Supper has just begun, and the camera is still at the far end of the row.
+fn hurried_to_supper(seed: u16, aspect: F32) -> World {
+  var world = World { ..World(seed), camera: Camera(camera.shot_of(4, 5)), aspect }
+  for _ in 1..6 { world.light_next_grill() }
+  world.tick()
+  world
+}
+
+test "on a phone the first customer's whole stall is in view within 4 seconds, whichever it is" {
+  set_time_limit(3m)
+  var picked = Set<GrillId>()
+  for seed in 1..=20 {
+    var world = hurried_to_supper(u16(seed), 390 / F32(844))
+    world.hold_fan_aloft(8 * 60)
+    id = world.meal().customers[0].order()?.grill else panic("the first customer is waiting")
+    _ = picked.add(id)
+    for side in [F32(-2), 2] {
+      expect 0 < world.to_window(row.bed_center(id) + vec2(side, 0)).x < 1
+    }
+  }
+
+  expect picked.size == 6
+}
+
+test "a phone's camera goes from one longest wait to the next, and carries a still hand along" {
+  set_time_limit(3m)
+  var world = hurried_to_supper(1, 390 / F32(844))
+  world.hold_fan_aloft(20 * 60 - 1)
+  for id in 0..10 {
+    for _ in 0..4 * 60 {
+      world.hold_fan_aloft(1)
+      expect world.fan.velocity.length() < 0.01 and world.wind.at(world.fan.at).stir == 0
+      expect (world.to_window(world.fan.at) - vec2(0.5, 0.05)).length() < 0.001
+    }
+
+    order = world.meal().customers[id].order() else panic("they have one tick left")
+    expect 0.4 < world.to_window(row.bed_center(order.grill)).x < 0.6
+  }
+}
+
+test "a phone's camera keeps still whenever nobody is waiting" {
+  set_time_limit(3m)
+  var world = hurried_to_supper(1, 390 / F32(844)), still_ticks = 0
+  while world.meal().counts().served < 10 {
+    before = world.view()
+    if world.longest_wait() is some(id) {
+      for _ in 0..20 { world.fire.tick_grill(id, [13; place_count]) }
+    }
+
+    world.hold_fan_aloft(1)
+    if world.meal().counts().waiting == 0 {
+      expect world.view() == before
+      still_ticks += 1
+    }
+  }
+
+  // The first 239 of them come before the first customer.
+  expect still_ticks > 260
+}
+
+test "in supper the whole row stays in view and keeps still, if it fits or is asked for" {
+  set_time_limit(3m)
+  (aspect, is_asked_for) = each((390 / F32(844), true), (F32(1), false), (F32(1.6), false))
+  var world = hurried_to_supper(1, aspect)
+  world.show_whole_row(is_asked_for)
+  world.hold_fan_aloft(10 * 60)
+  left = world.view().top_left.x
+  for _ in 0..30 {
+    world.hold_fan_aloft(60)
+    expect world.shows_every_grill() and (world.view().top_left.x - left).abs() < 0.01
+  }
 }
