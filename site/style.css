@@ -26,18 +26,27 @@ canvas { position: fixed; inset: 0; width: 100%; height: 100%; touch-action: non
   padding: 1.5rem 1.5rem 1rem;
   background: linear-gradient(transparent, #03040cb0);
 }
+.panel.supper { grid-template: "flames goal ledger" "flames tally ledger" / 1fr auto 1fr; row-gap: 0.25rem; }
 
 .flames { grid-area: flames; display: flex; gap: 0.15rem; font-size: 1.15rem; }
 .flame-cold { color: #6f7394; }
 .flame-burning { color: var(--ember); filter: drop-shadow(0 0 5px #ff6a00); }
 .flame-burning svg { fill: currentColor; }
 .flame-burned_out { color: #8a5140; }
+.waited-at { position: relative; }
+.waited-at::before { content: ""; position: absolute; inset: -0.35em 0 auto; width: 0.45em; height: 0.45em; margin: auto; border-radius: 50%; background: var(--cream); }
 
 /* The shade keeps the words readable when a flare is mirrored behind them. */
 .goal { grid-area: goal; text-align: center; border-radius: 2rem; background: #04040c80; box-shadow: 0 0 1.5rem 1rem #04040c80; }
 .goal h2 { margin: 0; font-size: 1.35rem; font-weight: 400; }
 .goal p { margin: 0.1rem 0 0; text-wrap: balance; color: var(--dim); }
 .goal progress { display: block; width: 14rem; height: 4px; margin: 0.6rem auto 0; }
+
+.tally { grid-area: tally; justify-self: center; border-radius: 1rem; background: #04040c80; box-shadow: 0 0 0.5rem 0.3rem #04040c80; white-space: nowrap; }
+.tally dl { display: flex; justify-content: center; gap: 0 min(1.25rem, 3vw); margin: 0; }
+.tally dt { font-size: 0.75rem; color: var(--dim); }
+.tally dd { margin: 0; font-variant-numeric: tabular-nums; }
+.counts div { display: flex; align-items: baseline; gap: 0.25rem; }
 
 .ledger { grid-area: ledger; display: flex; justify-content: end; gap: 1.25rem; margin: 0; text-align: end; }
 .ledger dt { font-size: 0.75rem; color: var(--dim); }
@@ -55,12 +64,14 @@ canvas { position: fixed; inset: 0; width: 100%; height: 100%; touch-action: non
 @media (max-width: 52rem) and (min-height: 30rem) {
   .top { padding-inline: 1rem 0.5rem; }
   .panel { grid-template: "goal goal" "flames ledger" / 1fr auto; padding-inline: 1rem; }
+  .panel.supper { grid-template: "goal goal" "tally tally" "flames ledger" / 1fr auto; }
 }
 
 /* A low window has only a strip of water to write on. */
 @media (max-height: 30rem) {
   .top { padding: 0.25rem 0.75rem; }
   .panel { padding: 0 0.75rem 0.4rem; background: none; font-size: 0.75rem; }
+  .panel.supper { grid-template: "flames goal ledger" "tally tally tally" / auto 1fr auto; row-gap: 0; }
   .flames { font-size: 0.8rem; }
   .goal { box-shadow: 0 0 0.5rem 0.3rem #04040c80; }
   .goal h2 { display: none; }

@@ -10,6 +10,7 @@ import ./fire { Fire }
 import ./panel { Panel }
 import ./report { Report }
 import ./scene/picture
+import ./service { Service }
 import ./sparks { Sparks }
 import ./world { World }
 
@@ -28,6 +29,7 @@ const tick_ms = 1000.0 / F64(clock.ticks_per_second)
 var screen: HTMLCanvasElement? = none
 var has_gpu: Bool? = none
 var shown: Report? = none
+var serving: Service? = none
 
 // A browser may take its GPU away, as after a long sleep, and then have none for a while.
 task find_gpu {
@@ -65,6 +67,7 @@ task play {
 
     picture.draw(evening, canvas)
     @shown = report.of(evening.fire)
+    @serving = evening.supper.map(meal => service.of(meal, evening.fire))
   }
 }
 
@@ -89,7 +92,7 @@ view Page() {
     if @has_gpu == false {
       <p class="notice" role="alert">"This page needs WebGPU."</p>
     } else if @shown is some(shown) {
-      <Panel shown={shown}/>
+      <Panel shown={shown} serving={@serving}/>
     }
   </main>
 }

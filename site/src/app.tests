@@ -1,6 +1,6 @@
 import test_tabs { BrowserTab, becomes_true, css, open_tab, wait }
 import ./report { Kilograms }
-import ./viewer { Viewer, open_market }
+import ./viewer { Viewer, open_market, open_supper }
 import ./world { World }
 
 with test_tabs
@@ -135,10 +135,10 @@ test "left alone, the market opens under star trails, with arcs over every gap" 
   tab.set_gpu_drawing(false)
   tab.resize(128, 80)
   expect becomes_true(4m, () => tab.count(css(".flame-burning")) == 6)
+  expect tab.is_visible("Each golden arc is an ember that landed alive. Fan any grill you like.")
   wait(20s)
   tab.resize(512, 320)
   viewer.pass_time(200ms)
-  expect tab.is_visible("Each golden arc is an ember that landed alive. Fan any grill you like.")
 
   (viewer.center, viewer.scale) = (8.5, 23.3)
   for x in [0.0, 3.0, 6.2, 9.6, 13.2] { expect viewer.gold_in_sky(x + 0.5) >= 3 }
@@ -190,7 +190,8 @@ test "grills that are fanned until they're out go dark under their lamps, and th
   viewer.point(8.5, -6.0)
   expect tab.texts(css("h2")) == ["The last grill has burned out"] and tab.is_visible(css("h2"))
   expect tab.texts(css(".goal p")) == ["Begin a new evening for fresh charcoal."]
-  weights = tab.texts(css("dd")).filter_map(text => Kilograms.read(try text.strip_suffix(" kg")))
+  weights =
+    tab.texts(css(".ledger dd")).filter_map(text => Kilograms.read(try text.strip_suffix(" kg")))
   expect weights[0] + weights[1] == 90
 
   viewer.pass_time(500ms)
@@ -247,7 +248,8 @@ fn spent_in(tab: BrowserTab, time: Duration) -> Kilograms {
 }
 
 fn spent(tab: BrowserTab) -> Kilograms {
-  Kilograms.read(tab.texts(css("dd"))[1].replace(" kg", "")) else panic("the panel has a weight")
+  Kilograms.read(tab.texts(css(".ledger dd"))[1].replace(" kg", ""))
+    else panic("the panel has a weight")
 }
 
 // A flutter that was left on would burn a grill out, and keep the idle fan from ever taking over.
@@ -408,4 +410,26 @@ test "as a GPU goes and comes back, the page shows the canvas or the notice, and
   }
 
   expect notices.has(true) and notices.last() == false
+}
+
+test "the panel counts supper's customers, marks their flames, and names the longest wait" {
+  set_time_limit(12m)
+  tab = open_supper(960, 600)
+  expect tab.texts(css(".counts dt")) == ["Served", "Waiting", "Left hungry", "To come"]
+  expect tab.texts(css(".counts dd")) == ["0", "0", "0", "30"]
+
+  wait(10s)
+  expect tab.texts(css(".counts dd")) == ["0", "2", "0", "28"]
+  expect tab.texts(css("h2")) == ["Karibu! The market is open"]
+  expect tab.texts(css(".goal p")) == ["The corn order has waited longest. Fan it steadily."]
+  expect marked_flames(tab) == [1, 5]
+  expect tab.attribute(css(".flames"), "aria-label")
+    == "6 of 6 grills lit. Orders waiting: corn, kingfish"
+
+  wait(16s)
+  expect tab.texts(css(".counts dd")) == ["0", "5", "1", "24"]
+}
+
+fn marked_flames(tab: BrowserTab) -> List<Int> {
+  [0, 1, 2, 3, 4, 5].filter(id => tab.count(css(".waited-at:nth-child({id + 1})")) == 1)
 }

@@ -7,9 +7,13 @@ import ./portion { Portion }
 pub const patience_ticks = 20 * ticks_per_second
 
 // The portions lie one over each of the grill's places, from the left. Times are in ticks since
-// supper began.
-pub data Order { grill: GrillId, portions: List<Portion>, placed_at: Size }
-  where 1 <= portions.size <= place_count
+// supper began, and `too_hot_at` is the last at which any portion was too hot.
+pub data Order {
+  grill: GrillId,
+  portions: List<Portion>,
+  placed_at: Size,
+  too_hot_at: Size? = none,
+} where 1 <= portions.size <= place_count
 
 // Someone who left hungry without ever ordering has no grill that they left `from`.
 pub type Customer =
@@ -25,13 +29,21 @@ pub fn Customer.order(self) -> Order? {
   if self is :waiting(order) { order } else { none }
 }
 
+pub fn Order.is_too_hot(self, bed: Grill) -> Bool {
+  any place, cooked in @portions { cooked.is_too_hot(bed.heats[place]) }
+}
+
 // Cooks for one tick, and returns how many portions that burnt.
-pub fn Order.cook(edit self, bed: Grill) -> Int {
+pub fn Order.cook(edit self, bed: Grill, now: Size) -> Int {
   claim @grill == old @grill and @placed_at == old @placed_at
   claim @portions.size == (old @portions).size
   claim every place, was in old @portions { @portions[place] == was.after_tick(bed.heats[place]) }
 
-  for place in 0..@portions.size { @portions[place] = @portions[place].after_tick(bed.heats[place]) }
+  if @is_too_hot(bed) { @too_hot_at = now }
+  for place in 0..@portions.size {
+    @portions[place] = @portions[place].after_tick(bed.heats[place])
+  }
+
   @portions.count(cooked => cooked == portion.just_burnt)
 }
 

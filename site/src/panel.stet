@@ -1,26 +1,50 @@
 // The words over the water: what to do next, how near it is, and where the charcoal has gone.
 import icons { Icon }
 import ./report { Report }
+import ./service { Service }
+import ./fire
 
-pub view Panel(shown: Report) {
-  <footer class="panel">
-    <div class="flames" role="img" aria-label={report.flames_in_words(shown.states)}>
+// `serving` is none until supper begins.
+pub view Panel(shown: Report, serving: Service?) {
+  marks = serving?.marks_in_words() else ""
+
+  <footer class="panel" class.supper={serving is not none}>
+    <div class="flames" role="img" aria-label={report.flames_in_words(shown.states) + marks}>
       for id, state in shown.states key id {
-        <span class="flame-{state.name}"><Icon name={icons.flame}/></span>
+        <span
+          class="flame-{state.name}"
+          class.waited-at={serving?.waited_at.has(fire.GrillId(id)) == true}
+        >
+          <Icon name={icons.flame}/>
+        </span>
       }
     </div>
     <div class="goal" class.burned-out={shown.progress == :all_burned_out}>
       <div role="status">
         <h2>{shown.headline()}</h2>
-        <p>{report.advice(shown.progress)}</p>
+        if serving is none { <p>{report.advice(shown.progress)}</p> }
       </div>
+      // Supper's advice changes too often to be announced each time.
+      if serving is some(now) { <p>{now.advice() else report.advice(shown.progress)}</p> }
       if shown.progress is :passing(_, _) {
         <progress aria-label="Heat in the next grill" max="100" value={shown.warmth}></progress>
       }
     </div>
+    if serving is some(now) { <Tally now={now}/> }
     <dl class="ledger">
       <div><dt>"Unburned"</dt><dd>"{shown.unburned} kg"</dd></div>
       <div><dt>"Spent"</dt><dd>"{shown.spent} kg"</dd></div>
     </dl>
   </footer>
+}
+
+view Tally(now: Service) {
+  <div class="tally">
+    <dl class="counts">
+      <div><dt>"Served"</dt><dd>"{now.counts.served}"</dd></div>
+      <div><dt>"Waiting"</dt><dd>"{now.counts.waiting}"</dd></div>
+      <div><dt>"Left hungry"</dt><dd>"{now.counts.left_hungry}"</dd></div>
+      <div><dt>"To come"</dt><dd>"{now.counts.to_come}"</dd></div>
+    </dl>
+  </div>
 }

@@ -54,7 +54,7 @@ pub fn Report.headline(self) -> Text {
 }
 
 // The panel calls the market open, and offers a grill to fan, exactly when the whole row has caught
-// and some of it is burning.
+// and some of it is burning. While someone waits, supper's advice takes the place of that offer.
 pub proof fn is_open_only_while_burning(fire: Fire) {
   spec shown = of(fire)
   spec is_open = (any grill in fire.grills { grill.state == :burning })

@@ -65,7 +65,7 @@ fn Supper.next_for(edit self, id: CustomerId, fire: Fire) -> Customer {
     :waiting(order) => {
       var cooked = order
       bed = fire.grills[cooked.grill]
-      @burnt += cooked.cook(bed)
+      @burnt += cooked.cook(bed, @ticks)
       cooked.settle(bed, @ticks)
     }
     :to_come if fire.grills.all(bed => bed.state == :burned_out) => :left_hungry(none, @ticks)

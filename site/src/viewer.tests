@@ -1,5 +1,5 @@
 // A person at the page, for tests that look at the picture. Places are in meters.
-import test_tabs { BrowserTab, TestColor, css, open_blank_tab, wait }
+import test_tabs { BrowserTab, TestColor, becomes_true, css, open_blank_tab, wait }
 
 // `center` is where the test expects the camera to be, and `scale` is the pixels in a meter.
 // `origin` is the pixel that shows the top of the quay there.
@@ -19,6 +19,19 @@ pub fn open_market() -> Viewer {
   viewer = Viewer { tab }
   viewer.pass_time(1s)
   viewer
+}
+
+// The first evening has just lit itself, and the fan is fluttering high in the sky.
+pub fn open_supper(width: Int, height: Int) -> BrowserTab {
+  tab = open_market().tab
+  tab.set_gpu_drawing(false)
+  wait(95s)
+  tab.resize(width, height)
+  expect not tab.is_visible(css(".counts"))
+  expect becomes_true(1s, () => tab.is_visible(css(".counts")))
+  tab.point_at(css("canvas"), F64(width) / 2.0, 70.0)
+  tab.key_down("f")
+  tab
 }
 
 // Drawing is slow without a real GPU, so only the last moment is drawn.

@@ -1,0 +1,40 @@
+// The figures and the advice that the page shows about supper.
+import ./clock { ticks_per_second }
+import ./customer { Order }
+import ./fire { Fire, GrillId }
+import ./menu
+import ./supper { Counts, Supper }
+
+// A wave's heat can peak for only a few ticks, so a warning stays this long, to be read.
+const warning_ticks = ticks_per_second / 2
+
+// `waited_at` has the grills where someone waits, beginning with the longest wait.
+pub data Service { counts: Counts, waited_at: List<GrillId>, should_ease_off: Bool }
+
+pub fn of(meal: Supper, fire: Fire) -> Service {
+  orders = meal.orders()
+  Service {
+    counts: meal.counts(),
+    waited_at: orders.map(order => order.grill),
+    should_ease_off: orders.any(order => needs_warning(order, fire, meal.ticks)),
+  }
+}
+
+fn needs_warning(order: Order, fire: Fire, now: Size) -> Bool {
+  order.is_too_hot(fire.grills[order.grill])
+    or (order.too_hot_at is some(then) and now - then < warning_ticks)
+}
+
+// There's none while nobody is waiting.
+pub fn Service.advice(self) -> Text? {
+  dish = menu.dish_at(try @waited_at.first())
+  pace = if @should_ease_off { "Too hot, ease off!" } else { "Fan it steadily." }
+  "The {dish.title} order has waited longest. {pace}"
+}
+
+// What a screen reader adds to its words for the row of flames.
+pub fn Service.marks_in_words(self) -> Text {
+  if @waited_at.is_empty() { return "" }
+  dishes = @waited_at.map(id => menu.dish_at(id).title).join(", ")
+  ". Orders waiting: {dishes}"
+}

@@ -1,0 +1,45 @@
+import ./kitchen { hold_air, lit_row, pass_ticks }
+
+test "the advice names the dish of whoever has waited longest, and then the next one's" (
+  seed: u16,
+) {
+  fire = lit_row()
+  var meal = Supper(seed, 0)
+  expect of(meal, fire).advice() is none and of(meal, fire).marks_in_words() == ""
+
+  pass_ticks(edit meal, fire, 20 * 60)
+  for id in 0..3 {
+    order = meal.customers[id].order() else panic("they're still waiting")
+    dish = ["mishkaki", "corn", "octopus", "cassava", "prawn", "kingfish"][order.grill]
+    expect of(meal, fire).advice() == "The {dish} order has waited longest. Fan it steadily."
+    expect of(meal, fire).marks_in_words().starts_with(". Orders waiting: {dish}, ")
+    pass_ticks(edit meal, fire, 4 * 60)
+  }
+}
+
+test "it says to ease off while anyone's portion is too hot, and for half a second after" {
+  var fire = lit_row(), meal = Supper(1, 0)
+  pass_ticks(edit meal, fire, 12 * 60)
+  hot = meal.orders()[each(0..3)].grill
+  hold_air(edit fire, hot, [20, 0, 0, 0])
+  meal.tick(fire)
+  expect of(meal, fire).advice()?.ends_with("has waited longest. Too hot, ease off!") == true
+
+  hold_air(edit fire, hot, [0; 4])
+  pass_ticks(edit meal, fire, 29)
+  expect of(meal, fire).should_ease_off
+  meal.tick(fire)
+  expect not of(meal, fire).should_ease_off
+}
+
+test "a hot place is no reason to ease off if its portion is burnt, or it has none" (seed: u16) {
+  var fire = lit_row(), meal = Supper(seed, 0)
+  pass_ticks(edit meal, fire, 4 * 60)
+  order = meal.orders()[0]
+  hold_air(edit fire, order.grill, [0, 0, 20, 0])
+  meal.tick(fire)
+  expect of(meal, fire).should_ease_off == (order.portions.size >= 3)
+
+  pass_ticks(edit meal, fire, 100)
+  expect not of(meal, fire).should_ease_off
+}
