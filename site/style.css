@@ -46,6 +46,8 @@ canvas { position: fixed; inset: 0; width: 100%; height: 100%; touch-action: non
 .tally dl { display: flex; justify-content: center; gap: 0 min(1.25rem, 3vw); margin: 0; }
 .tally dt { font-size: 0.75rem; color: var(--dim); }
 .tally dd { margin: 0; font-variant-numeric: tabular-nums; }
+.result { text-align: center; line-height: 1.25; }
+.result dd { font-size: 1.15em; color: var(--ember); }
 .counts div { display: flex; align-items: baseline; gap: 0.25rem; }
 
 .ledger { grid-area: ledger; display: flex; justify-content: end; gap: 1.25rem; margin: 0; text-align: end; }
@@ -77,5 +79,7 @@ canvas { position: fixed; inset: 0; width: 100%; height: 100%; touch-action: non
   .goal h2 { display: none; }
   .goal.burned-out h2 { display: block; font-size: 0.85rem; }
   .goal progress { margin-top: 0.2rem; }
+  .result { flex-wrap: wrap; }
+  .result div { display: flex; align-items: baseline; gap: 0.25rem; }
   .ledger { gap: 0.6rem; }
 }

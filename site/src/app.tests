@@ -190,6 +190,7 @@ test "grills that are fanned until they're out go dark under their lamps, and th
   viewer.point(8.5, -6.0)
   expect tab.texts(css("h2")) == ["The last grill has burned out"] and tab.is_visible(css("h2"))
   expect tab.texts(css(".goal p")) == ["Begin a new evening for fresh charcoal."]
+  expect tab.is_visible(css(".result"))
   weights =
     tab.texts(css(".ledger dd")).filter_map(text => Kilograms.read(try text.strip_suffix(" kg")))
   expect weights[0] + weights[1] == 90
@@ -412,7 +413,7 @@ test "as a GPU goes and comes back, the page shows the canvas or the notice, and
   expect notices.has(true) and notices.last() == false
 }
 
-test "the panel counts supper's customers, marks their flames, and names the longest wait" {
+test "the panel counts supper's customers, names the longest wait, and keeps the result" {
   set_time_limit(12m)
   tab = open_supper(960, 600)
   expect tab.texts(css(".counts dt")) == ["Served", "Waiting", "Left hungry", "To come"]
@@ -428,8 +429,57 @@ test "the panel counts supper's customers, marks their flames, and names the lon
 
   wait(16s)
   expect tab.texts(css(".counts dd")) == ["0", "5", "1", "24"]
+
+  wait(113500ms)
+  expect not tab.is_visible(css(".result"))
+  wait(500ms)
+  figures = tab.texts(css(".result dd"))
+  expect tab.texts(css(".result dt"))
+    == ["Served", "Portions burnt", "Row lit in", "Charcoal spent"]
+  expect figures[..3] == ["0 of 30", "0", "1:36"] and figures[3] == "{spent(tab)} kg"
+  expect spent_in(tab, 1m) > 2 and tab.texts(css(".result dd")) == figures
 }
 
 fn marked_flames(tab: BrowserTab) -> List<Int> {
   [0, 1, 2, 3, 4, 5].filter(id => tab.count(css(".waited-at:nth-child({id + 1})")) == 1)
+}
+
+test "N clears supper away, with three customers waiting" {
+  set_time_limit(12m)
+  tab = open_supper(512, 320)
+  wait(13s)
+  expect tab.texts(css(".counts dd")) == ["0", "3", "0", "27"]
+
+  tab.press("n")
+  wait(800ms)
+  expect tab.texts(css("dd")) == ["90.00 kg", "0.00 kg"] and marked_flames(tab).is_empty()
+}
+
+// The arcs all lie above the top of the quay, which is 71% of the way down.
+fn expect_tally_fits(tab: BrowserTab, parts: [Text]) {
+  for (width, height) in [(390, 844), (320, 568), (844, 390), (512, 320), (840, 500), (960, 600)] {
+    tab.resize(width, height)
+    others = [".goal", ".flames", ".ledger"].map(part => tab.bounding_box(css(part)))
+    for part in parts {
+      for end in ["first", "last"] {
+        box = tab.bounding_box(css("{part} div:{end}-child"))
+        expect box.x >= 0 and box.x + box.width <= F64(width)
+        expect box.y > F64(height) * 0.71 and box.y + box.height <= F64(height)
+        expect others.all(other => not other.overlaps(box))
+      }
+    }
+  }
+}
+
+test "the counts and then the result fit a phone or a desktop, below the arcs" {
+  set_time_limit(12m)
+  tab = open_supper(390, 844)
+  wait(70s)
+  expect_tally_fits(tab, [".counts"])
+  wait(71s)
+  expect_tally_fits(tab, [".counts", ".result"])
+
+  tab.press("n")
+  wait(1s)
+  expect not tab.is_visible(css(".result")) and not tab.is_visible(css(".counts"))
 }

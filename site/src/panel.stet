@@ -2,6 +2,7 @@
 import icons { Icon }
 import ./report { Report }
 import ./service { Service }
+import ./supper { customer_count }
 import ./fire
 
 // `serving` is none until supper begins.
@@ -40,6 +41,14 @@ pub view Panel(shown: Report, serving: Service?) {
 
 view Tally(now: Service) {
   <div class="tally">
+    if now.outcome is some(outcome) {
+      <dl class="result">
+        <div><dt>"Served"</dt><dd>"{outcome.served} of {customer_count}"</dd></div>
+        <div><dt>"Portions burnt"</dt><dd>"{outcome.burnt}"</dd></div>
+        <div><dt>"Row lit in"</dt><dd>{outcome.lighting_time()}</dd></div>
+        <div><dt>"Charcoal spent"</dt><dd>"{outcome.spent} kg"</dd></div>
+      </dl>
+    }
     <dl class="counts">
       <div><dt>"Served"</dt><dd>"{now.counts.served}"</dd></div>
       <div><dt>"Waiting"</dt><dd>"{now.counts.waiting}"</dd></div>

@@ -15,7 +15,7 @@ pub data Report {
   spent: Kilograms,
 }
 
-const milligrams_per_unit = 10_000
+pub const milligrams_per_unit = 10_000
 
 // One weight is rounded up and the other down, so that the two that are shown always add up.
 pub fn of(fire: Fire) -> Report {

@@ -3,13 +3,22 @@ import ./clock { ticks_per_second }
 import ./customer { Order }
 import ./fire { Fire, GrillId }
 import ./menu
+import ./report { Kilograms, milligrams_per_unit }
 import ./supper { Counts, Supper }
 
 // A wave's heat can peak for only a few ticks, so a warning stays this long, to be read.
 const warning_ticks = ticks_per_second / 2
 
-// `waited_at` has the grills where someone waits, beginning with the longest wait.
-pub data Service { counts: Counts, waited_at: List<GrillId>, should_ease_off: Bool }
+pub data Outcome { served: Int, burnt: Int, lighting_seconds: Int, spent: Kilograms }
+
+// `waited_at` has the grills where someone waits, beginning with the longest wait. There's an
+// `outcome` once supper has ended.
+pub data Service {
+  counts: Counts,
+  waited_at: List<GrillId>,
+  should_ease_off: Bool,
+  outcome: Outcome?,
+}
 
 pub fn of(meal: Supper, fire: Fire) -> Service {
   orders = meal.orders()
@@ -17,7 +26,22 @@ pub fn of(meal: Supper, fire: Fire) -> Service {
     counts: meal.counts(),
     waited_at: orders.map(order => order.grill),
     should_ease_off: orders.any(order => needs_warning(order, fire, meal.ticks)),
+    outcome: outcome_of(meal),
   }
+}
+
+fn outcome_of(meal: Supper) -> Outcome? {
+  spent = try meal.spent_by_end
+  Outcome {
+    served: meal.counts().served,
+    burnt: meal.burnt,
+    lighting_seconds: meal.lighting_ticks / ticks_per_second,
+    spent: Kilograms.units(spent / milligrams_per_unit),
+  }
+}
+
+pub fn Outcome.lighting_time(self) -> Text {
+  "{@lighting_seconds / 60}:{(@lighting_seconds % 60).zero_pad(2)}"
 }
 
 fn needs_warning(order: Order, fire: Fire, now: Size) -> Bool {

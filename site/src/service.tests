@@ -1,4 +1,4 @@
-import ./kitchen { hold_air, lit_row, pass_ticks }
+import ./kitchen { burn_out, hold_air, lit_row, pass_ticks }
 
 test "the advice names the dish of whoever has waited longest, and then the next one's" (
   seed: u16,
@@ -42,4 +42,21 @@ test "a hot place is no reason to ease off if its portion is burnt, or it has no
 
   pass_ticks(edit meal, fire, 100)
   expect not of(meal, fire).should_ease_off
+}
+
+test "the result comes when supper ends, and stays as it is while the grills burn on" {
+  var fire = lit_row(), meal = Supper(1, 7559)
+  for id in 0..6 { hold_air(edit fire, id, [20, 0, 0, 0]) }
+  pass_ticks(edit meal, fire, 140 * 60 - 1)
+  expect of(meal, fire).outcome is none
+
+  // Each customer's first portion burns after 1, 4, 7, 10, 13, 16 and 19 seconds.
+  meal.tick(fire)
+  outcome = Outcome { served: 0, burnt: 210, lighting_seconds: 125, spent: report.of(fire).spent }
+  expect of(meal, fire).outcome == outcome and outcome.lighting_time() == "2:05"
+
+  hold_air(edit fire, 0, [20; 4])
+  for id in 0..6 { burn_out(edit fire, id) }
+  pass_ticks(edit meal, fire, 60)
+  expect of(meal, fire).outcome == outcome and report.of(fire).spent > outcome.spent
 }
