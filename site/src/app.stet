@@ -3,6 +3,7 @@
 import browser
 import gpu
 import graphics
+import ./announcer { Announcer }
 import ./clock
 import ./controls
 import ./exposure { Exposure }
@@ -30,6 +31,7 @@ var screen: HTMLCanvasElement? = none
 var has_gpu: Bool? = none
 var shown: Report? = none
 var serving: Service? = none
+var voice = Announcer()
 
 // A browser may take its GPU away, as after a long sleep, and then have none for a while.
 task find_gpu {
@@ -68,6 +70,7 @@ task play {
     picture.draw(evening, canvas)
     @shown = report.of(evening.fire)
     @serving = evening.supper.map(meal => service.of(meal, evening.fire))
+    @voice.follow(@serving, evening.time())
   }
 }
 
@@ -94,5 +97,6 @@ view Page() {
     } else if @shown is some(shown) {
       <Panel shown={shown} serving={@serving}/>
     }
+    <p class="sr-only" role="status">{@voice.words}</p>
   </main>
 }

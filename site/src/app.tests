@@ -427,6 +427,10 @@ test "the panel counts supper's customers, names the longest wait, and keeps the
   expect tab.attribute(css(".flames"), "aria-label")
     == "6 of 6 grills lit. Orders waiting: corn, kingfish"
 
+  // A screen reader was told of the first customer, and isn't yet told again.
+  spoken = css(".sr-only[role=status]")
+  expect tab.has_text(spoken, "Fan it steadily. 0 served, 1 waiting, 0 left hungry, 29 to come.")
+
   wait(16s)
   expect tab.texts(css(".counts dd")) == ["0", "5", "1", "24"]
 
@@ -437,6 +441,7 @@ test "the panel counts supper's customers, names the longest wait, and keeps the
   expect tab.texts(css(".result dt"))
     == ["Served", "Portions burnt", "Row lit in", "Charcoal spent"]
   expect figures[..3] == ["0 of 30", "0", "1:36"] and figures[3] == "{spent(tab)} kg"
+  expect tab.has_text(spoken, "Supper is over. 0 of 30 served, 0 portions burnt, row lit in 1:36")
   expect spent_in(tab, 1m) > 2 and tab.texts(css(".result dd")) == figures
 }
 

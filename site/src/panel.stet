@@ -25,7 +25,7 @@ pub view Panel(shown: Report, serving: Service?) {
         <h2>{shown.headline()}</h2>
         if serving is none { <p>{report.advice(shown.progress)}</p> }
       </div>
-      // Supper's advice changes too often to be announced each time.
+      // Supper's advice changes too often to be announced each time, so see announcer.stet.
       if serving is some(now) { <p>{now.advice() else report.advice(shown.progress)}</p> }
       if shown.progress is :passing(_, _) {
         <progress aria-label="Heat in the next grill" max="100" value={shown.warmth}></progress>
