@@ -11,6 +11,8 @@ pub data Paint { color: Rgb, pattern: Pattern = :plain, accent: Rgb = black }
 
 pub fn plain(color: Rgb) -> Paint { Paint { color } }
 
+pub fn glowing(color: Rgb) -> Paint { Paint { color, pattern: :glowing } }
+
 pub data Shape {
   from: Vec2,
   to: Vec2,
@@ -27,6 +29,7 @@ pub type Sketch {
   origin: Vec2 = Vec2.zero(),
   scale: Vec2 = vec2(1, 1),
   opacity: F32 = 1,
+  started_at: Size = 0,
 }
 
 pub fn Sketch.new() -> Sketch { Sketch {} }
@@ -34,6 +37,22 @@ pub fn Sketch.new() -> Sketch { Sketch {} }
 // Begins a new thing. `facing` is 1 for right, or -1 for left.
 pub fn Sketch.start(edit self, origin: Vec2, size: F32 = 1, facing: F32 = 1, opacity: F32 = 1) {
   (@origin, @scale, @opacity) = (origin, vec2(facing, 1) * size, opacity)
+  @started_at = @shapes.size
+}
+
+// Gives the thing that was drawn last a dark edge, so that it shows against flames and arcs.
+pub fn Sketch.add_edge(edit self, width: F32) {
+  thing = List.filled_by(@shapes.size - @started_at, k => @shapes[@started_at + k])
+  for edit shape in @shapes[@started_at..] {
+    overhang = (shape.to - shape.from).normalize_or_zero()
+      * if shape.has_round_ends { 0 } else { width }
+    (shape.from, shape.to) = (shape.from - overhang, shape.to + overhang)
+    shape.from_radius += width
+    shape.to_radius += width
+    shape.paint = glowing(black)
+  }
+
+  @shapes.append(thing)
 }
 
 pub fn Sketch.rod(edit self, from: Vec2, to: Vec2, from_radius: F32, to_radius: F32, paint: Paint) {

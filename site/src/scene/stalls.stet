@@ -1,8 +1,9 @@
 // Each grill's table, with its cloth, its food and its lamp, and the bulbs along the quay's edge.
-import shading { Rgb, Vec2, direction, gray, random, rgb, sin, smoothstep, vec2 }
+import shading { Rgb, Vec2, gray, rgb, sin, smoothstep, vec2 }
 import ../fire { GrillId }
 import ../menu { Dish }
 import ../row
+import ./dishes
 import ./light { Light, lamp_at }
 import ./shapes { Paint, Sketch, plain }
 
@@ -19,15 +20,6 @@ pub const kangas: [Paint; _] = [
   Paint { color: rgb(0.06, 0.14, 0.65), pattern: :kanga, accent: rgb(0.85, 0.8, 0.75) },
 ]
 
-table food_color(dish: Dish) -> Rgb {
-  :skewers  => rgb(0.3, 0.08, 0.04)
-  :corn     => rgb(0.8, 0.6, 0.08)
-  :octopus  => rgb(0.5, 0.12, 0.22)
-  :cassava  => rgb(0.75, 0.65, 0.45)
-  :prawns   => rgb(0.85, 0.25, 0.08)
-  :kingfish => rgb(0.4, 0.45, 0.5)
-}
-
 pub fn draw(edit sketch: Sketch, id: GrillId, light: Light) {
   sketch.start(vec2(lamp_at(id).x + 0.22, 0))
   for x in [F32(-0.33), 0.33] { sketch.slab(vec2(x, -0.3), vec2(x, 0), 0.02, 0.016, wood) }
@@ -39,34 +31,22 @@ pub fn draw(edit sketch: Sketch, id: GrillId, light: Light) {
     0.014,
     plain(kangas[id].accent),
   )
-  draw_platter(edit sketch, vec2(0.14, table_top_y - 0.015), plain(food_color(menu.dish_at(id))))
+  draw_platter(edit sketch, vec2(lamp_at(id).x + 0.36, table_top_y - 0.015), menu.dish_at(id))
   sketch.start(lamp_at(id))
   draw_lamp(edit sketch, light.lamps[id])
 }
 
-// The food is heaped on a tray, with limes beside it and skewers standing in it.
-fn draw_platter(edit sketch: Sketch, at: Vec2, food: Paint) {
-  for k in 0..5 {
-    lean = direction(F32(k - 2) * 0.24 - 1.57)
-    sketch.rod(at, at + lean * 0.36, 0.005, 0.004, plain(rgb(0.6, 0.45, 0.25)))
-    for piece in 0..3 {
-      sketch.ball(at + lean * (0.18 + F32(piece) * 0.055), 0.024, food)
-    }
+// Two pieces of the stall's dish stand on a tray, with a lime between them.
+fn draw_platter(edit sketch: Sketch, at: Vec2, dish: Dish) {
+  for x in [F32(-0.13), 0.13] {
+    sketch.start(at + vec2(x, -0.03), 0.8)
+    dishes.draw(edit sketch, dish, plain(dishes.raw_color(dish)), plain(dishes.trim_color(dish)))
+    sketch.add_edge(0.014)
   }
 
-  for k in 0..7 {
-    piece = at + vec2(F32(k % 4) * 0.08 - 0.14 + F32(k / 4) * 0.04, F32(k / 4) * -0.05 - 0.05)
-    sketch.rod(
-      piece,
-      piece + vec2(0.04, -0.01),
-      0.032,
-      0.026,
-      plain(food.color * (0.6 + random(k) * 0.5)),
-    )
-  }
-
-  sketch.ball(at + vec2(0.2, -0.055), 0.028, plain(rgb(0.25, 0.6, 0.05)))
-  sketch.slab(at + vec2(0, -0.035), at, 0.24, 0.19, tin)
+  sketch.start(at)
+  sketch.ball(vec2(0, -0.055), 0.028, plain(rgb(0.25, 0.6, 0.05)))
+  sketch.slab(vec2(0, -0.035), Vec2.zero(), 0.26, 0.21, tin)
 }
 
 // A hurricane lamp, whose flame is at the origin.
