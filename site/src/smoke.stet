@@ -8,9 +8,18 @@ import ./wind { Wind }
 
 pub const puff_seconds: F32 = 4.5
 const ticks_per_puff = 7
+const ticks_per_dark_puff = 4
 
 // `thickness` is about 1 for a grill that's burning well, and `seed` gives each puff its own shape.
-pub data Puff { at: Vec2, velocity: Vec2 = vec2(0, -0.4), age: F32 = 0, thickness: F32, seed: F32 }
+// A dark one comes from food that's too hot.
+pub data Puff {
+  at: Vec2,
+  velocity: Vec2 = vec2(0, -0.4),
+  age: F32 = 0,
+  thickness: F32,
+  seed: F32,
+  is_dark: Bool = false,
+}
 
 pub type Smoke { pub readonly puffs: List<Puff> = [], ticks: Int = 0 }
 
@@ -38,4 +47,17 @@ fn Smoke.rise_from(edit self, fire: Fire) {
     if thickness < 0.1 { continue }
     @puffs.push(Puff { at: row.place_center(id, place), thickness, seed: random(@ticks + id) })
   }
+}
+
+// Call it on each tick for which food is too hot here.
+pub fn Smoke.scorch(edit self, at: Vec2) {
+  if @ticks % ticks_per_dark_puff != 0 { return }
+  seed = random(@ticks + @puffs.size)
+  @puffs.push(Puff {
+    at: at - vec2(0, 0.3),
+    velocity: vec2(0, -1.5),
+    thickness: 1,
+    seed,
+    is_dark: true,
+  })
 }

@@ -247,6 +247,12 @@ fn World.flare(self, id: GrillId) -> Air {
 fn World.tick_supper(edit self) {
   if edit @supper is some(meal) {
     meal.tick(@fire)
+    for order in meal.orders() {
+      for place, cooked in order.portions {
+        heat = @fire.grills[order.grill].heats[place]
+        if cooked.is_too_hot(heat) { @smoke.scorch(row.place_center(order.grill, place)) }
+      }
+    }
   } else if @fire.grills.all(grill => grill.state != :cold) {
     @supper = Supper(@seed, @ticks)
   }

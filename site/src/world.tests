@@ -1,4 +1,5 @@
 import ./fire { GrillId }
+import ./kitchen
 import ./report
 import ./supper { Counts }
 
@@ -625,5 +626,23 @@ test "in supper the whole row stays in view and keeps still, if it fits or is as
   for _ in 0..30 {
     world.hold_fan_aloft(60)
     expect world.shows_every_grill() and (world.view().top_left.x - left).abs() < 0.01
+  }
+}
+
+test "dark smoke rises from a portion while it's too hot, and from no other" {
+  var world = hurried_to_supper(1, 1.6)
+  world.hold_fan_aloft(5 * 60)
+  expect world.smoke.puffs.all(puff => not puff.is_dark)
+
+  id = world.meal().orders()[0].grill
+  for is_burnt in [false, true] {
+    for _ in 0..60 {
+      kitchen.hold_air(edit world.fire, id, [20, 0, 0, 0])
+      world.hold_fan_aloft(1)
+    }
+
+    fresh = world.smoke.puffs.filter(puff => puff.is_dark and puff.age < 0.2)
+    expect fresh.is_empty() == is_burnt
+    expect fresh.all(puff => (puff.at.x - row.place_center(id, 0).x).abs() < 0.15)
   }
 }

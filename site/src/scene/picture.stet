@@ -2,14 +2,17 @@
 import browser
 import gpu { Buffer }
 import graphics { Frame, RenderPass }
-import shading { Rgb, Vec2, black, smoothstep, transparent }
+import shading { Rgb, Vec2, black, smoothstep, transparent, vec2 }
 import ../fire { grill_count }
 import ../row
+import ../smoke { Puff }
+import ../supper { Supper }
 import ../world { World }
 import ./crowd
 import ./dhows
 import ./embers
 import ./film
+import ./food
 import ./grills
 import ./light { Light }
 import ./palm_fan
@@ -30,6 +33,11 @@ pub fn draw(world: World, canvas: HTMLCanvasElement) {
     pass.fill(pixel => backdrop(light, pixel.position_2d()))
     draw_market(edit pass, world, light)
     draw_sparks(edit pass, world, light)
+
+    // What supper adds would be lost behind the arcs.
+    if world.supper is not none {
+      draw_smoke(edit pass, world.smoke.puffs.filter(puff => puff.is_dark), light)
+    }
   })
 
   brightness = world.brightness()
@@ -48,6 +56,7 @@ pub fn draw(world: World, canvas: HTMLCanvasElement) {
       film.develop((seen + halo) * brightness, pixel.uv)
     })
 
+    if world.supper is some(meal) { draw_orders(edit pass, meal, world, light) }
     draw_fan(edit pass, world, light)
   })
 }
@@ -99,8 +108,12 @@ fn draw_market(edit pass: RenderPass, world: World, light: Light) {
     (pixel, trough) => trough.color_at(light, pixel.position_2d()),
   )
   draw_sketch(edit pass, before_grills(world, light), light)
+  draw_smoke(edit pass, world.smoke.puffs.filter(puff => not puff.is_dark), light)
+}
+
+fn draw_smoke(edit pass: RenderPass, puffs: [Puff], light: Light) {
   pass.draw_quads(
-    Buffer.of(world.smoke.puffs),
+    Buffer.of(puffs),
     :alpha,
     puff => plumes.quad(puff),
     (pixel, puff) => plumes.color_at(puff, light, pixel.position_2d(), pixel.uv),
@@ -162,6 +175,25 @@ fn draw_sparks(edit pass: RenderPass, world: World, light: Light) {
     :add,
     glint => glint.quad(),
     (pixel, glint) => glint.color_at(pixel.position_2d()),
+  )
+}
+
+// These are developed by themselves, since the halo of the coals would wash them out.
+fn draw_orders(edit pass: RenderPass, meal: Supper, world: World, light: Light) {
+  var sketch = Sketch()
+  for order in meal.orders() {
+    food.draw_order(edit sketch, order, world.fire.grills[order.grill], light.time)
+  }
+
+  brightness = world.brightness()
+  pass.draw_quads(
+    Buffer.of(sketch.shapes),
+    :alpha,
+    shape => shape.quad(light),
+    (pixel, shape) => {
+      color = shape.color_at(light, pixel.position_2d()) else transparent
+      film.develop(color.rgb() * brightness, vec2(0.5, 0.5)).with_alpha(color.a)
+    },
   )
 }
 

@@ -14,6 +14,13 @@ pub fn color_at(puff: Puff, light: Light, at: Vec2, uv: Vec2) -> Rgba? {
 
   within = uv * 3 + puff.seed * 50
   wisps = noise(within + noise(within * 2.2 + puff.age * 0.5) * 0.9)
+
+  // Dark smoke is a warning, so it shows at once and soon clears.
+  if puff.is_dark {
+    density = nearness * wisps * smoothstep(2, 0.4, puff.age) * puff.thickness * 1.8
+    return rgb(0.04, 0.034, 0.032).with_alpha(min(density, 1))
+  }
+
   life = smoothstep(0, 0.35, puff.age) * (1 - puff.age / puff_seconds).powi(2)
   color = light.ambient() * rgb(1, 1.15, 1)
     + rgb(0.04, 0.03, 0.03)
