@@ -31,16 +31,13 @@ pub fn Announcer.follow(edit self, serving: Service?, time: F32) {
   }
 
   advice = now.advice() else return
-  pause = if now.should_ease_off and not @has_warned {
-    warning_pause_seconds
-  } else {
-    pause_seconds
-  }
+  is_warning = now.too_hot is not none
+  pause = if is_warning and not @has_warned { warning_pause_seconds } else { pause_seconds }
 
   if @spoke_at is some(then) and time - then < pause { return }
 
   counts = now.counts
   @words = "{advice} {counts.served} served, {counts.waiting} waiting, "
     + "{counts.left_hungry} left hungry, {counts.to_come} to come."
-  (@spoke_at, @has_warned) = (time, now.should_ease_off)
+  (@spoke_at, @has_warned) = (time, is_warning)
 }

@@ -1,10 +1,11 @@
+import ./fire { GrillId }
 import ./service { Outcome }
 import ./supper { Counts }
 
 const steady = Service {
   counts: Counts { served: 4, waiting: 2, left_hungry: 1, to_come: 23 },
   waited_at: [2, 0],
-  should_ease_off: false,
+  too_hot: none,
   outcome: none,
 }
 
@@ -18,21 +19,18 @@ test "a screen reader is told the advice and the counts, and a warning sooner th
 
   announcer.follow(Service { ..steady, waited_at: [0] }, 103)
   expect announcer.words == first
-  announcer.follow(Service { ..steady, should_ease_off: true }, 103)
-  expect announcer.words.contains("ease off")
+  announcer.follow(Service { ..steady, too_hot: 0 }, 103)
+  expect announcer.words.contains("Ease off the mishkaki!")
   announcer.follow(Service { ..steady, waited_at: [0] }, 113)
   expect announcer.words.starts_with("The mishkaki order has waited longest. Fan it steadily.")
 }
 
-test "however the panel flickers, it speaks at most twice in 13 seconds" (heats: [Bool; 7]) {
+test "however the panel flickers, it speaks at most twice in 13 seconds" (hot: [GrillId?; 7]) {
   var announcer = Announcer(), spoke_at = List<Int>()
   for quarter in 0..140 * 4 {
     counts = Counts { ..steady.counts, served: quarter }
     before = copy announcer.words
-    announcer.follow(
-      Service { ..steady, counts, should_ease_off: heats[quarter % 7] },
-      F32(quarter) / 4,
-    )
+    announcer.follow(Service { ..steady, counts, too_hot: hot[quarter % 7] }, F32(quarter) / 4)
     if announcer.words != before { spoke_at.push(quarter) }
   }
 

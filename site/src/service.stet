@@ -11,21 +11,16 @@ const warning_ticks = ticks_per_second / 2
 
 pub data Outcome { served: Int, burnt: Int, lighting_seconds: Int, spent: Kilograms }
 
-// `waited_at` has the grills where someone waits, beginning with the longest wait. There's an
-// `outcome` once supper has ended.
-pub data Service {
-  counts: Counts,
-  waited_at: List<GrillId>,
-  should_ease_off: Bool,
-  outcome: Outcome?,
-}
+// `waited_at` has the grills where someone waits, beginning with the longest wait, and `too_hot` is
+// the first of them with a portion that's too hot. There's an `outcome` once supper has ended.
+pub data Service { counts: Counts, waited_at: List<GrillId>, too_hot: GrillId?, outcome: Outcome? }
 
 pub fn of(meal: Supper, fire: Fire) -> Service {
   orders = meal.orders()
   Service {
     counts: meal.counts(),
     waited_at: orders.map(order => order.grill),
-    should_ease_off: orders.any(order => needs_warning(order, fire, meal.ticks)),
+    too_hot: orders.first_where(order => needs_warning(order, fire, meal.ticks))?.grill,
     outcome: outcome_of(meal),
   }
 }
@@ -52,7 +47,12 @@ fn needs_warning(order: Order, fire: Fire, now: Size) -> Bool {
 // There's none while nobody is waiting.
 pub fn Service.advice(self) -> Text? {
   dish = menu.dish_at(try @waited_at.first())
-  pace = if @should_ease_off { "Too hot, ease off!" } else { "Fan it steadily." }
+  pace = if @too_hot is some(id) {
+    "Ease off the {menu.dish_at(id).title}!"
+  } else {
+    "Fan it steadily."
+  }
+
   "The {dish.title} order has waited longest. {pace}"
 }
 

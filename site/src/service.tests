@@ -23,13 +23,14 @@ test "it says to ease off while anyone's portion is too hot, and for half a seco
   hot = meal.orders()[each(0..3)].grill
   hold_air(edit fire, hot, [20, 0, 0, 0])
   meal.tick(fire)
-  expect of(meal, fire).advice()?.ends_with("has waited longest. Too hot, ease off!") == true
+  expect of(meal, fire).advice()?.ends_with("longest. Ease off the {menu.dish_at(hot).title}!")
+    == true
 
   hold_air(edit fire, hot, [0; 4])
   pass_ticks(edit meal, fire, 29)
-  expect of(meal, fire).should_ease_off
+  expect of(meal, fire).too_hot == hot
   meal.tick(fire)
-  expect not of(meal, fire).should_ease_off
+  expect of(meal, fire).too_hot is none
 }
 
 test "a hot place is no reason to ease off if its portion is burnt, or it has none" (seed: u16) {
@@ -38,10 +39,10 @@ test "a hot place is no reason to ease off if its portion is burnt, or it has no
   order = meal.orders()[0]
   hold_air(edit fire, order.grill, [0, 0, 20, 0])
   meal.tick(fire)
-  expect of(meal, fire).should_ease_off == (order.portions.size >= 3)
+  expect of(meal, fire).too_hot == if order.portions.size >= 3 { some(order.grill) } else { none }
 
   pass_ticks(edit meal, fire, 100)
-  expect not of(meal, fire).should_ease_off
+  expect of(meal, fire).too_hot is none
 }
 
 test "the result comes when supper ends, and stays as it is while the grills burn on" {
