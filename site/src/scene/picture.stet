@@ -9,6 +9,7 @@ import ../smoke { Puff }
 import ../supper { Supper }
 import ../world { World }
 import ./crowd
+import ./customers
 import ./dhows
 import ./embers
 import ./film
@@ -35,8 +36,11 @@ pub fn draw(world: World, canvas: HTMLCanvasElement) {
     draw_sparks(edit pass, world, light)
 
     // What supper adds would be lost behind the arcs.
-    if world.supper is not none {
+    if world.supper is some(meal) {
       draw_smoke(edit pass, world.smoke.puffs.filter(puff => puff.is_dark), light)
+      var sketch = Sketch()
+      customers.draw(edit sketch, meal)
+      draw_sketch(edit pass, sketch, light)
     }
   })
 
