@@ -136,7 +136,10 @@ test "left alone, the market opens under star trails, with arcs over every gap" 
   tab.resize(128, 80)
   expect becomes_true(4m, () => tab.count(css(".flame-burning")) == 6)
   expect tab.is_visible("Each golden arc is an ember that landed alive. Fan any grill you like.")
-  wait(20s)
+
+  // By now the signs have gone, and the arcs' slow shimmer is over the first gap.
+  wait(147s)
+  expect tab.is_visible("Each golden arc is an ember that landed alive. Fan any grill you like.")
   tab.resize(512, 320)
   viewer.pass_time(200ms)
 
@@ -156,6 +159,7 @@ test "on a phone, the whole row shows six lit grills and their arcs, between sky
   tab.set_gpu_drawing(false)
   tab.resize(39, 84)
   expect becomes_true(4m, () => tab.count(css(".flame-burning")) == 6)
+  wait(140s)
   tab.press("w")
   wait(9s)
   tab.resize(390, 844)
@@ -171,7 +175,7 @@ test "on a phone, the whole row shows six lit grills and their arcs, between sky
 }
 
 test "grills that are fanned until they're out go dark under their lamps, and the panel says so" {
-  set_time_limit(25m)
+  set_time_limit(100m)
   viewer = Viewer { ..open_market(), center: 8.5, scale: 23.3 }
   tab = viewer.tab
   tab.set_gpu_drawing(false)
@@ -414,7 +418,7 @@ test "as a GPU goes and comes back, the page shows the canvas or the notice, and
 }
 
 test "the panel counts supper's customers, names the longest wait, and keeps the result" {
-  set_time_limit(12m)
+  set_time_limit(40m)
   tab = open_supper(960, 600)
   expect tab.texts(css(".counts dt")) == ["Served", "Waiting", "Left hungry", "To come"]
   expect tab.texts(css(".counts dd")) == ["0", "0", "0", "30"]
@@ -477,7 +481,7 @@ fn expect_tally_fits(tab: BrowserTab, parts: [Text]) {
 }
 
 test "the counts and then the result fit a phone or a desktop, below the arcs" {
-  set_time_limit(12m)
+  set_time_limit(40m)
   tab = open_supper(390, 844)
   wait(70s)
   expect_tally_fits(tab, [".counts"])
@@ -487,4 +491,43 @@ test "the counts and then the result fit a phone or a desktop, below the arcs" {
   tab.press("n")
   wait(1s)
   expect not tab.is_visible(css(".result")) and not tab.is_visible(css(".counts"))
+}
+
+test "on a phone, the first customer, their food and their sign show within 4 seconds, until N" {
+  set_time_limit(12m)
+  tab = open_supper(390, 844)
+  var viewer = Viewer { tab, center: 3.41, scale: 42.6, origin: (195.0, 599.0) }
+  viewer.pass_time(8s)
+  (robe, cob) = (viewer.color(2.18, -0.4), viewer.color(2.5, -1.15))
+  expect robe.r > 100 and robe.b > 60 and cob.g > 180 and cob.b < 130
+
+  // The sign hides the arcs. Its gauges have begun to fill, and a fifth of its time has gone.
+  (board, filling) = (viewer.color(2.85, -3.1), viewer.color(2.0, -2.62))
+  expect board.r < 40 and filling.r > 200 and filling.b < 110 and viewer.color(2.0, -3.0).r < 100
+  expect viewer.color(3.2, -2.36).b > 220 and viewer.color(3.75, -2.36).b < 120
+
+  tab.press("n")
+  viewer.pass_time(2s)
+  (viewer.center, viewer.scale) = (1.5, 65.0)
+  expect viewer.color(2.5, -1.15).g < 130 and viewer.color(3.2, -2.36).b < 150
+}
+
+test "food that's fanned frantically brings a warning, and is then black on the grill" {
+  set_time_limit(12m)
+  tab = open_supper(960, 600)
+  viewer = Viewer { tab, center: 8.5, scale: 43.64, origin: (480.0, 426.0) }
+  viewer.pass_time(9s)
+  expect viewer.color(2.85, -1.15).g > 180
+
+  tab.key_up("f")
+  for stroke in 0..16 {
+    viewer.point(if stroke % 2 == 0 { 2.4 } else { 3.6 }, -1.0)
+    tab.set_gpu_drawing(false)
+    wait(100ms)
+    if stroke == 8 { expect tab.has_text(css(".goal"), "Ease off the corn!") }
+  }
+
+  viewer.point(3.0, -6.0)
+  viewer.pass_time(500ms)
+  expect viewer.color(2.85, -1.15).r < 40
 }

@@ -48,7 +48,13 @@ fn draw_waiting(edit sketch: Sketch, id: CustomerId, grill: GrillId, ticks: Int)
 }
 
 // With no `plate`, they hang their head and hold their stomach.
-fn draw_leaving(edit sketch: Sketch, id: CustomerId, from: GrillId, ticks: Int, plate: Order?) {
+fn draw_leaving(
+  edit sketch: Sketch,
+  id: CustomerId,
+  from: GrillId,
+  ticks: Int,
+  plate: read Order?,
+) {
   seconds = clock.seconds(ticks)
   if seconds >= leaving_seconds { return }
 

@@ -21,6 +21,7 @@ import ./palms
 import ./plumes
 import ./quay
 import ./shapes { Sketch }
+import ./signs
 import ./sky
 import ./stalls
 import ./town
@@ -186,7 +187,9 @@ fn draw_sparks(edit pass: RenderPass, world: World, light: Light) {
 fn draw_orders(edit pass: RenderPass, meal: Supper, world: World, light: Light) {
   var sketch = Sketch()
   for order in meal.orders() {
-    food.draw_order(edit sketch, order, world.fire.grills[order.grill], light.time)
+    bed = world.fire.grills[order.grill]
+    food.draw_order(edit sketch, order, bed, light.time)
+    signs.draw(edit sketch, order, bed, meal.ticks, light.far_scale())
   }
 
   brightness = world.brightness()
