@@ -46,7 +46,7 @@ canvas { position: fixed; inset: 0; width: 100%; height: 100%; touch-action: non
 .tally dl { display: flex; justify-content: center; gap: 0 min(1.25rem, 3vw); margin: 0; }
 .tally dt { font-size: 0.75rem; color: var(--dim); }
 .tally dd { margin: 0; font-variant-numeric: tabular-nums; }
-.result { text-align: center; line-height: 1.25; }
+.result { text-align: center; line-height: 1.25; padding-block: 0.2em; border-block: 1px solid #ffa53d60; }
 .result dd { font-size: 1.15em; color: var(--ember); }
 .counts div { display: flex; align-items: baseline; gap: 0.25rem; }
 
@@ -67,6 +67,15 @@ canvas { position: fixed; inset: 0; width: 100%; height: 100%; touch-action: non
   .top { padding-inline: 1rem 0.5rem; }
   .panel { grid-template: "goal goal" "flames ledger" / 1fr auto; padding-inline: 1rem; }
   .panel.supper { grid-template: "goal goal" "tally tally" "flames ledger" / 1fr auto; }
+
+  /* The headline mustn't hop as a warning comes and goes. */
+  .supper .goal p { min-height: 2lh; align-content: center; }
+}
+
+/* Supper's extra lines would push a small phone's words up over the grills. */
+@media (max-width: 52rem) and (min-height: 30rem) and (max-height: 44rem) {
+  .panel.supper { row-gap: 0.1rem; padding-block: 0.5rem 0.4rem; font-size: 0.75rem; line-height: 1.25; }
+  .supper .goal h2 { font-size: 1rem; }
 }
 
 /* A low window has only a strip of water to write on. */
@@ -79,7 +88,7 @@ canvas { position: fixed; inset: 0; width: 100%; height: 100%; touch-action: non
   .goal h2 { display: none; }
   .goal.burned-out h2 { display: block; font-size: 0.85rem; }
   .goal progress { margin-top: 0.2rem; }
-  .result { flex-wrap: wrap; }
+  .result { flex-wrap: wrap; padding: 0; border: 0; }
   .result div { display: flex; align-items: baseline; gap: 0.25rem; }
   .ledger { gap: 0.6rem; }
 }

@@ -469,6 +469,7 @@ fn expect_tally_fits(tab: BrowserTab, parts: [Text]) {
   for (width, height) in [(390, 844), (320, 568), (844, 390), (512, 320), (840, 500), (960, 600)] {
     tab.resize(width, height)
     others = [".goal", ".flames", ".ledger"].map(part => tab.bounding_box(css(part)))
+    if height >= 480 { expect others[0].y > F64(height) * 0.71 }
     for part in parts {
       for end in ["first", "last"] {
         box = tab.bounding_box(css("{part} div:{end}-child"))
