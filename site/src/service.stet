@@ -16,6 +16,9 @@ pub data Outcome { served: Int, burnt: Int, lighting_seconds: Int, spent: Kilogr
 pub data Service { counts: Counts, waited_at: List<GrillId>, too_hot: GrillId?, outcome: Outcome? }
 
 pub fn of(meal: Supper, fire: Fire) -> Service {
+  claim result.counts == meal.counts()
+  claim (result.outcome is not none) == meal.has_ended()
+
   orders = meal.orders()
   Service {
     counts: meal.counts(),

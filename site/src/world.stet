@@ -79,6 +79,19 @@ pub type World {
       @was_played and (@closing is none or @lingered > 18_000)
     }
   }
+  // Supper comes only once the row is lit. Until the evening fades nothing starts it over, and the
+  // evening doesn't close by itself during it.
+  claim @supper is none or every grill in @fire.grills { grill.state != :cold }
+  claim every method {
+    if old @closing is none and old @supper is some(earlier) {
+      @supper is some(meal) and meal.comes_after(earlier)
+    }
+  }
+  claim every method except [close] {
+    if old @closing is none and old @supper is some(meal) and not meal.has_ended() {
+      @closing is none
+    }
+  }
 
 pub fn World.new(seed: u16) -> World {
   World { sparks: Sparks(seed), wind: Wind(F32(seed % 100) * 7), seed }
@@ -150,6 +163,10 @@ pub fn World.tick(edit self) {
   // The wait grows by one tick at a time, and starts afresh while the player has the fan.
   claim @lingered == 0 or (old @player is none and @lingered == old @lingered + 1)
 
+  // Supper begins on the tick that the last grill catches, and the wait only after it has ended.
+  claim (@supper is not none) == every grill in @fire.grills { grill.state != :cold }
+  claim if old @supper is some(meal) and not meal.has_ended() { @lingered == 0 }
+
   @tick_closing()
   @ticks += 1
   @still_ticks = if @player?.is_fluttering == true { 0 } else { @still_ticks + 1 }
@@ -161,6 +178,7 @@ pub fn World.tick(edit self) {
   @sparks.tick(edit @fire, @wind)
   @smoke.tick(@fire, @wind)
   @note_catches()
+  prove if old @closing is none { identical(@supper, old @supper) }
   @tick_supper()
 
   fan_in_window = @to_window(@fan.at)
@@ -174,8 +192,12 @@ pub fn World.tick(edit self) {
 
 fn World.tick_closing(edit self) {
   claim if old @closing is none {
-    identical(@fire, old @fire) and identical(@sparks, old @sparks)
+    identical(@fire, old @fire)
+      and identical(@sparks, old @sparks)
+      and identical(@supper, old @supper)
   }
+
+  claim if old @supper is some(meal) and not meal.has_ended() { @lingered == 0 }
 
   is_over = @supper?.has_ended() else (@progress() == :gone_out)
   @lingered = if is_over and @player is none { @lingered + 1 } else { 0 }
@@ -225,7 +247,7 @@ fn World.shot(self) -> Shot? {
 
 fn World.tick_grills(edit self) {
   claim @fire.comes_after(old @fire) and identical(@sparks.exposure, old @sparks.exposure)
-  claim @closing == old @closing
+  claim @closing == old @closing and identical(@supper, old @supper)
 
   for id in 0..grill_count {
     var airs: [Air; place_count] = [0; place_count]
@@ -245,6 +267,10 @@ fn World.flare(self, id: GrillId) -> Air {
 }
 
 fn World.tick_supper(edit self) {
+  claim identical(self, World { ..old self, supper: @supper, smoke: @smoke })
+  claim if old @supper is some(earlier) { @supper is some(meal) and meal.comes_after(earlier) }
+  claim (@supper is not none) == every grill in @fire.grills { grill.state != :cold }
+
   if edit @supper is some(meal) {
     meal.tick(@fire)
     for order in meal.orders() {
