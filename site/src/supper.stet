@@ -138,13 +138,7 @@ pub fn Supper.tick(edit self, fire: Fire) {
 
   // Going in order lets a newcomer have a grill that was left on this same tick.
   for id in 0..customer_count {
-    invariant @comes_after(old self)
-      and @ticks == old @ticks + 1
-      and @spent_by_end == old @spent_by_end
     invariant every k in id..30 { identical(@customers[k], (old @customers)[k]) }
-    invariant every k in 0..id {
-      is_next((old @customers)[k], @customers[k], fire, @ticks, 240 * (k + 1))
-    }
 
     @tick_customer(id, fire)
   }

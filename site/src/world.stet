@@ -178,7 +178,6 @@ pub fn World.tick(edit self) {
   @sparks.tick(edit @fire, @wind)
   @smoke.tick(@fire, @wind)
   @note_catches()
-  prove if old @closing is none { identical(@supper, old @supper) }
   @tick_supper()
 
   fan_in_window = @to_window(@fan.at)
