@@ -1,9 +1,9 @@
 // The words over the water: what to do next, how near it is, and where the charcoal has gone.
 import icons { Icon }
+import ./fire { GrillId }
 import ./report { Report }
 import ./service { Service }
 import ./supper { customer_count }
-import ./fire
 
 // `serving` is none until supper begins.
 pub view Panel(shown: Report, serving: Service?) {
@@ -14,7 +14,7 @@ pub view Panel(shown: Report, serving: Service?) {
       for id, state in shown.states key id {
         <span
           class="flame-{state.name}"
-          class.waited-at={serving?.waited_at.has(fire.GrillId(id)) == true}
+          class.waited-at={serving?.waited_at.has(GrillId(id)) == true}
         >
           <Icon name={icons.flame}/>
         </span>

@@ -1,6 +1,7 @@
 import ./fire { GrillId }
 import ./kitchen
 import ./report
+import ./service
 import ./supper { Counts }
 
 fn World.hold_fan(edit self, at: Vec2, is_fluttering: Bool = false) {
@@ -645,4 +646,17 @@ test "dark smoke rises from a portion while it's too hot, and from no other" {
     expect fresh.is_empty() == is_burnt
     expect fresh.all(puff => (puff.at.x - row.place_center(id, 0).x).abs() < 0.15)
   }
+}
+
+test "when the last grill burns out in supper, the panel says so and has the result" {
+  set_time_limit(3m)
+  var world = lit_world(1)
+  while world.meal().counts().served < 6 { world.tick() }
+  for id in 0..6 { kitchen.burn_out(edit world.fire, id) }
+  world.tick()
+
+  shown = service.of(world.meal(), world.fire)
+  expect report.of(world.fire).headline() == "The last grill has burned out"
+  expect shown.counts == Counts { served: 6, waiting: 0, left_hungry: 24, to_come: 0 }
+  expect shown.outcome?.served == 6 and shown.advice() is none and world.seconds_lingered() == 40
 }
