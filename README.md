@@ -15,7 +15,7 @@ It's written in Stet, and needs a browser that has WebGPU.
 
     stet run      # builds it, and serves it at http://127.0.0.1:8080
     stet prove    # proves the claims
-    stet test     # runs the tests. Those that look at the picture need Chromium, and take a few minutes
+    stet test     # runs the tests. Those that look at the picture need Chromium, and take about ten minutes
 
 ## How an evening goes
 
@@ -43,6 +43,17 @@ It begins when the last cold grill catches. An evening whose fire goes out befor
 - **Supper ends when all thirty are served or gone.** If the last grill burns out, those still to come count as left hungry at once. The result is how many were served, the portions burnt, the time that lighting the row took, and the charcoal spent by then. It stays fixed until the evening fades.
 - **An evening isn't over during supper,** so its wait of 40 seconds or five minutes starts only afterwards.
 
+A customer's sign has a gauge for each portion, which fills as it cooks and is red while it's too hot. It becomes a green check mark when the portion is done, and a red cross while it's burnt. The bar below is their time left. Portions that are done wait on plates under the grill.
+
+The owner hasn't ruled on these smaller points, so they were decided here:
+
+- The tick on which a grill burns out is its last to cook, so it can still finish an order. A portion's first is the one after it's ordered.
+- A newcomer can have a grill that was left on that same tick.
+- "Ease off" names the dish that's too hot, and stays for half a second afterwards, so that it can be read. While nobody waits, the advice is the open market's usual one.
+- A screen reader can read the panel at any time. It's told the advice and the counts every 10 seconds while someone waits, and the result at once. A first warning can follow other news after 3 seconds.
+- A window is too narrow for the row if it's taller than it's wide, which is also when the view drifts.
+- The counts stay under the result. Its time is rounded down to a second, and its charcoal to 10 g.
+
 ## The rules that it keeps
 
 The charcoal is counted in whole milligrams, and its heat in whole degrees. These rules are **proved**, of any use that the rest of the program makes of an evening's `Fire`:
@@ -66,10 +77,22 @@ These are **proved** of the embers in flight, wherever the wind takes them:
 
 Those proofs are about what happens when an ember is moved. They take the wind and the formula for its flight as they find them, and don't say that any ember is ever thrown, moved or split.
 
+These are **proved** of supper, whatever the fire does:
+
+- **Each of the thirty is exactly one of served, waiting, left hungry or to come,** and the four counts that are worked out for the panel add up to 30. One who's served or gone stays so, until the evening fades.
+- **Nobody is served anything raw or burnt, or less than they ordered.** An order goes on raw and keeps its size, and every portion that's served is done.
+- **A portion cooks, burns and is replaced by just the numbers above,** once on each of supper's ticks, by the heat of its own place. Nothing harms one that's done.
+- **Each customer comes on their own tick,** unless every grill has burned out, and then the rest leave hungry at once. They only ever order at a burning grill, and no two wait at one. That they do order if there's a free one, and pick it at random, is only tested.
+- **One who's waiting is served exactly when all their portions are done.** Failing that, they leave exactly when 20 seconds have passed or their grill has burned out.
+- **Supper ends exactly when all thirty are served or gone.** It records the charcoal spent by then, and none of the result's four figures changes after that. Counting the burnt portions, timing the row and putting the figures on the page are only tested.
+
+Supper can only read the fire, so the rules about charcoal hold through it too.
+
 These are **proved** of the evening:
 
 - After each tick, the grills that are marked as having caught are exactly those that aren't cold. The lamps and the people go by those marks, but drawing them is only tested.
-- An evening never begins to close by itself while the player has the fan, or while there's a cold grill and anything is alight, in a grill or in the air.
+- After each tick, there's a supper exactly when no grill is cold. That it's moved on once a tick is only tested.
+- An evening never begins to close by itself during supper, while the player has the fan, or while there's a cold grill and anything is alight, in a grill or in the air.
 - Once the player has had the fan, the evening doesn't close by itself until it has counted five minutes of ticks without them. That it counts only while it's over, and does close then, is only tested.
 - While there's a cold grill and a burning one, the figures that are worked out for the panel name the first cold one, and give the heat of its hottest place.
 - Those figures say that the fire has gone out exactly when a grill is still cold and nothing is alight, and that the last grill has burned out exactly when all six have. Putting those into words is only tested.
@@ -82,11 +105,14 @@ The rest is **only tested**:
 - that heavy embers fall short, light ones die and only light, hot ones climb;
 - that the fan's gusts reach the coals and the embers, that the wrist tires and recovers, and that a grill can be lit by hand;
 - that the idle fan takes over after eight seconds and lights the row, on 24 evenings. Measured once on evenings 1 to 1,000, it lit every one, in 76 to 229 seconds, and 19 in 20 took from 90 to 180;
+- that the idle fan serves from 10 to 25 on evenings 1 to 12. Measured once on evenings 1 to 100, it served from 9 to 21;
+- that on evenings 1 and 2, a wave 10 cm over the bed, once a second and 0.8 meters each way, serves at least 27 and burns at most 5, while one twice a second and 0.6 meters each way serves fewer and burns at least 20. Those limits have little to spare: at other heights and timings the slow wave burned up to 16, and the fast one as few as 3;
+- where the camera goes in supper, the panel's advice and marks, and what a screen reader is given. No real screen reader has been tried;
 - that an evening that's over fades into a new one, after 40 seconds or five minutes;
 - that a grill that burns out is drawn dimming, and then with no glow, no light and no new smoke, and that a cold one loses 20 degrees a second;
 - the pointer, touch, the keys and the buttons. The fan flutters exactly while F, the button or a finger is held, and the first finger down keeps it. A test's browser only has a US keyboard, so other keyboards' keys are passed straight to the code that reads them;
 - that a still hand makes no gust when the picture moves under it, and nor does a finger that's put down somewhere new;
-- what the page shows. Its tests read the panel, and look in the picture for the sky, the town, a dhow, a palm, the grills, the stalls, the people, a cat, the fan, embers and their streaks, smoke, kept paths, reflections and star trails.
+- what the page shows. Its tests read the panel, and look in the picture for the sky, the town, a dhow, a palm, the grills, the stalls, the people, a cat, the fan, embers and their streaks, smoke, kept paths, reflections, star trails, a customer, their sign, and raw and burnt food. The six dishes, browning, spitting and the plates are tested as shapes, and dark smoke as puffs, before they're drawn.
 
 No rule rests on a check at run time. A few sums and counters are checked for overflow as they run.
 
@@ -98,8 +124,9 @@ It's all in site/src.
 
 - **The rules** are in ember.stet, grill.stet and fire.stet. Other modules can't write a Fire's fields, so those rules hold whatever the wind and the flight do.
 - **The claims about flight** are on `Sparks.move` in sparks.stet, and in flight.stet, exposure.stet and row.stet. app.stet lets no other code burn, land or drop an ember, or keep a path.
-- **The motion** starts at world.stet, which ticks the fan, the wind, the sparks, the smoke and the camera. It needs no GPU, so an evening outlasts the loss of one.
-- **The picture** starts at scene/picture.stet. There are no images: the backdrop is one shader, and the people, stalls and palms are put together from the rods and slabs of scene/shapes.stet.
+- **Supper** is in portion.stet, customer.stet and supper.stet. service.stet works out what the panel says of it, and announcer.stet what's read out.
+- **The motion** starts at world.stet, which ticks the fan, the wind, the sparks, the smoke, supper and the camera. It needs no GPU, so an evening outlasts the loss of one.
+- **The picture** starts at scene/picture.stet. There are no images: the backdrop is one shader, and the people, stalls, food, signs and palms are put together from the rods and slabs of scene/shapes.stet.
 - **The page** is app.stet, with controls.stet for input, grip.stet for what the player is holding, keyboard.stet for other alphabets, and panel.stet for the words.
 
-The page uses Stet's look, its icons and widgets/shortcuts. It leaves out extra/zoomable and extra/gestures, because dragging waves the fan and the camera moves by itself. The arrows and F have their own handlers, because a shortcut doesn't say when its key is let go.
+The page uses Stet's look, its icons and widgets/shortcuts. It leaves out extra/zoomable and extra/gestures, because dragging waves the fan and the camera moves by itself. The counts and the result are a few figures each, and not tables. The arrows and F have their own handlers, because a shortcut doesn't say when its key is let go.
