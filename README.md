@@ -6,6 +6,7 @@ Six charcoal grills stand on a quay in Zanzibar at dusk, and only the first is l
 |-|-|
 | Wave the fan | Move the pointer or a finger, or hold the arrow keys |
 | Flutter it, which blows along the row | Press and hold, or hold F. The wrist tires, so short bouts do more |
+| Give a grill a scoop of the fallen charcoal | Press S, or its button |
 | See the whole row | Press W, or its button |
 | Begin a new evening | Press N, or its button |
 
@@ -24,14 +25,14 @@ SPEC.md leaves these open, and the owner has decided them.
 - **"Whole row" shows all six grills,** in a window of any shape, and the view keeps still once the camera has settled. With it off, an evening that's over is seen from closer in a tall window, and the view drifts along the row.
 - **The market is open only while a grill is burning.** Once all six have burned out, the panel says "The last grill has burned out", and the evening is over.
 - **A grill that burns out dims, and is plain ash within five seconds,** with no glow, no light cast and no new smoke. Its stall keeps its lamp and its people. A cold grill loses 20 degrees a second.
-- **F, W and N work in any alphabet.** A key that types a Latin letter goes by that letter. One that types a letter of another alphabet counts as the letter in its place on a US keyboard. Ctrl, Alt and Meta leave the key to the browser.
+- **F, S, W and N work in any alphabet.** A key that types a Latin letter goes by that letter. One that types a letter of another alphabet counts as the letter in its place on a US keyboard. Ctrl, Alt and Meta leave the key to the browser.
 - **An evening that's over waits five minutes if the player has had the fan** at any moment of it, and 40 seconds if nobody has, and then fades into a new one. The wait runs only while the fan carries on by itself, and starts afresh if the player takes it again. A fan that's still in the player's hand as an evening begins counts for that evening too. N and a reload begin anew without asking.
 - **An ember feels air relative to its own motion,** so a gust that travels with it can give it less.
 - **Only the top of a bed stops an ember.** It passes in front of the rest of a grill, so it can rise past a bed from below and then land on it.
 
 ## Supper
 
-It begins when the last cold grill catches. An evening whose fire goes out before that has no supper and no result, and a new evening clears everything.
+It begins when the last cold grill catches. An evening whose fire goes out before that has no supper and no result, and a new evening clears everything. The owner has decided all of these.
 
 - **Thirty customers come,** one every 4 seconds, the first after 4. Each picks at random, by the evening's number, a burning grill where nobody is waiting, and orders one to four portions of its dish. If there's no such grill, they leave hungry at once.
 - **They're served as soon as all their portions are done.** They leave hungry after 20 seconds, or when their grill burns out, and their food is cleared away. Serving wins a tie with leaving.
@@ -42,17 +43,30 @@ It begins when the last cold grill catches. An evening whose fire goes out befor
 - **The idle fan cooks too,** by the same rules, and badly enough to be beaten.
 - **Supper ends when all thirty are served or gone.** If the last grill burns out, those still to come count as left hungry at once. The result is how many were served, the portions burnt, the time that lighting the row took, and the charcoal spent by then. It stays fixed until the evening fades.
 - **An evening isn't over during supper,** so its wait of 40 seconds or five minutes starts only afterwards.
+- **The tick on which a grill burns out is its last to cook,** so it can still finish an order. A portion's first is the one after it's ordered.
+- **A newcomer can have a grill that was left on that same tick.**
+- **"Ease off" names the dish that's too hot,** and stays for half a second afterwards, so that it can be read. While nobody waits, the advice is the open market's usual one.
+- **A screen reader can read the panel at any time.** It's told the advice and the counts every 10 seconds while someone waits, and the result at once. A first warning can follow other news after 3 seconds.
+- **A window is too narrow for the row if it's taller than it's wide,** which is also when the view drifts.
+- **The counts stay under the result.** Its time is rounded down to a second, and its charcoal to 10 g.
+- **Frantic waving needn't always lose** to a steady wave.
 
 A customer's sign has a gauge for each portion, which fills as it cooks and is red while it's too hot. It becomes a green check mark when the portion is done, and a red cross while it's burnt. The bar below is their time left. Portions that are done wait on plates under the grill.
 
-The owner hasn't ruled on these smaller points, so they were decided here:
+## A scoop of charcoal
 
-- The tick on which a grill burns out is its last to cook, so it can still finish an order. A portion's first is the one after it's ordered.
-- A newcomer can have a grill that was left on that same tick.
-- "Ease off" names the dish that's too hot, and stays for half a second afterwards, so that it can be read. While nobody waits, the advice is the open market's usual one.
-- A screen reader can read the panel at any time. It's told the advice and the counts every 10 seconds while someone waits, and the result at once. A first warning can follow other news after 3 seconds.
-- A window is too narrow for the row if it's taller than it's wide, which is also when the view drifts.
-- The counts stay under the result. Its time is rounded down to a second, and its charcoal to 10 g.
+What's left of an ember that dies or misses falls on the quay, and can be swept up and used.
+
+- **Each press takes 500 g of what has fallen this evening,** and tips it into the burning grill that has the least charcoal. The leftmost wins a tie. A key that's held down counts once.
+- **It then burns like the rest of that bed.** It makes no place hotter or cooler, and doesn't disturb the food.
+- **It works while the row is being lit, in supper and afterwards.** If no grill is burning, a press does nothing.
+- **Dark lumps tumble into that grill.** For two seconds the panel also says, for example, "500 g for the corn grill", which a screen reader is told too. The advice stays readable meanwhile.
+- **A press doesn't move or take the fan, move the camera, or change an evening's wait.** The idle fan never scoops, so an evening in which nobody asks for a scoop plays as if there were none.
+
+The owner hasn't ruled on these, so they were decided here:
+
+- **If less than 500 g is lying there, a press takes just what there is,** since no charcoal may be made. The panel gives the real weight, rounded down to a gram, or in milligrams if it's less than one. If there's none, a press does nothing. Left alone, evening 1 takes about a minute to drop its first 500 g.
+- After several presses the panel speaks of the latest, for two seconds from then. Each has its own lumps, and a screen reader is given each anew, even in the same words.
 
 ## The rules that it keeps
 
