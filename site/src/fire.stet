@@ -9,10 +9,16 @@ pub type GrillId = Int where 0 <= it < grill_count
 pub const charcoal_per_grill = 15_000_000
 pub const supply = grill_count * charcoal_per_grill
 
+const full_scoop = 500_000
+
+// Fallen charcoal that was swept up, and the grill that it was tipped into.
+pub data Scoop { grill: GrillId, charcoal: Milligrams }
+
 // Each ember gets a number that's never used again.
 pub type EmberId = Int
 
-// `embers` has the live ones. `fallen` is what was left unburned of those that died or missed.
+// `embers` has the live ones. `fallen` is what was left unburned of those that died or missed, and
+// hasn't been scooped up.
 pub type Fire {
   pub readonly grills: List<Grill>,
   pub readonly embers: Map<EmberId, Ember> = Map(),
@@ -27,11 +33,10 @@ pub type Fire {
       + @spent
     == 90_000_000
   claim every id, ember in @embers { id < @next_id and ember.is_alive() }
-  // What's spent or has fallen stays so, no number is used twice, and a dead ember never glows
-  // again.
-  claim every method {
-    @spent >= old @spent and @fallen >= old @fallen and @next_id >= old @next_id
-  }
+  // What has fallen stays on the quay until it's scooped up.
+  claim every method except [scoop] { @fallen >= old @fallen }
+  // What's spent stays so, no number is used twice, and a dead ember never glows again.
+  claim every method { @spent >= old @spent and @next_id >= old @next_id }
   claim every method {
     every id: EmberId {
       if (old self).is_dead(id) { @is_dead(id) }
@@ -239,4 +244,56 @@ pub fn Fire.drop(edit self, id: EmberId) {
 
   dropped = @embers.swap_remove(id) else return
   @fallen += dropped.charcoal
+}
+
+// Tips 500 g of the fallen charcoal, or as much as there is, into the burning grill that has least.
+pub fn Fire.scoop(edit self) -> Scoop? {
+  spec before = old @grills
+
+  claim (result is not none) == (old @fallen > 0 and any bed in before { bed.state == :burning })
+  claim if result is none { identical(self, old self) }
+  claim if result is some(given) {
+    given.charcoal == min(old @fallen, 500_000)
+      and @fallen == old @fallen - given.charcoal
+      and @grills[given.grill].charcoal == before[given.grill].charcoal + given.charcoal
+  }
+
+  // It goes to one grill alone, and that grill is burning.
+  claim if result is some(given) {
+    before[given.grill].state == :burning and @keeps_other_grills(old self, given.grill)
+  }
+
+  // No burning grill had less, and none to its left had as little.
+  claim if result is some(given) {
+    spec least = before[given.grill].charcoal
+    every id, bed in before {
+      bed.state != :burning or bed.charcoal > least or (bed.charcoal == least and id >= given.grill)
+    }
+  }
+
+  // It lights, puts out, warms and cools nothing, and brings no ember back.
+  claim every id, bed in before {
+    @grills[id].state == bed.state and @grills[id].heats == bed.heats
+  }
+
+  claim identical(@embers, old @embers) and @spent == old @spent
+
+  id = try @lowest_burning()
+  if @fallen == 0 { return none }
+  charcoal = min(@fallen, full_scoop)
+  @fallen -= charcoal
+  @grills[id].refill(charcoal)
+  Scoop { grill: id, charcoal }
+}
+
+// The burning grill that has the least charcoal. The leftmost wins a tie.
+fn Fire.lowest_burning(self) -> GrillId? {
+  var lowest: GrillId? = none
+  for id, bed in @grills {
+    if bed.state != :burning { continue }
+    if lowest is some(other) and @grills[other].charcoal <= bed.charcoal { continue }
+    lowest = id
+  }
+
+  lowest
 }

@@ -69,3 +69,81 @@ test "a grill that has burned out and gone dark doesn't glow again" {
   for _ in 0..30 { fire.land(lift_ember(edit fire, 1000), 1, 0) }
   expect fire.grills[1].peak_heat() == 0
 }
+
+fn Fire.light(edit self, id: GrillId) {
+  while @grills[id].state == :cold { @land(lift_ember(edit self, 1000), id, 0) }
+}
+
+fn Fire.spill(edit self, from: GrillId, charcoal: Milligrams) {
+  @drop(@lift(from, 0, charcoal) else panic("it's burning, and has that much"))
+}
+
+// The rest goes up as one ember, which stays in the air.
+fn Fire.leave_only(edit self, id: GrillId, charcoal: Milligrams) {
+  _ = @lift(id, 0, @grills[id].charcoal - charcoal) else panic("it's burning, and has more")
+}
+
+fn Fire.ticks_to_burn_out(edit self, id: GrillId) -> Int {
+  var ticks = 0
+  while @grills[id].state == :burning {
+    @tick_grill(id, [0; place_count])
+    ticks += 1
+  }
+
+  ticks
+}
+
+fn Fire.weights(self) -> List<Int> { @grills.map(bed => Int(bed.charcoal)) }
+
+test "a scoop goes to the burning grill that has least, and the leftmost wins a tie" {
+  var fire = Fire()
+  for id in [1, 2] {
+    fire.light(id)
+    fire.leave_only(id, 4_000_000)
+  }
+
+  fire.spill(0, 2_000_000)
+  _ = fire.ticks_to_burn_out(0)
+  for (id, corn, octopus) in [(1, 4500, 4000), (2, 4500, 4500), (1, 5000, 4500)] {
+    expect fire.scoop() == Scoop { grill: id, charcoal: 500_000 }
+    expect fire.weights() == [0, corn, octopus, 15_000, 15_000, 15_000].map(grams => grams * 1000)
+  }
+
+  expect fire.fallen == 500_000
+}
+
+test "a cold grill gets no scoop, even when it has less than the burning one" {
+  var fire = Fire()
+  fire.light(3)
+  fire.spill(0, 1_000_000)
+  _ = fire.ticks_to_burn_out(0)
+  expect fire.grills[3].charcoal > fire.grills[1].charcoal and fire.scoop()?.grill == 3
+}
+
+test "a scoop burns like the rest of the bed, and so lasts 5,000 ticks in still air" {
+  var fire = Fire()
+  fire.spill(0, 1_000_000)
+  fire.leave_only(0, 1000)
+  var scooped = copy fire
+  _ = scooped.scoop()
+  expect fire.ticks_to_burn_out(0) == 10 and scooped.ticks_to_burn_out(0) == 5010
+}
+
+test "a fire that has gone out gets no scoop" {
+  var fire = Fire()
+  fire.spill(0, 1_900_000)
+  _ = fire.ticks_to_burn_out(0)
+  before = copy fire
+  expect fire.scoop() is none and fire == before
+}
+
+test "a scoop takes no more than has fallen, and there's none when nothing has" {
+  (fallen, taken) = each((1, 1), (499_999, 499_999), (500_000, 500_000), (500_001, 500_000))
+  var fire = Fire()
+  expect fire.scoop() is none and fire == Fire()
+
+  fire.spill(0, fallen)
+  expect fire.scoop()?.charcoal == taken and fire.fallen == fallen - taken
+  expect (fire.scoop() is none) == (fallen == taken)
+  expect fire.fallen == 0 and fire.grills[0].charcoal == 15_000_000
+}

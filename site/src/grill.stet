@@ -148,3 +148,12 @@ pub fn Grill.receive(edit self, place: Place, landed: Ember) {
   @heats[place] = min(@heats[place] + landed.warmth(), max_heat)
   if @state == :cold and @heats[place] >= catching_heat { @state = :burning }
 }
+
+// Adds unlit charcoal to a burning bed, which gets no hotter or cooler.
+pub fn Grill.refill(edit self, charcoal: Milligrams) {
+  proved require @state == :burning
+  claim identical(self, Grill { ..old self, charcoal: @charcoal })
+  claim @charcoal == old @charcoal + charcoal
+
+  @charcoal += charcoal
+}
