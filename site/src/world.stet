@@ -9,6 +9,7 @@ import ./grill { place_count }
 import ./idle_hand
 import ./progress { Progress }
 import ./row
+import ./scoops { Scoops, Tipped }
 import ./smoke { Smoke }
 import ./sparks { Sparks }
 import ./supper { Supper }
@@ -39,6 +40,7 @@ pub type World {
   pub readonly sparks: Sparks,
   pub readonly smoke: Smoke = Smoke(),
   pub readonly supper: Supper? = none,
+  scoops: Scoops = Scoops(),
   caught_at: [F32?; grill_count] = [-60, none, none, none, none, none],
   pub readonly night: F32 = 0,
   wind: Wind,
@@ -148,6 +150,17 @@ pub fn World.nudge_hand(edit self, heading: Vec2, is_fluttering: Bool) {
 }
 
 pub fn World.show_whole_row(edit self, is_shown: Bool) { @shows_whole_row = is_shown }
+
+// Gives a grill a scoop of the fallen charcoal, if there's any and a grill is burning.
+pub fn World.scoop(edit self) {
+  // The fan, the camera, the food and the evening's wait are all as they were.
+  claim identical(self, World { ..old self, fire: @fire, scoops: @scoops })
+
+  if @fire.scoop() is some(given) { @scoops.add(given, @ticks) }
+}
+
+// The scoops of the last two seconds, ending with the latest.
+pub fn World.recent_scoops(self) -> List<Tipped> { @scoops.recent(@ticks) }
 
 // Fades to a new evening, with new charcoal.
 pub fn World.close(edit self) { @closing = @closing else 0 }
