@@ -13,7 +13,7 @@ canvas { position: fixed; inset: 0; width: 100%; height: 100%; touch-action: non
 .top, .panel { position: fixed; pointer-events: none; user-select: none; text-shadow: 0 1px 6px #000; }
 .top { inset: 0 0 auto; display: flex; align-items: center; gap: 0.25rem; padding: 0.75rem 1.5rem; }
 .top h1 { flex: 1; margin: 0; font-size: 1.1rem; font-weight: 400; font-style: italic; }
-.top button { pointer-events: auto; color: var(--dim); }
+.top button { pointer-events: auto; touch-action: manipulation; color: var(--dim); }
 .top button[aria-pressed=true] { color: var(--ember); }
 .keys { margin-right: 1rem; color: #9a93b8; }
 
@@ -41,6 +41,10 @@ canvas { position: fixed; inset: 0; width: 100%; height: 100%; touch-action: non
 .goal h2 { margin: 0; font-size: 1.35rem; font-weight: 400; }
 .goal p { margin: 0.1rem 0 0; text-wrap: balance; color: var(--dim); }
 .goal progress { display: block; width: 14rem; height: 4px; margin: 0.6rem auto 0; }
+
+/* A scoop's words stand on top of the goal and take no room, so that nothing hops or is covered. */
+.scoop { grid-area: goal; align-self: start; position: relative; }
+.scoop p { position: absolute; bottom: 0.15em; left: 50%; translate: -50%; margin: 0; padding: 0 0.75em; border-radius: 1rem; background: #04040cd0; color: var(--ember); white-space: nowrap; }
 
 .tally { grid-area: tally; justify-self: center; border-radius: 1rem; background: #04040c80; box-shadow: 0 0 0.5rem 0.3rem #04040c80; white-space: nowrap; }
 .tally dl { display: flex; justify-content: center; gap: 0 min(1.25rem, 3vw); margin: 0; }

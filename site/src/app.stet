@@ -11,6 +11,7 @@ import ./fire { Fire }
 import ./panel { Panel }
 import ./report { Report }
 import ./scene/picture
+import ./scoops { Tipped }
 import ./service { Service }
 import ./sparks { Sparks }
 import ./world { World }
@@ -25,12 +26,17 @@ claim never uses Exposure.keep except [Sparks.move]
 // An evening is closed only by its own clock, or by the player.
 claim never uses World.close except [World.tick, controls.steer]
 
+// Only the player asks for a scoop, so the idle fan never does.
+claim never uses Fire.scoop except [World.scoop]
+claim never uses World.scoop except [controls.steer]
+
 const tick_ms = 1000.0 / F64(clock.ticks_per_second)
 
 var screen: HTMLCanvasElement? = none
 var has_gpu: Bool? = none
 var shown: Report? = none
 var serving: Service? = none
+var latest_scoop: Tipped? = none
 var voice = Announcer()
 
 // A browser may take its GPU away, as after a long sleep, and then have none for a while.
@@ -70,6 +76,7 @@ task play {
     picture.draw(evening, canvas)
     @shown = report.of(evening.fire)
     @serving = evening.supper.map(meal => service.of(meal, evening.fire))
+    @latest_scoop = evening.recent_scoops().last()
     @voice.follow(@serving, evening.time())
   }
 }
@@ -95,7 +102,7 @@ view Page() {
     if @has_gpu == false {
       <p class="notice" role="alert">"This page needs WebGPU."</p>
     } else if @shown is some(shown) {
-      <Panel shown={shown} serving={@serving}/>
+      <Panel shown={shown} serving={@serving} latest_scoop={@latest_scoop}/>
     }
     <p class="sr-only" role="status">{@voice.words}</p>
   </main>

@@ -532,3 +532,118 @@ test "food that's fanned frantically brings a warning, and is then black on the 
   viewer.pass_time(500ms)
   expect viewer.color(2.85, -1.15).r < 40
 }
+
+// There's enough on the quay for two whole scoops. The prawn grill has least, and then the corn.
+fn open_at_two_minutes(width: Int, height: Int) -> BrowserTab {
+  tab = open_market().tab
+  tab.set_gpu_drawing(false)
+  wait(119s)
+  tab.resize(width, height)
+  tab
+}
+
+fn scoop_words(tab: BrowserTab) -> List<Text> { tab.texts(css(".scoop[role=status] p")) }
+
+test "two presses of S before a tick give two scoops, and the panel names the last for 2 seconds" {
+  set_time_limit(12m)
+  tab = open_at_two_minutes(960, 600)
+  tab.press("s")
+  tab.press("s")
+  wait(1900ms)
+  expect scoop_words(tab) == ["500 g for the corn grill"]
+  expect tab.has_text(css(".goal p"), "order has waited longest.")
+  wait(100ms)
+  expect scoop_words(tab).is_empty()
+
+  // By now 1,196,713 mg have fallen, and a kilogram of that has been taken.
+  tab.click("Scoop")
+  wait(100ms)
+  expect scoop_words(tab) == ["196 g for the prawn grill"]
+}
+
+type Holding = letter | button | enter_on_button | space_on_button
+
+// What the panel says of scoops on each tenth of a second, through three seconds of holding and
+// three more after letting go.
+fn words_while_holding(tab: BrowserTab, way: Holding) -> List<Text> {
+  key = match way {
+    :letter => some("s")
+    :button => none
+    :enter_on_button => some("enter")
+    :space_on_button => some("space")
+  }
+
+  if way != :letter { tab.focus("Scoop") }
+  if way == :button { tab.point_at("Scoop", 5.0, 5.0) }
+  if key is some(held) { tab.key_down(held) } else { tab.pointer_down() }
+
+  var said = List<Text>()
+  for tenth in 0..60 {
+    if key is some(held) and tenth < 30 { tab.key_repeat(held) }
+    if tenth == 30 {
+      if key is some(held) { tab.key_up(held) } else { tab.pointer_up() }
+    }
+
+    wait(100ms)
+    said += scoop_words(tab)
+  }
+
+  said
+}
+
+test "a key or the button that's held for three seconds gives one scoop, and Ctrl+S gives none" {
+  set_time_limit(12m)
+  tab = open_at_two_minutes(512, 320)
+  tab.press("ctrl+s")
+  wait(100ms)
+  expect scoop_words(tab).is_empty()
+
+  // A second scoop would have other words, or keep these for longer. The third finds under 500 g.
+  for k, way in Holding.all {
+    said = words_while_holding(tab, way)
+    expect said == List.filled(19, said[0]) and said[0].starts_with("500 g") == (k < 2)
+  }
+}
+
+test "a tap on Scoop gives one scoop on a phone, and leaves the idle fan to carry on" {
+  set_time_limit(12m)
+  tab = open_at_two_minutes(390, 844)
+  tab.tap("Scoop")
+  wait(100ms)
+  expect scoop_words(tab) == ["500 g for the prawn grill"]
+
+  // This is what an untouched evening has spent at 125 seconds. A fan that had been taken, moved or
+  // fluttered would spend something else.
+  wait(4900ms)
+  expect spent(tab) == 11.49
+}
+
+// The words come and go without moving any others.
+fn expect_scoop_fits(tab: BrowserTab) {
+  for (width, height) in [(390, 844), (320, 568), (844, 390), (512, 320), (600, 500), (840, 500)] {
+    tab.resize(width, height)
+    others = css("h1, button, .goal, .tally, .flames, .ledger")
+    wait(2s)
+    before = tab.bounding_boxes(others)
+    tab.press("s")
+    wait(100ms)
+    boxes = tab.bounding_boxes(others)
+    expect boxes.map(box => box.y) == before.map(box => box.y)
+    expect tab.count(css("button")) == 3 and not tab.overflows_horizontally(css("h1"))
+
+    all = boxes + [tab.bounding_box(css(".scoop p"))]
+    for k, box in all {
+      expect box.x >= 0 and box.x + box.width <= F64(width)
+      expect box.y >= 0 and box.y + box.height <= F64(height)
+      expect all[..k].all(other => not other.overlaps(box))
+    }
+  }
+}
+
+test "the title, three buttons and a scoop's words fit, and cover no advice and no counts" {
+  set_time_limit(12m)
+  tab = open_market().tab
+  tab.set_gpu_drawing(false)
+  wait(each(20s, 119s, 240s))
+  expect_scoop_fits(tab)
+}

@@ -5,14 +5,16 @@ import ./grip { Grip }
 import ./keyboard
 import ./world { World }
 
-type Action = whole_row | new_evening
+type Action = scoop | whole_row | new_evening
 
 const commands: List<Command<Action>> = [
+  Command { id: :scoop, label: "Scoop", keys: "s" },
   Command { id: :whole_row, label: "Whole row", keys: "w" },
   Command { id: :new_evening, label: "New evening", keys: "n" },
 ]
 
 var listener = Listener()
+var scoops_wanted = 0
 var shows_whole_row = false
 var wants_new_evening = false
 var grip = Grip()
@@ -49,6 +51,7 @@ task watch_window {
 
 fn run(chosen: Action) {
   match chosen {
+    :scoop => @scoops_wanted += 1
     :whole_row => @shows_whole_row = not @shows_whole_row
     :new_evening => (@wants_new_evening, @shows_whole_row) = (true, false)
   }
@@ -57,11 +60,21 @@ fn run(chosen: Action) {
 // Tells the world what the player is doing. Call it before each tick.
 pub fn steer(edit evening: World) {
   @grip.steer(edit evening)
+  for _ in 0..replace(edit @scoops_wanted, 0) { evening.scoop() }
   evening.show_whole_row(@shows_whole_row)
   if replace(edit @wants_new_evening, false) { evening.close() }
 }
 
 pub view Buttons() {
+  // A browser would click the button again each time that a held Enter repeats.
+  <button
+    class="ghost small"
+    aria-keyshortcuts="s"
+    on.click={run(:scoop)}
+    on.keydown={if event.key == "Enter" and event.repeat { event.prevent_default() }}
+  >
+    <Icon name={icons.shovel}/><span>"Scoop"</span>
+  </button>
   <button
     class="ghost small"
     aria-pressed={@shows_whole_row}

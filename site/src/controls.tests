@@ -18,12 +18,14 @@ fn effect_of(event: KeyEvent) -> Effect {
   :flutters
 }
 
-test "F, W and N work on an Arabic or a Russian keyboard, unless Ctrl is held" {
+test "F, S, W and N work on an Arabic or a Russian keyboard, unless Ctrl is held" {
   (key, code, effect) = each(
     ("ب", "KeyF", Effect.flutters),
+    ("س", "KeyS", :runs(:scoop)),
     ("ص", "KeyW", :runs(:whole_row)),
     ("ى", "KeyN", :runs(:new_evening)),
     ("а", "KeyF", :flutters),
+    ("ы", "KeyS", :runs(:scoop)),
     ("ц", "KeyW", :runs(:whole_row)),
     ("т", "KeyN", :runs(:new_evening)),
   )
@@ -55,11 +57,12 @@ const other_letters: List<Text> = [
   "لا",
 ]
 
-const latin_letters: List<Text> = ["f", "F", "w", "W", "n", "z", "é", "ü", "ş", "ƒ"]
+const latin_letters: List<Text> = ["f", "F", "s", "S", "w", "W", "n", "z", "é", "ü", "ş", "ƒ"]
 const non_letters: List<Text> = ["'", ";", "1", "٣", "؟", "\u{0301}", "Dead", "Shift", ""]
 
 table Position | code: Str   | us_key: Str {
   f            | "KeyF"      | "f"
+  s            | "KeyS"      | "s"
   w            | "KeyW"      | "w"
   n            | "KeyN"      | "n"
   z            | "KeyZ"      | "z"
@@ -79,6 +82,7 @@ test "a Latin letter goes by itself, any other letter by its place, and nothing 
       wanted: Effect = match letter {
         _ if ctrl or alt or meta => :nothing
         "f" => :flutters
+        "s" if not shift => :runs(:scoop)
         "w" if not shift => :runs(:whole_row)
         "n" if not shift => :runs(:new_evening)
         else => :nothing

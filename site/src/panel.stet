@@ -2,11 +2,12 @@
 import icons { Icon }
 import ./fire { GrillId }
 import ./report { Report }
+import ./scoops { Tipped }
 import ./service { Service }
 import ./supper { customer_count }
 
 // `serving` is none until supper begins.
-pub view Panel(shown: Report, serving: Service?) {
+pub view Panel(shown: Report, serving: Service?, latest_scoop: Tipped?) {
   marks = serving?.marks_in_words() else ""
 
   <footer class="panel" class.supper={serving is not none}>
@@ -29,6 +30,12 @@ pub view Panel(shown: Report, serving: Service?) {
       if serving is some(now) { <p>{now.advice() else report.advice(shown.progress)}</p> }
       if shown.progress is :passing(_, _) {
         <progress aria-label="Heat in the next grill" max="100" value={shown.warmth}></progress>
+      }
+    </div>
+    <div class="scoop" role="status">
+      // Each scoop has a new element, so that a screen reader is told even of two that are alike.
+      if latest_scoop is some(tipped) {
+        <p key={tipped.number}>{report.scoop_in_words(tipped.scoop)}</p>
       }
     </div>
     if serving is some(now) { <Tally now={now}/> }

@@ -1,5 +1,5 @@
 // The figures and the advice that the page shows.
-import ./fire { Fire }
+import ./fire { Fire, Scoop }
 import ./grill { State, catching_heat }
 import ./menu
 import ./progress { Progress }
@@ -69,6 +69,12 @@ pub fn flames_in_words(states: [State]) -> Text {
   lit = "{states.count(state => state == :burning)} of {states.size} grills lit"
   out = states.count(state => state == :burned_out)
   if out == 0 { lit } else { "{lit}, and {out} burned out" }
+}
+
+// A short scoop's weight is rounded down to a gram, unless that would leave nothing.
+pub fn scoop_in_words(given: Scoop) -> Text {
+  weight = if given.charcoal < 1000 { "{given.charcoal} mg" } else { "{given.charcoal / 1000} g" }
+  "{weight} for the {menu.dish_at(given.grill).title} grill"
 }
 
 pub table advice(now: Progress) -> Str {

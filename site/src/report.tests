@@ -72,3 +72,10 @@ test "the gauge shows the hottest place of the next grill, and not their sum" {
 test "the first advice is to wave briskly" {
   expect advice(of(Fire()).progress).starts_with("Wave the fan briskly over the coals")
 }
+
+test scoop_in_words {
+  Scoop { grill: 1, charcoal: 500_000 } => "500 g for the corn grill"
+  Scoop { grill: 0, charcoal: 499_999 } => "499 g for the mishkaki grill"
+  Scoop { grill: 4, charcoal: 1000 }    => "1 g for the prawn grill"
+  Scoop { grill: 5, charcoal: 999 }     => "999 mg for the kingfish grill"
+}
