@@ -647,3 +647,22 @@ test "the title, three buttons and a scoop's words fit, and cover no advice and 
   wait(each(20s, 119s, 240s))
   expect_scoop_fits(tab)
 }
+
+// How many of 24 points are black, in the air between a grill's food and its sign.
+fn black_over(viewer: Viewer, x: F64) -> Int {
+  List
+    .filled_by(24, k => viewer.color(x + 0.05 + F64(k % 6) * 0.1, -1.55 - F64(k / 6) * 0.12))
+    .count(seen => seen.r < 30 and seen.b < 30)
+}
+
+test "a scoop's dark lumps tumble over the prawn grill and no other, and then are gone" {
+  set_time_limit(12m)
+  tab = open_at_two_minutes(960, 600)
+  viewer = Viewer { tab, center: 8.5, scale: 43.64, origin: (480.0, 426.0) }
+  tab.press("s")
+  viewer.pass_time(700ms)
+  expect black_over(viewer, 13.2) >= 4
+  expect black_over(viewer, 3.0) == 0 and black_over(viewer, 9.6) == 0
+  viewer.pass_time(1300ms)
+  expect black_over(viewer, 13.2) == 0
+}

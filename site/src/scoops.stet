@@ -8,6 +8,9 @@ const showing_ticks = 2 * ticks_per_second
 // `number` tells apart two scoops that are alike, and `at` is the tick on which it was given.
 pub data Tipped { number: Int, scoop: Scoop, at: Int }
 
+// When it was given, in seconds since the evening began.
+pub fn Tipped.time(self) -> F32 { clock.seconds(@at) }
+
 pub type Scoops { given: List<Tipped> = [] }
 
 pub fn Scoops.new() -> Scoops { Scoops {} }

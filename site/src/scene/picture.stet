@@ -6,7 +6,6 @@ import shading { Rgb, Vec2, black, smoothstep, transparent, vec2 }
 import ../fire { grill_count }
 import ../row
 import ../smoke { Puff }
-import ../supper { Supper }
 import ../world { World }
 import ./crowd
 import ./customers
@@ -16,6 +15,7 @@ import ./film
 import ./food
 import ./grills
 import ./light { Light }
+import ./lumps
 import ./palm_fan
 import ./palms
 import ./plumes
@@ -61,7 +61,7 @@ pub fn draw(world: World, canvas: HTMLCanvasElement) {
       film.develop((seen + halo) * brightness, pixel.uv)
     })
 
-    if world.supper is some(meal) { draw_orders(edit pass, meal, world, light) }
+    draw_over_coals(edit pass, world, light)
     draw_fan(edit pass, world, light)
   })
 }
@@ -183,13 +183,20 @@ fn draw_sparks(edit pass: RenderPass, world: World, light: Light) {
   )
 }
 
-// These are developed by themselves, since the halo of the coals would wash them out.
-fn draw_orders(edit pass: RenderPass, meal: Supper, world: World, light: Light) {
+// These are developed by themselves, since the halo of the coals would wash them out. A scoop's
+// lumps fall behind the food.
+fn draw_over_coals(edit pass: RenderPass, world: World, light: Light) {
   var sketch = Sketch()
-  for order in meal.orders() {
-    bed = world.fire.grills[order.grill]
-    food.draw_order(edit sketch, order, bed, light.time)
-    signs.draw(edit sketch, order, bed, meal.ticks, light.far_scale())
+  for tipped in world.recent_scoops() {
+    lumps.draw(edit sketch, tipped, light.time, light.far_scale())
+  }
+
+  if world.supper is some(meal) {
+    for order in meal.orders() {
+      bed = world.fire.grills[order.grill]
+      food.draw_order(edit sketch, order, bed, light.time)
+      signs.draw(edit sketch, order, bed, meal.ticks, light.far_scale())
+    }
   }
 
   brightness = world.brightness()
