@@ -16,7 +16,7 @@ It's written in Stet, and needs a browser that has WebGPU.
 
     stet run      # builds it, and serves it at http://127.0.0.1:8080
     stet prove    # proves the claims
-    stet test     # runs the tests. Those that look at the picture need Chromium, and take about ten minutes
+    stet test     # runs the tests. Those that look at the picture need Chromium, and take about a quarter of an hour
 
 ## How an evening goes
 
@@ -73,12 +73,13 @@ The owner hasn't ruled on these, so they were decided here:
 The charcoal is counted in whole milligrams, and its heat in whole degrees. These rules are **proved**, of any use that the rest of the program makes of an evening's `Fire`:
 
 - **No charcoal is made or lost.** What's in the grills, in the air and fallen, together with what's recorded as spent, always comes to 90 kg. What's spent never goes down. The two weights that are worked out for the page add up to 90.00 kg as well.
-- **Each step sends it to the right place.** Only what burns is recorded as spent. An ember's charcoal comes out of the grill that it left, and all that remains of it goes to the grill that it lands in. If it dies or misses, what remains has fallen, and counts as unburned.
+- **Each step sends it to the right place.** Only what burns is recorded as spent. An ember's charcoal comes out of the grill that it left, and all that remains of it goes to the grill that it lands in. If it dies or misses, what remains has fallen, and counts as unburned. Only a scoop takes it up again.
+- **A scoop goes to one grill alone, and that grill is burning.** It's the burning one that has least, and the leftmost in a tie. There's a scoop exactly when a grill is burning and some charcoal is lying fallen. The grill gains just what the quay loses, which is 500 g, or all of it if there's less. No place's heat changes, and nor does any ember or what's spent.
 - **A split loses nothing.** The two pieces weigh what the ember did, and each is as hot as it was.
 - **A cold grill catches exactly when a landing brings one of its four places to 1,000 degrees.** A landing warms only the place that it's in, and nothing else warms a cold grill. No single ember can light a place that's under 800. Just how much heat an ember brings is only tested.
 - **A grill that has caught is never cold again, and one that has burned out stays out,** whatever lands in it. It burns out on the tick that leaves it with no charcoal, and nothing warms it after that. From then on each tick takes enough of its heat to leave none in five seconds, and so little that a bed that was at rest glows for half a second. How that's drawn is only tested.
 - **A fire that's out is out for good.** Once no grill is burning and no ember is alive, no grill catches.
-- **A dead ember never glows again.** It's dead once it's under 300 degrees or has no charcoal. Once it has left the live embers it's never among them again, and its number is never given to another.
+- **A dead ember never glows again.** It's dead once it's under 300 degrees or has no charcoal. Once it has left the live embers it's never among them again, and its number is never given to another. What's left of it can be scooped up, but only as unlit charcoal for a bed.
 - **More air makes an ember hotter, and uses more of it,** tick for tick, unless none of it is left either way. The same goes for the place that's fanned in a burning grill.
 
 These are **proved** of the embers in flight, wherever the wind takes them:
@@ -108,6 +109,7 @@ These are **proved** of the evening:
 - After each tick, there's a supper exactly when no grill is cold. That it's moved on once a tick is only tested.
 - An evening never begins to close by itself during supper, while the player has the fan, or while there's a cold grill and anything is alight, in a grill or in the air.
 - Once the player has had the fan, the evening doesn't close by itself until it has counted five minutes of ticks without them. That it counts only while it's over, and does close then, is only tested.
+- Giving a scoop leaves the fan, the wind, the camera, supper and the evening's wait as they were. Only the code that passes on the player's input can give one, so the idle fan never does. That each press asks for exactly one, and does nothing else, is only tested.
 - While there's a cold grill and a burning one, the figures that are worked out for the panel name the first cold one, and give the heat of its hottest place.
 - Those figures say that the fire has gone out exactly when a grill is still cold and nothing is alight, and that the last grill has burned out exactly when all six have. Putting those into words is only tested.
 - The headline that's worked out for the panel is "Karibu! The market is open" exactly when every grill has caught and at least one is burning.
@@ -124,6 +126,8 @@ The rest is **only tested**:
 - where the camera goes in supper, the panel's advice and marks, and what a screen reader is given. No real screen reader has been tried;
 - that an evening that's over fades into a new one, after 40 seconds or five minutes;
 - that a grill that burns out is drawn dimming, and then with no glow, no light and no new smoke, and that a cold one loses 20 degrees a second;
+- that an evening with no scoop plays as it did before there were any: evenings 1 to 12 light the row on the same ticks, and evening 1's grills have the same milligrams after two minutes;
+- a scoop's lumps, and its words, which last two seconds, fit the window and cover no others;
 - the pointer, touch, the keys and the buttons. The fan flutters exactly while F, the button or a finger is held, and the first finger down keeps it. A test's browser only has a US keyboard, so other keyboards' keys are passed straight to the code that reads them;
 - that a still hand makes no gust when the picture moves under it, and nor does a finger that's put down somewhere new;
 - what the page shows. Its tests read the panel, and look in the picture for the sky, the town, a dhow, a palm, the grills, the stalls, the people, a cat, the fan, embers and their streaks, smoke, kept paths, reflections, star trails, a customer, their sign, and raw and burnt food. The six dishes, browning, spitting and the plates are tested as shapes, and dark smoke as puffs, before they're drawn.
@@ -139,8 +143,9 @@ It's all in site/src.
 - **The rules** are in ember.stet, grill.stet and fire.stet. Other modules can't write a Fire's fields, so those rules hold whatever the wind and the flight do.
 - **The claims about flight** are on `Sparks.move` in sparks.stet, and in flight.stet, exposure.stet and row.stet. app.stet lets no other code burn, land or drop an ember, or keep a path.
 - **Supper** is in portion.stet, customer.stet and supper.stet. service.stet works out what the panel says of it, and announcer.stet what's read out.
+- **A scoop** is `Fire.scoop`. scoops.stet remembers each one for the panel's words and for scene/lumps.stet.
 - **The motion** starts at world.stet, which ticks the fan, the wind, the sparks, the smoke, supper and the camera. It needs no GPU, so an evening outlasts the loss of one.
 - **The picture** starts at scene/picture.stet. There are no images: the backdrop is one shader, and the people, stalls, food, signs and palms are put together from the rods and slabs of scene/shapes.stet.
 - **The page** is app.stet, with controls.stet for input, grip.stet for what the player is holding, keyboard.stet for other alphabets, and panel.stet for the words.
 
-The page uses Stet's look, its icons and widgets/shortcuts. It leaves out extra/zoomable and extra/gestures, because dragging waves the fan and the camera moves by itself. The counts and the result are a few figures each, and not tables. The arrows and F have their own handlers, because a shortcut doesn't say when its key is let go.
+The page uses Stet's look, its icons and widgets/shortcuts. It leaves out extra/zoomable and extra/gestures, because dragging waves the fan and the camera moves by itself. It leaves out widgets/toasts, because a scoop's words belong in the panel, and go by the evening's clock. The counts and the result are a few figures each, and not tables. The arrows and F have their own handlers, because a shortcut doesn't say when its key is let go.
