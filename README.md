@@ -70,50 +70,52 @@ The owner hasn't ruled on these, so they were decided here:
 
 ## The rules that it keeps
 
-The charcoal is counted in whole milligrams, and its heat in whole degrees. These rules are **proved**, of any use that the rest of the program makes of an evening's `Fire`:
+The charcoal is counted in whole milligrams, and its heat in whole degrees. Time moves in ticks, 60 to a second.
+
+All the proofs share two gaps. They say what a tick does to a grill, an ember or supper, but that each of those gets its tick, 60 times a second, is only tested. And they stop short of the page: reading the player's input, drawing the picture and showing the panel are only tested.
+
+These are **proved** of the fire, however it's fanned:
 
 - **No charcoal is made or lost.** What's in the grills, in the air and fallen, together with what's recorded as spent, always comes to 90 kg. What's spent never goes down. The two weights that are worked out for the page add up to 90.00 kg as well.
 - **Each step sends it to the right place.** Only what burns is recorded as spent. An ember's charcoal comes out of the grill that it left, and all that remains of it goes to the grill that it lands in. If it dies or misses, what remains has fallen, and counts as unburned. Only a scoop takes it up again.
 - **A scoop goes to one grill alone, and that grill is burning.** It's the burning one that has least, and the leftmost in a tie. There's a scoop exactly when a grill is burning and some charcoal is lying fallen. The grill gains just what the quay loses, which is 500 g, or all of it if there's less. No place's heat changes, and nor does any ember or what's spent.
 - **A split loses nothing.** The two pieces weigh what the ember did, and each is as hot as it was.
 - **A cold grill catches exactly when a landing brings one of its four places to 1,000 degrees.** A landing warms only the place that it's in, and nothing else warms a cold grill. No single ember can light a place that's under 800. Just how much heat an ember brings is only tested.
-- **A grill that has caught is never cold again, and one that has burned out stays out,** whatever lands in it. It burns out on the tick that leaves it with no charcoal, and nothing warms it after that. From then on each tick takes enough of its heat to leave none in five seconds, and so little that a bed that was at rest glows for half a second. How that's drawn is only tested.
+- **A grill that has caught is never cold again, and one that has burned out stays out,** whatever lands in it. It burns out on the tick that leaves it with no charcoal, and nothing warms it after that. From then on each tick takes enough of its heat to leave none in five seconds, and so little that a bed that was at rest glows for half a second.
 - **A fire that's out is out for good.** Once no grill is burning and no ember is alive, no grill catches.
-- **A dead ember never glows again.** It's dead once it's under 300 degrees or has no charcoal. Once it has left the live embers it's never among them again, and its number is never given to another. What's left of it can be scooped up, but only as unlit charcoal for a bed.
+- **A dead ember never glows again.** It's dead once it's under 300 degrees or has no charcoal. Nothing brings it back to life. What's left of it can be scooped up, but only as unlit charcoal for a bed.
 - **More air makes an ember hotter, and uses more of it,** tick for tick, unless none of it is left either way. The same goes for the place that's fanned in a burning grill.
 
-These are **proved** of the embers in flight, wherever the wind takes them:
+These are **proved** of the embers in flight, whatever path the wind and their own weight give them:
 
 - **Each live ember is in the air exactly once,** and no dead one is.
 - **An ember lands exactly when it comes down alive on a bed,** and then in the place that's under it at the end of that tick, to within a millimeter. One that rises through a bed doesn't land, and no live one is put out in mid-air, even a chip that has just split off.
 - **Its path is kept exactly when that grill was cold,** so the one that lights a grill has its path kept, and none that lands in a burning or burned-out grill does.
 - **A kept path runs without a break from a grill's coals to where it landed,** through any splits. It stays at least until the evening begins to fade.
-- **An ember burns in the air that it feels, and the fan adds to that air.** In the same wind, one that's stirred harder by a meter a second or more ends the tick hotter and lighter, unless it already had all the air that it can take, or none of it is left. That's for speeds up to 100 meters a second. The wind counts too, so a gust that travels along with a fast ember can leave it with less air than it had.
-
-Those proofs are about what happens when an ember is moved. They take the wind and the formula for its flight as they find them, and don't say that any ember is ever thrown, moved or split.
+- **An ember burns in the air that it feels, and stirring adds to that air.** In the same wind, air that's stirred harder by a meter a second or more leaves an ember hotter and lighter, unless it already had all the air that it can take, or none of it is left. That's for speeds up to 100 meters a second. A gust that travels along with a fast ember can still leave it with less air than it had. That the fan stirs the air is only tested.
 
 These are **proved** of supper, whatever the fire does:
 
-- **Each of the thirty is exactly one of served, waiting, left hungry or to come,** and the four counts that are worked out for the panel add up to 30. One who's served or gone stays so, until the evening fades.
+- **Each of the thirty is exactly one of served, waiting, left hungry or to come,** and the four counts that are worked out for the panel add up to 30. One who's served or gone stays so, until the evening fades. That each is counted under the right heading is only tested.
 - **Nobody is served anything raw or burnt, or less than they ordered.** An order goes on raw and keeps its size, and every portion that's served is done.
-- **A portion cooks, burns and is replaced by just the numbers above,** once on each of supper's ticks, by the heat of its own place. Nothing harms one that's done.
+- **A portion gains points, burns and is replaced just as supper's rules above say,** going by the heat of its own place. It's never done with fewer than 150,000 points, and nothing harms one that's done. That it's done as soon as it has 150,000 is only tested.
 - **Each customer comes on their own tick,** unless every grill has burned out, and then the rest leave hungry at once. They only ever order at a burning grill, and no two wait at one. That they do order if there's a free one, and pick it at random, is only tested.
 - **One who's waiting is served exactly when all their portions are done.** Failing that, they leave exactly when 20 seconds have passed or their grill has burned out.
-- **Supper ends exactly when all thirty are served or gone.** It records the charcoal spent by then, and none of the result's four figures changes after that. Counting the burnt portions, timing the row and putting the figures on the page are only tested.
+- **Supper ends exactly when all thirty are served or gone.** It records the charcoal spent by then. After that, nothing changes its record of that charcoal, of who was served, of the portions burnt or of the time that lighting the row took. Counting the burnt portions, timing the row and working out the result's four figures from that record are only tested.
 
 Supper can only read the fire, so the rules about charcoal hold through it too.
 
 These are **proved** of the evening:
 
-- After each tick, the grills that are marked as having caught are exactly those that aren't cold. The lamps and the people go by those marks, but drawing them is only tested.
-- After each tick, there's a supper exactly when no grill is cold. That it's moved on once a tick is only tested.
-- An evening never begins to close by itself during supper, while the player has the fan, or while there's a cold grill and anything is alight, in a grill or in the air.
-- Once the player has had the fan, the evening doesn't close by itself until it has counted five minutes of ticks without them. That it counts only while it's over, and does close then, is only tested.
-- Giving a scoop leaves the fan, the wind, the camera, supper and the evening's wait as they were. Only the code that passes on the player's input can give one, so the idle fan never does. That each press asks for exactly one, and does nothing else, is only tested.
+- After each tick, a stall is marked to have its lamp and its people exactly when its grill has caught.
+- After each tick, there's a supper exactly when no grill is cold.
+- An evening never begins to fade by itself during supper, while the player has the fan, or while there's a cold grill and anything is alight, in a grill or in the air.
+- Once the player has had the fan, the evening doesn't fade by itself until it has waited five minutes without them. That the wait runs only while the evening is over, and that it does fade then, is only tested.
+- Giving a scoop leaves the fan, the wind, the camera, supper and the evening's wait as they were. The idle fan can't give one. That there's no scoop without a press, and that a press asks for exactly one and does nothing else, is only tested.
 - While there's a cold grill and a burning one, the figures that are worked out for the panel name the first cold one, and give the heat of its hottest place.
 - Those figures say that the fire has gone out exactly when a grill is still cold and nothing is alight, and that the last grill has burned out exactly when all six have. Putting those into words is only tested.
 - The headline that's worked out for the panel is "Karibu! The market is open" exactly when every grill has caught and at least one is burning.
-- A camera that's on the shot for "Whole row" shows all six grills, in any window up to 10,000 times as wide as it's tall, or as tall as it's wide. That the button brings it there, and that it then keeps still, is only tested.
+- The view that "Whole row" aims for shows all six grills, in any window up to 10,000 times as wide as it's tall, or as tall as it's wide. That the camera gets there, and then keeps still, is only tested.
 
 The rest is **only tested**:
 
