@@ -24,6 +24,7 @@ SPEC.md leaves these open, and the owner has decided them.
 
 - **"Whole row" shows all six grills,** in a window of any shape, and the view keeps still once the camera has settled. With it off, an evening that's over is seen from closer in a tall window, and the view drifts along the row.
 - **The market is open only while a grill is burning.** Once all six have burned out, the panel says "The last grill has burned out", and the evening is over.
+- **A grill with no fire beside it is said to be far from any.** While the panel asks for a grill and neither grill beside that one is burning, the advice is, for example, "The prawn grill is far from any fire. Try a new evening." The headline, the gauge and the evening's wait are as usual, and the grill can still catch.
 - **A grill that burns out dims, and is plain ash within five seconds,** with no glow, no light cast and no new smoke. Its stall keeps its lamp and its people. A cold grill loses 20 degrees a second.
 - **F, S, W and N work in any alphabet.** A key that types a Latin letter goes by that letter. One that types a letter of another alphabet counts as the letter in its place on a US keyboard. Ctrl, Alt and Meta leave the key to the browser.
 - **An evening that's over waits five minutes if the player has had the fan** at any moment of it, and 40 seconds if nobody has, and then fades into a new one. The wait runs only while the fan carries on by itself, and starts afresh if the player takes it again. A fan that's still in the player's hand as an evening begins counts for that evening too. N and a reload begin anew without asking.
@@ -55,18 +56,24 @@ A customer's sign has a gauge for each portion, which fills as it cooks and is r
 
 ## A scoop of charcoal
 
-What's left of an ember that dies or misses falls on the quay, and can be swept up and used.
+What's left of an ember that dies or misses falls on the quay, and can be swept up and used. The owner has decided all of these.
 
 - **Each press takes 500 g of what has fallen this evening,** and tips it into the burning grill that has the least charcoal. The leftmost wins a tie. A key that's held down counts once.
 - **It then burns like the rest of that bed.** It makes no place hotter or cooler, and doesn't disturb the food.
 - **It works while the row is being lit, in supper and afterwards.** If no grill is burning, a press does nothing.
 - **Dark lumps tumble into that grill.** For two seconds the panel also says, for example, "500 g for the corn grill", which a screen reader is told too. The advice stays readable meanwhile.
 - **A press doesn't move or take the fan, move the camera, or change an evening's wait.** The idle fan never scoops, so an evening in which nobody asks for a scoop plays as if there were none.
+- **A short scoop gives what there is.** If less than 500 g is lying there, a press takes just that, since no charcoal may be made. The panel gives the real weight, rounded down to a gram, or in milligrams if it's less than one. If there's none, a press does nothing. Left alone, evening 1 takes about a minute to drop its first 500 g.
+- **The panel speaks of the latest scoop,** for two seconds from its press. Each has its own lumps, and a screen reader is given each anew, even in the same words.
+- **A scoop's grill may be out of view.** Then only the words show.
 
-The owner hasn't ruled on these, so they were decided here:
+## Its limits
 
-- **If less than 500 g is lying there, a press takes just what there is,** since no charcoal may be made. The panel gives the real weight, rounded down to a gram, or in milligrams if it's less than one. If there's none, a press does nothing. Left alone, evening 1 takes about a minute to drop its first 500 g.
-- After several presses the panel speaks of the latest, for two seconds from then. Each has its own lumps, and a screen reader is given each anew, even in the same words.
+The owner accepts these.
+
+- W does nothing where its place types no letter, as on a Hebrew keyboard. The "Whole row" button still works.
+- With two mouse buttons down, the flutter follows the first, until both are let go.
+- The icons are hard to see in a light high-contrast theme.
 
 ## The rules that it keeps
 
@@ -130,7 +137,7 @@ The rest is **only tested**:
 - that a grill that burns out is drawn dimming, and then with no glow, no light and no new smoke, and that a cold one loses 20 degrees a second;
 - that an evening with no scoop plays as it did before there were any: evenings 1 to 12 light the row on the same ticks, and evening 1's grills have the same milligrams after two minutes;
 - a scoop's lumps, and its words, which last two seconds, fit the window and cover no others;
-- the pointer, touch, the keys and the buttons. The fan flutters exactly while F, the button or a finger is held, and the first finger down keeps it. A test's browser only has a US keyboard, so other keyboards' keys are passed straight to the code that reads them;
+- the pointer, touch, the keys and the buttons. Unless two mouse buttons are down, the fan flutters exactly while F, the button or a finger is held, and the first finger down keeps it. A test's browser only has a US keyboard, so other keyboards' keys are passed straight to the code that reads them;
 - that a still hand makes no gust when the picture moves under it, and nor does a finger that's put down somewhere new;
 - what the page shows. Its tests read the panel, and look in the picture for the sky, the town, a dhow, a palm, the grills, the stalls, the people, a cat, the fan, embers and their streaks, smoke, kept paths, reflections, star trails, a customer, their sign, and raw and burnt food. The six dishes, browning, spitting and the plates are tested as shapes, and dark smoke as puffs, before they're drawn.
 
