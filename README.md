@@ -120,6 +120,7 @@ These are **proved** of the evening:
 - Once the player has had the fan, the evening doesn't fade by itself until it has waited five minutes without them. That the wait runs only while the evening is over, and that it does fade then, is only tested.
 - Giving a scoop leaves the fan, the wind, the camera, supper and the evening's wait as they were. The idle fan can't give one. That there's no scoop without a press, and that a press asks for exactly one and does nothing else, is only tested.
 - While there's a cold grill and a burning one, the figures that are worked out for the panel name the first cold one, and give the heat of its hottest place.
+- The advice that's worked out for the panel calls that grill far from any fire exactly when neither grill beside it is burning.
 - Those figures say that the fire has gone out exactly when a grill is still cold and nothing is alight, and that the last grill has burned out exactly when all six have. Putting those into words is only tested.
 - The headline that's worked out for the panel is "Karibu! The market is open" exactly when every grill has caught and at least one is burning.
 - The view that "Whole row" aims for shows all six grills, in any window up to 10,000 times as wide as it's tall, or as tall as it's wide. That the camera gets there, and then keeps still, is only tested.

@@ -24,10 +24,10 @@ pub view Panel(shown: Report, serving: Service?, latest_scoop: Tipped?) {
     <div class="goal" class.burned-out={shown.progress == :all_burned_out}>
       <div role="status">
         <h2>{shown.headline()}</h2>
-        if serving is none { <p>{report.advice(shown.progress)}</p> }
+        if serving is none { <p>{shown.advice()}</p> }
       </div>
       // Supper's advice changes too often to be announced each time, so see announcer.stet.
-      if serving is some(now) { <p>{now.advice() else report.advice(shown.progress)}</p> }
+      if serving is some(now) { <p>{now.advice() else shown.advice()}</p> }
       if shown.progress is :passing(_, _) {
         <progress aria-label="Heat in the next grill" max="100" value={shown.warmth}></progress>
       }

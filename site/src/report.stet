@@ -1,5 +1,5 @@
 // The figures and the advice that the page shows.
-import ./fire { Fire, Scoop }
+import ./fire { Fire, GrillId, Scoop }
 import ./grill { State, catching_heat }
 import ./menu
 import ./progress { Progress }
@@ -53,6 +53,38 @@ pub fn Report.headline(self) -> Text {
   }
 }
 
+pub fn Report.advice(self) -> Text {
+  if @progress is :passing(_, to) and not @has_fire_beside(to) {
+    return "The {menu.dish_at(to).title} grill is far from any fire. Try a new evening."
+  }
+
+  usual_advice(@progress)
+}
+
+fn Report.has_fire_beside(self, id: GrillId) -> Bool {
+  @states.get(id - 1) == :burning or @states.get(id + 1) == :burning
+}
+
+// The panel calls a grill far from any fire exactly when it asks for that grill, and neither one
+// beside it is burning.
+pub proof fn is_far_only_with_no_fire_beside(fire: Fire) {
+  spec shown = of(fire)
+
+  claim if shown.progress is :passing(_, to) {
+    spec is_far = every id, grill in fire.grills { grill.state != :burning or (id - to).abs() > 1 }
+    (shown.advice()
+        == "The {menu.dish_at(to).title} grill is far from any fire. Try a new evening.")
+      == is_far
+  }
+
+  // Nobody is told to give up once the row is lit, or before a grill has burned out. An evening's
+  // first grill is never cold.
+  claim if shown.advice().ends_with("Try a new evening.") {
+    (any grill in fire.grills { grill.state == :cold })
+      and (fire.grills[0].state == :cold or any grill in fire.grills { grill.state == :burned_out })
+  }
+}
+
 // The panel calls the market open, and offers a grill to fan, exactly when the whole row has caught
 // and some of it is burning. While someone waits, supper's advice takes the place of that offer.
 pub proof fn is_open_only_while_burning(fire: Fire) {
@@ -61,7 +93,7 @@ pub proof fn is_open_only_while_burning(fire: Fire) {
     and every grill in fire.grills { grill.state != :cold }
 
   claim (shown.headline() == "Karibu! The market is open") == is_open
-  claim advice(shown.progress).ends_with("Fan any grill you like.") == is_open
+  claim shown.advice().ends_with("Fan any grill you like.") == is_open
 }
 
 // What a screen reader says for the row of flames.
@@ -77,7 +109,7 @@ pub fn scoop_in_words(given: Scoop) -> Text {
   "{weight} for the {menu.dish_at(given.grill).title} grill"
 }
 
-pub table advice(now: Progress) -> Str {
+table usual_advice(now: Progress) -> Str {
   :passing(_, 1)  => "Wave the fan briskly over the coals, or press and hold to flutter it."
   :passing(_, 2)  => "Heavy embers fall short, and light ones die on the way."
   :passing(_, 3)  => "Your wrist tires, so flutter in short bouts."

@@ -1,4 +1,4 @@
-import ./fire { GrillId }
+import ./kitchen { burn_out }
 
 fn light(edit fire: Fire, id: GrillId, embers: Int) {
   for _ in 0..embers {
@@ -70,7 +70,48 @@ test "the gauge shows the hottest place of the next grill, and not their sum" {
 }
 
 test "the first advice is to wave briskly" {
-  expect advice(of(Fire()).progress).starts_with("Wave the fan briskly over the coals")
+  expect of(Fire()).advice().starts_with("Wave the fan briskly over the coals")
+}
+
+// The first grill is never cold.
+fn fire_with(states: [State; 6]) -> Fire {
+  var fire = Fire()
+  for id, state in states {
+    if id > 0 and state != :cold { light(edit fire, id, 18) }
+  }
+
+  for id, state in states {
+    if state == :burned_out { burn_out(edit fire, id) }
+  }
+
+  expect of(fire).states == states
+  fire
+}
+
+test "a grill with no fire beside it is called far, but keeps its gauge and can still catch" {
+  var fire = fire_with([:burning, :burning, :burning, :burned_out, :cold, :cold])
+  light(edit fire, 4, 5)
+  expect of(fire).headline() == "Light the prawn grill" and of(fire).warmth == 28
+  expect of(fire).advice() == "The prawn grill is far from any fire. Try a new evening."
+
+  light(edit fire, 4, 13)
+  expect of(fire).headline() == "Light the kingfish grill"
+  expect of(fire).advice() == "The heat has to gather in one place. Watch the four vents."
+
+  burn_out(edit fire, 4)
+  expect of(fire).advice() == "The kingfish grill is far from any fire. Try a new evening."
+}
+
+test "a fire on either side of the next grill keeps the usual advice" {
+  fire = fire_with(
+    each(
+      [:burning, :burning, :burning, :burned_out, :cold, :burning],
+      [:burned_out, :burned_out, :burned_out, :burning, :cold, :cold],
+    )
+  )
+
+  expect of(fire).headline() == "Light the prawn grill"
+  expect of(fire).advice() == "Sweep the fan through falling embers to carry them farther."
 }
 
 test scoop_in_words {

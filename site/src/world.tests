@@ -446,13 +446,25 @@ test "the market is open until its last grill burns out, and then the panel says
   open = report.of(world.fire)
   expect open.states.count(state => state == :burning) == 1
   expect open.headline() == "Karibu! The market is open"
-  expect report.advice(open.progress).ends_with("Fan any grill you like.")
+  expect open.advice().ends_with("Fan any grill you like.")
 
   world.fan_until_out(5)
   closed = report.of(world.fire)
   expect closed.headline() == "The last grill has burned out"
-  expect report.advice(closed.progress) == "Begin a new evening for fresh charcoal."
+  expect closed.advice() == "Begin a new evening for fresh charcoal."
   expect closed.unburned + closed.spent == 90 and world.sparks.exposure.kept == arcs
+}
+
+test "once the newest fire burns out, the next grill is called far, and the evening waits" {
+  set_time_limit(3m)
+  var world = World(1)
+  for _ in 1..4 { world.light_next_grill() }
+  world.fan_until_out(3)
+  world.run_for(6 * 60)
+  shown = report.of(world.fire)
+  expect shown.states == [:burning, :burning, :burning, :burned_out, :cold, :cold]
+  expect shown.advice() == "The prawn grill is far from any fire. Try a new evening."
+  expect world.seed == 1 and world.closing is none and world.lingered == 0
 }
 
 test "an evening whose six grills have all burned out fades as any other does" {
