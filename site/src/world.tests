@@ -673,6 +673,34 @@ test "when the last grill burns out in supper, the panel says so and has the res
   expect shown.outcome?.served == 6 and shown.advice() is none and world.seconds_lingered() == 40
 }
 
+// Evening 1 is left alone, and this is its advice on each of those ticks.
+fn advice_on_ticks(first: Int, last: Int) -> List<Text> {
+  var world = World(1), said = List<Text>()
+  while world.ticks < last {
+    world.tick()
+    if world.ticks >= first {
+      said.push(service.of(world.meal(), world.fire).advice() else "")
+    }
+  }
+
+  said
+}
+
+test "the kingfish's warning stays without a break until half a second after it's last too hot" {
+  set_time_limit(3m)
+  said = advice_on_ticks(8681, 8727)
+  expect said[0].ends_with("Fan it steadily.") and said[46].ends_with("Fan it steadily.")
+  expect said.count(words => words.ends_with("Ease off the kingfish!")) == 45
+}
+
+test "the prawn's warning goes when its customer does" {
+  set_time_limit(3m)
+  said = advice_on_ticks(8358, 8366)
+  expect said[0] == "The prawn order has waited longest. Fan it steadily."
+  expect said[1..8].all(words => words.ends_with("Ease off the prawn!"))
+  expect said[8] == "The kingfish order has waited longest. Fan it steadily."
+}
+
 fn World.weights(self) -> List<Int> { @fire.grills.map(bed => Int(bed.charcoal)) }
 
 fn World.scooped_grills(self) -> List<GrillId> { @recent_scoops().map(it => it.scoop.grill) }
