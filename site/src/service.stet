@@ -19,6 +19,11 @@ pub fn of(meal: Supper, fire: Fire) -> Service {
   claim result.counts == meal.counts()
   claim (result.outcome is not none) == meal.has_ended()
 
+  // A warning is for the earliest order that was too hot in the last half second, and nothing else.
+  claim result.too_hot
+    == meal.orders()
+      .first_where(it => it.too_hot_at is some(then) and meal.ticks < then + 30)?.grill
+
   orders = meal.orders()
   Service {
     counts: meal.counts(),

@@ -1,3 +1,4 @@
+import ./ember { Air }
 import ./kitchen { burn_out, hold_air, lit_row, pass_ticks }
 
 test "the advice names the dish of whoever has waited longest, and then the next one's" (
@@ -31,6 +32,59 @@ test "it says to ease off while anyone's portion is too hot, and for half a seco
   expect of(meal, fire).too_hot == hot
   meal.tick(fire)
   expect of(meal, fire).too_hot is none
+}
+
+// A spell of one fire lasts some ticks, or until raw food is next put on a grill.
+type Length = ticks(u8) | until_raw_food
+data Spell { hot_grills: [Bool; 6], hot_places: [Bool; 4], length: Length }
+type Spells = List<Spell> where it.size <= 12
+
+fn Spell.fire(self) -> Fire {
+  var fire = lit_row(), airs: [Air; 4] = [0; 4]
+  for place, is_hot in @hot_places {
+    if is_hot { airs[place] = 20 }
+  }
+
+  for id, is_hot in @hot_grills {
+    if is_hot { hold_air(edit fire, id, airs) }
+  }
+
+  fire
+}
+
+fn has_food_over_1200(order: Order, fire: Fire) -> Bool {
+  any place, food in order.portions {
+    food is :cooking(_, _) and fire.grills[order.grill].heats[place] > 1200
+  }
+}
+
+test "however the heat comes and goes, the earliest order that was too hot lately is warned of" (
+  seed: u16,
+  spells: Spells,
+) {
+  var meal = Supper(seed, 0), warned_until = List.filled(30, 0)
+  for spell in spells {
+    fire = spell.fire()
+    for _ in 0..if spell.length is :ticks(count) { Int(count) } else { 240 } {
+      before = copy meal.customers
+      meal.tick(fire)
+
+      var wanted: GrillId? = none, has_raw_food = false
+      for id, who in meal.customers {
+        order = who.order() else continue
+        if has_food_over_1200(order, fire)
+            or (before[id] is :waiting(was) and has_food_over_1200(was, fire)) {
+          warned_until[id] = meal.ticks + 30
+        }
+
+        if wanted is none and meal.ticks < warned_until[id] { wanted = order.grill }
+        if order.portions.has(:cooking(0, 0)) { has_raw_food = true }
+      }
+
+      expect of(meal, fire).too_hot == wanted
+      if spell.length == :until_raw_food and has_raw_food { break }
+    }
+  }
 }
 
 test "a hot place is no reason to ease off if its portion is burnt, or it has none" (seed: u16) {

@@ -97,6 +97,17 @@ spec fn is_next(before: Customer, after: Customer, fire: Fire, now: Int, due: In
   }
 }
 
+// A portion may be too hot as the tick begins, or be put on raw during it.
+spec fn remembers_heat(before: Customer, after: Customer, fire: Fire, now: Int) -> Bool {
+  :waiting(order) = after else return true
+  bed = fire.grills[order.grill]
+  if order.is_too_hot(bed) or (before is :waiting(asked) and asked.is_too_hot(bed)) {
+    order.too_hot_at == now
+  } else {
+    order.too_hot_at == before.order()?.too_hot_at
+  }
+}
+
 // The customers draw from a stream of their own, so the embers fly as they would without them.
 pub fn Supper.new(seed: Int, lighting_ticks: Int) -> Supper {
   Supper {
@@ -131,6 +142,9 @@ pub fn Supper.tick(edit self, fire: Fire) {
     is_next((old @customers)[id], @customers[id], fire, @ticks, 240 * (id + 1))
   }
 
+  // Each tick on which an order has a portion that's too hot is remembered, until the next such.
+  claim every id in 0..30 { remembers_heat((old @customers)[id], @customers[id], fire, @ticks) }
+
   claim @has_ended() == every it in @customers { it is :served(_, _) | :left_hungry(_, _) }
   claim if @has_ended() and not (old self).has_ended() { @spent_by_end == fire.spent }
 
@@ -148,6 +162,7 @@ pub fn Supper.tick(edit self, fire: Fire) {
 
 fn Supper.tick_customer(edit self, id: CustomerId, fire: Fire) {
   claim is_next((old @customers)[id], @customers[id], fire, @ticks, 240 * (id + 1))
+  claim remembers_heat((old @customers)[id], @customers[id], fire, @ticks)
   claim every k in 0..30 { k == id or identical(@customers[k], (old @customers)[k]) }
   claim @ticks == old @ticks and @spent_by_end == old @spent_by_end
 
