@@ -46,7 +46,7 @@ It begins when the last cold grill catches. An evening whose fire goes out befor
 - **An evening isn't over during supper,** so its wait of 40 seconds or five minutes starts only afterwards.
 - **The tick on which a grill burns out is its last to cook,** so it can still finish an order. A portion's first is the one after it's ordered.
 - **A newcomer can have a grill that was left on that same tick.**
-- **"Ease off" names the dish that's too hot,** and stays for half a second afterwards, so that it can be read. While nobody waits, the advice is the open market's usual one.
+- **"Ease off" names the dish that's too hot,** and stays until half a second after that dish was last too hot, so that it can be read. It goes sooner only when its customer goes, or when an earlier order's warning takes its place. While nobody waits, the advice is the open market's usual one.
 - **A screen reader can read the panel at any time.** It's told the advice and the counts every 10 seconds while someone waits, and the result at once. A first warning can follow other news after 3 seconds.
 - **A window is too narrow for the row if it's taller than it's wide,** which is also when the view drifts.
 - **The counts stay under the result.** Its time is rounded down to a second, and its charcoal to 10 g.
@@ -108,6 +108,7 @@ These are **proved** of supper, whatever the fire does:
 - **A portion gains points, burns and is replaced just as supper's rules above say,** going by the heat of its own place. It's never done with fewer than 150,000 points, and nothing harms one that's done. That it's done as soon as it has 150,000 is only tested.
 - **Each customer comes on their own tick,** unless every grill has burned out, and then the rest leave hungry at once. They only ever order at a burning grill, and no two wait at one. That they do order if there's a free one, and pick it at random, is only tested.
 - **One who's waiting is served exactly when all their portions are done.** Failing that, they leave exactly when 20 seconds have passed or their grill has burned out.
+- **The warning that's worked out for the panel is for the earliest waiting order that was too hot in the last half second,** and there's none if there's no such order. That counts the tick on which raw food is put on. Putting it into words is only tested.
 - **Supper ends exactly when all thirty are served or gone.** It records the charcoal spent by then. After that, nothing changes its record of that charcoal, of who was served, of the portions burnt or of the time that lighting the row took. Counting the burnt portions, timing the row and working out the result's four figures from that record are only tested.
 
 Supper can only read the fire, so the rules about charcoal hold through it too.

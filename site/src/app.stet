@@ -75,7 +75,7 @@ task play {
 
     picture.draw(evening, canvas)
     @shown = report.of(evening.fire)
-    @serving = evening.supper.map(meal => service.of(meal, evening.fire))
+    @serving = evening.supper.map(meal => service.of(meal))
     @latest_scoop = evening.recent_scoops().last()
     @voice.follow(@serving, evening.time())
   }

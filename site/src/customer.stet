@@ -33,17 +33,24 @@ pub fn Order.is_too_hot(self, bed: Grill) -> Bool {
   any place, cooked in @portions { cooked.is_too_hot(bed.heats[place]) }
 }
 
+// Call it whenever the bed's heat has changed or raw food has been put on.
+pub fn Order.note_heat(edit self, bed: Grill, now: Size) {
+  if @is_too_hot(bed) { @too_hot_at = now }
+}
+
 // Cooks for one tick, and returns how many portions that burnt.
 pub fn Order.cook(edit self, bed: Grill, now: Size) -> Int {
   claim @grill == old @grill and @placed_at == old @placed_at
   claim @portions.size == (old @portions).size
   claim every place, was in old @portions { @portions[place] == was.after_tick(bed.heats[place]) }
 
-  if @is_too_hot(bed) { @too_hot_at = now }
+  @note_heat(bed, now)
   for place in 0..@portions.size {
     @portions[place] = @portions[place].after_tick(bed.heats[place])
   }
 
+  // A raw portion may have just replaced a burnt one.
+  @note_heat(bed, now)
   @portions.count(cooked => cooked == portion.just_burnt)
 }
 

@@ -1,7 +1,7 @@
 // The figures and the advice that the page shows about supper.
 import ./clock { ticks_per_second }
 import ./customer { Order }
-import ./fire { Fire, GrillId }
+import ./fire { GrillId }
 import ./menu
 import ./report { Kilograms, milligrams_per_unit }
 import ./supper { Counts, Supper }
@@ -12,10 +12,11 @@ const warning_ticks = ticks_per_second / 2
 pub data Outcome { served: Int, burnt: Int, lighting_seconds: Int, spent: Kilograms }
 
 // `waited_at` has the grills where someone waits, beginning with the longest wait, and `too_hot` is
-// the first of them with a portion that's too hot. There's an `outcome` once supper has ended.
+// the first of them with a portion that was too hot lately. There's an `outcome` once supper has
+// ended.
 pub data Service { counts: Counts, waited_at: List<GrillId>, too_hot: GrillId?, outcome: Outcome? }
 
-pub fn of(meal: Supper, fire: Fire) -> Service {
+pub fn of(meal: Supper) -> Service {
   claim result.counts == meal.counts()
   claim (result.outcome is not none) == meal.has_ended()
 
@@ -28,7 +29,7 @@ pub fn of(meal: Supper, fire: Fire) -> Service {
   Service {
     counts: meal.counts(),
     waited_at: orders.map(order => order.grill),
-    too_hot: orders.first_where(order => needs_warning(order, fire, meal.ticks))?.grill,
+    too_hot: orders.first_where(order => needs_warning(order, meal.ticks))?.grill,
     outcome: outcome_of(meal),
   }
 }
@@ -47,9 +48,8 @@ pub fn Outcome.lighting_time(self) -> Text {
   "{@lighting_seconds / 60}:{(@lighting_seconds % 60).zero_pad(2)}"
 }
 
-fn needs_warning(order: Order, fire: Fire, now: Size) -> Bool {
-  order.is_too_hot(fire.grills[order.grill])
-    or (order.too_hot_at is some(then) and now - then < warning_ticks)
+fn needs_warning(order: Order, now: Size) -> Bool {
+  order.too_hot_at is some(then) and now - then < warning_ticks
 }
 
 // There's none while nobody is waiting.

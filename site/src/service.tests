@@ -1,4 +1,5 @@
 import ./ember { Air }
+import ./fire { Fire }
 import ./kitchen { burn_out, hold_air, lit_row, pass_ticks }
 
 test "the advice names the dish of whoever has waited longest, and then the next one's" (
@@ -6,14 +7,14 @@ test "the advice names the dish of whoever has waited longest, and then the next
 ) {
   fire = lit_row()
   var meal = Supper(seed, 0)
-  expect of(meal, fire).advice() is none and of(meal, fire).marks_in_words() == ""
+  expect of(meal).advice() is none and of(meal).marks_in_words() == ""
 
   pass_ticks(edit meal, fire, 20 * 60)
   for id in 0..3 {
     order = meal.customers[id].order() else panic("they're still waiting")
     dish = ["mishkaki", "corn", "octopus", "cassava", "prawn", "kingfish"][order.grill]
-    expect of(meal, fire).advice() == "The {dish} order has waited longest. Fan it steadily."
-    expect of(meal, fire).marks_in_words().starts_with(". Orders waiting: {dish}, ")
+    expect of(meal).advice() == "The {dish} order has waited longest. Fan it steadily."
+    expect of(meal).marks_in_words().starts_with(". Orders waiting: {dish}, ")
     pass_ticks(edit meal, fire, 4 * 60)
   }
 }
@@ -24,14 +25,13 @@ test "it says to ease off while anyone's portion is too hot, and for half a seco
   hot = meal.orders()[each(0..3)].grill
   hold_air(edit fire, hot, [20, 0, 0, 0])
   meal.tick(fire)
-  expect of(meal, fire).advice()?.ends_with("longest. Ease off the {menu.dish_at(hot).title}!")
-    == true
+  expect of(meal).advice()?.ends_with("longest. Ease off the {menu.dish_at(hot).title}!") == true
 
   hold_air(edit fire, hot, [0; 4])
   pass_ticks(edit meal, fire, 29)
-  expect of(meal, fire).too_hot == hot
+  expect of(meal).too_hot == hot
   meal.tick(fire)
-  expect of(meal, fire).too_hot is none
+  expect of(meal).too_hot is none
 }
 
 // A spell of one fire lasts some ticks, or until raw food is next put on a grill.
@@ -81,7 +81,7 @@ test "however the heat comes and goes, the earliest order that was too hot latel
         if order.portions.has(:cooking(0, 0)) { has_raw_food = true }
       }
 
-      expect of(meal, fire).too_hot == wanted
+      expect of(meal).too_hot == wanted
       if spell.length == :until_raw_food and has_raw_food { break }
     }
   }
@@ -93,25 +93,25 @@ test "a hot place is no reason to ease off if its portion is burnt, or it has no
   order = meal.orders()[0]
   hold_air(edit fire, order.grill, [0, 0, 20, 0])
   meal.tick(fire)
-  expect of(meal, fire).too_hot == if order.portions.size >= 3 { some(order.grill) } else { none }
+  expect of(meal).too_hot == if order.portions.size >= 3 { some(order.grill) } else { none }
 
   pass_ticks(edit meal, fire, 100)
-  expect of(meal, fire).too_hot is none
+  expect of(meal).too_hot is none
 }
 
 test "the result comes when supper ends, and stays as it is while the grills burn on" {
   var fire = lit_row(), meal = Supper(1, 7559)
   for id in 0..6 { hold_air(edit fire, id, [20, 0, 0, 0]) }
   pass_ticks(edit meal, fire, 140 * 60 - 1)
-  expect of(meal, fire).outcome is none
+  expect of(meal).outcome is none
 
   // Each customer's first portion burns after 1, 4, 7, 10, 13, 16 and 19 seconds.
   meal.tick(fire)
   outcome = Outcome { served: 0, burnt: 210, lighting_seconds: 125, spent: report.of(fire).spent }
-  expect of(meal, fire).outcome == outcome and outcome.lighting_time() == "2:05"
+  expect of(meal).outcome == outcome and outcome.lighting_time() == "2:05"
 
   hold_air(edit fire, 0, [20; 4])
   for id in 0..6 { burn_out(edit fire, id) }
   pass_ticks(edit meal, fire, 60)
-  expect of(meal, fire).outcome == outcome and report.of(fire).spent > outcome.spent
+  expect of(meal).outcome == outcome and report.of(fire).spent > outcome.spent
 }

@@ -143,7 +143,9 @@ pub fn Supper.tick(edit self, fire: Fire) {
   }
 
   // Each tick on which an order has a portion that's too hot is remembered, until the next such.
-  claim every id in 0..30 { remembers_heat((old @customers)[id], @customers[id], fire, @ticks) }
+  claim every id in 0..30 {
+    remembers_heat((old @customers)[id], @customers[id], fire, @ticks)
+  }
 
   claim @has_ended() == every it in @customers { it is :served(_, _) | :left_hungry(_, _) }
   claim if @has_ended() and not (old self).has_ended() { @spent_by_end == fire.spent }
@@ -200,9 +202,12 @@ fn Supper.newcomer(edit self, fire: Fire) -> Customer {
   }
 
   if free.is_empty() { return :left_hungry(none, @ticks) }
-  :waiting(Order {
+  var order = Order {
     grill: free[@rng.below(free.size)],
     portions: List.filled(1 + @rng.below(place_count), portion.raw),
     placed_at: @ticks,
-  })
+  }
+
+  order.note_heat(fire.grills[order.grill], @ticks)
+  :waiting(order)
 }

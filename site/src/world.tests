@@ -667,7 +667,7 @@ test "when the last grill burns out in supper, the panel says so and has the res
   for id in 0..6 { kitchen.burn_out(edit world.fire, id) }
   world.tick()
 
-  shown = service.of(world.meal(), world.fire)
+  shown = service.of(world.meal())
   expect report.of(world.fire).headline() == "The last grill has burned out"
   expect shown.counts == Counts { served: 6, waiting: 0, left_hungry: 24, to_come: 0 }
   expect shown.outcome?.served == 6 and shown.advice() is none and world.seconds_lingered() == 40
@@ -678,9 +678,7 @@ fn advice_on_ticks(first: Int, last: Int) -> List<Text> {
   var world = World(1), said = List<Text>()
   while world.ticks < last {
     world.tick()
-    if world.ticks >= first {
-      said.push(service.of(world.meal(), world.fire).advice() else "")
-    }
+    if world.ticks >= first { said.push(service.of(world.meal()).advice() else "") }
   }
 
   said
@@ -739,7 +737,7 @@ test "a scoop after supper leaves the result, the idle fan and the 40 seconds as
   set_time_limit(3m)
   var world = lit_world(1)
   world.finish_supper()
-  outcome = service.of(world.meal(), world.fire).outcome
+  outcome = service.of(world.meal()).outcome
   world.run_for(5)
   var untouched = copy world
   world.scoop()
@@ -748,7 +746,7 @@ test "a scoop after supper leaves the result, the idle fan and the 40 seconds as
   world.run_for(35)
   untouched.run_for(35)
   expect world.fan == untouched.fan and world.view() == untouched.view()
-  expect outcome is not none and service.of(world.meal(), world.fire).outcome == outcome
+  expect outcome is not none and service.of(world.meal()).outcome == outcome
   expect world.closing is none
   world.tick()
   expect world.closing is not none
