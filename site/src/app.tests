@@ -534,8 +534,8 @@ test "food that's fanned frantically brings a warning, and is then black on the 
 }
 
 // There's enough on the quay for two whole scoops. The prawn grill has least, and then the corn.
-fn open_at_two_minutes(width: Int, height: Int) -> BrowserTab {
-  tab = open_market().tab
+fn open_at_two_minutes(width: Int, height: Int, has_touch_screen: Bool = false) -> BrowserTab {
+  tab = open_market(has_touch_screen: has_touch_screen).tab
   tab.set_gpu_drawing(false)
   wait(119s)
   tab.resize(width, height)
@@ -607,7 +607,7 @@ test "a key or the button that's held for three seconds gives one scoop, and Ctr
 
 test "a tap on Scoop gives one scoop on a phone, and leaves the idle fan to carry on" {
   set_time_limit(12m)
-  tab = open_at_two_minutes(390, 844)
+  tab = open_at_two_minutes(390, 844, has_touch_screen: true)
   tab.tap("Scoop")
   wait(100ms)
   expect scoop_words(tab) == ["500 g for the prawn grill"]
@@ -616,6 +616,55 @@ test "a tap on Scoop gives one scoop on a phone, and leaves the idle fan to carr
   // fluttered would spend something else.
   wait(4900ms)
   expect spent(tab) == 11.49
+}
+
+fn tap_with_second_finger(tab: BrowserTab, button: Str) {
+  tab.finger_down(button, 15.0, 15.0, finger: 2)
+  tab.finger_up(finger: 2)
+  wait(100ms)
+}
+
+test "each button takes a tap while another finger holds the fan, which flutters on" {
+  set_time_limit(12m)
+  tab = open_at_two_minutes(390, 844, has_touch_screen: true)
+  tab.finger_down(css("canvas"), 72.0, 547.0)
+  tap_with_second_finger(tab, "Scoop")
+  expect scoop_words(tab) == ["500 g for the prawn grill"]
+
+  for is_on in ["true", "false"] {
+    tap_with_second_finger(tab, "Whole row")
+    expect tab.attribute("Whole row", "aria-pressed") == is_on
+  }
+
+  tap_with_second_finger(tab, "New evening")
+  wait(700ms)
+  expect tab.texts(css("dd")) == ["90.00 kg", "0.00 kg"]
+
+  // The finger is now over the new evening's first grill, and hasn't stirred since it came down.
+  wait(1s)
+  expect spent_in(tab, 1500ms) > 0.08
+  tab.finger_up()
+  wait(3s)
+  expect spent_in(tab, 2s) < 0.04
+}
+
+test "on a touch screen a click gives one scoop, and a finger that slides on does nothing" {
+  set_time_limit(12m)
+  tab = open_at_two_minutes(390, 844, has_touch_screen: true)
+  tab.click("Scoop")
+  wait(100ms)
+  expect scoop_words(tab) == ["500 g for the prawn grill"]
+
+  for button in ["New evening", "Scoop"] {
+    tab.finger_down(css("canvas"), 200.0, 200.0)
+    tab.finger_move(button, 15.0, 15.0)
+    tab.finger_up()
+    wait(100ms)
+  }
+
+  expect scoop_words(tab) == ["500 g for the prawn grill"]
+  wait(1s)
+  expect tab.is_visible(css(".counts"))
 }
 
 // The words come and go without moving any others.

@@ -10,8 +10,9 @@ pub data Viewer {
   origin: (F64, F64) = (256.0, 227.0),
 }
 
-pub fn open_market() -> Viewer {
+pub fn open_market(has_touch_screen: Bool = false) -> Viewer {
   tab = open_blank_tab()
+  if has_touch_screen { tab.add_touch_screen() }
   tab.add_gpu()
   tab.resize(512, 320)
   tab.set_frame_rate(10)
