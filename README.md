@@ -26,6 +26,7 @@ SPEC.md leaves these open, and the owner has decided them.
 - **The market is open only while a grill is burning.** Once all six have burned out, the panel says "The last grill has burned out", and the evening is over.
 - **A grill with no fire beside it is said to be far from any.** While the panel asks for a grill and neither grill beside that one is burning, the advice is, for example, "The prawn grill is far from any fire. Try a new evening." The headline, the gauge and the evening's wait are as usual, and the grill can still catch.
 - **A grill that burns out dims, and is plain ash within five seconds,** with no glow, no light cast and no new smoke. Its stall keeps its lamp and its people. A cold grill loses 20 degrees a second.
+- **Each press of a button acts exactly once,** whatever other fingers are doing, and a finger on the picture keeps the fan meanwhile. A finger presses a button by coming down on it and lifting from it, so one that slides on or off presses nothing.
 - **F, S, W and N work in any alphabet.** A key that types a Latin letter goes by that letter. One that types a letter of another alphabet counts as the letter in its place on a US keyboard. Ctrl, Alt and Meta leave the key to the browser.
 - **An evening that's over waits five minutes if the player has had the fan** at any moment of it, and 40 seconds if nobody has, and then fades into a new one. The wait runs only while the fan carries on by itself, and starts afresh if the player takes it again. A fan that's still in the player's hand as an evening begins counts for that evening too. N and a reload begin anew without asking.
 - **An ember feels air relative to its own motion,** so a gust that travels with it can give it less.
@@ -140,6 +141,7 @@ The rest is **only tested**:
 - that an evening with no scoop plays as it did before there were any: evenings 1 to 12 light the row on the same ticks, and evening 1's grills have the same milligrams after two minutes;
 - a scoop's lumps, and its words, which last two seconds, fit the window and cover no others;
 - the pointer, touch, the keys and the buttons. Unless two mouse buttons are down, the fan flutters exactly while F, the button or a finger is held, and the first finger down keeps it. A test's browser only has a US keyboard, so other keyboards' keys are passed straight to the code that reads them;
+- that each press of a button acts once, by finger, mouse, Enter or Space, with another finger down, coming or going. Touch has only been emulated, in Chromium;
 - that a still hand makes no gust when the picture moves under it, and nor does a finger that's put down somewhere new;
 - what the page shows. Its tests read the panel, and look in the picture for the sky, the town, a dhow, a palm, the grills, the stalls, the people, a cat, the fan, embers and their streaks, smoke, kept paths, reflections, star trails, a customer, their sign, and raw and burnt food. The six dishes, browning, spitting and the plates are tested as shapes, and dark smoke as puffs, before they're drawn.
 
@@ -157,6 +159,6 @@ It's all in site/src.
 - **A scoop** is `Fire.scoop`. scoops.stet remembers each one for the panel's words and for scene/lumps.stet.
 - **The motion** starts at world.stet, which ticks the fan, the wind, the sparks, the smoke, supper and the camera. It needs no GPU, so an evening outlasts the loss of one.
 - **The picture** starts at scene/picture.stet. There are no images: the backdrop is one shader, and the people, stalls, food, signs and palms are put together from the rods and slabs of scene/shapes.stet.
-- **The page** is app.stet, with controls.stet for input, grip.stet for what the player is holding, keyboard.stet for other alphabets, and panel.stet for the words.
+- **The page** is app.stet, with controls.stet for input, button.stet for taps, grip.stet for what the player is holding, keyboard.stet for other alphabets, and panel.stet for the words.
 
 The page uses Stet's look, its icons and widgets/shortcuts. It leaves out extra/zoomable and extra/gestures, because dragging waves the fan and the camera moves by itself. It leaves out widgets/toasts, because a scoop's words belong in the panel, and go by the evening's clock. The counts and the result are a few figures each, and not tables. The arrows and F have their own handlers, because a shortcut doesn't say when its key is let go.

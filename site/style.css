@@ -13,7 +13,7 @@ canvas { position: fixed; inset: 0; width: 100%; height: 100%; touch-action: non
 .top, .panel { position: fixed; pointer-events: none; user-select: none; text-shadow: 0 1px 6px #000; }
 .top { inset: 0 0 auto; display: flex; align-items: center; gap: 0.25rem; padding: 0.75rem 1.5rem; }
 .top h1 { flex: 1; margin: 0; font-size: 1.1rem; font-weight: 400; font-style: italic; }
-.top button { pointer-events: auto; touch-action: manipulation; color: var(--dim); }
+.top button { pointer-events: auto; touch-action: none; color: var(--dim); }
 .top button[aria-pressed=true] { color: var(--ember); }
 .keys { margin-right: 1rem; color: #9a93b8; }
 

@@ -1,6 +1,7 @@
 // The pointer, the keys and the buttons. What they ask for is kept here until the next frame.
 import icons { Icon }
 import widgets/shortcuts { Command, Listener }
+import ./button { Button }
 import ./grip { Grip }
 import ./keyboard
 import ./world { World }
@@ -66,24 +67,13 @@ pub fn steer(edit evening: World) {
 }
 
 pub view Buttons() {
-  // A browser would click the button again each time that a held Enter repeats.
-  <button
-    class="ghost small"
-    aria-keyshortcuts="s"
-    on.click={run(:scoop)}
-    on.keydown={if event.key == "Enter" and event.repeat { event.prevent_default() }}
-  >
+  <Button aria-keyshortcuts="s" on.press={run(:scoop)}>
     <Icon name={icons.shovel}/><span>"Scoop"</span>
-  </button>
-  <button
-    class="ghost small"
-    aria-pressed={@shows_whole_row}
-    aria-keyshortcuts="w"
-    on.click={run(:whole_row)}
-  >
+  </Button>
+  <Button aria-pressed={@shows_whole_row} aria-keyshortcuts="w" on.press={run(:whole_row)}>
     <Icon name={icons.camera}/><span>"Whole row"</span>
-  </button>
-  <button class="ghost small" aria-keyshortcuts="n" on.click={run(:new_evening)}>
+  </Button>
+  <Button aria-keyshortcuts="n" on.press={run(:new_evening)}>
     <Icon name={icons.sunset}/><span>"New evening"</span>
-  </button>
+  </Button>
 }
