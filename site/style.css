@@ -89,8 +89,8 @@ canvas { position: fixed; inset: 0; width: 100%; height: 100%; touch-action: non
   .panel.supper { grid-template: "flames goal ledger" "tally tally tally" / auto 1fr auto; row-gap: 0; }
   .flames { font-size: 0.8rem; }
   .goal { box-shadow: 0 0 0.5rem 0.3rem #04040c80; }
-  .goal h2 { display: none; }
-  .goal.burned-out h2 { display: block; font-size: 0.85rem; }
+  .panel .goal h2 { font-size: 0.85rem; }
+  .goal h2.spare { display: none; }
   .goal progress { margin-top: 0.2rem; }
   .result { flex-wrap: wrap; padding: 0; border: 0; }
   .result div { display: flex; align-items: baseline; gap: 0.25rem; }

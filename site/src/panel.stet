@@ -21,9 +21,9 @@ pub view Panel(shown: Report, serving: Service?, latest_scoop: Tipped?) {
         </span>
       }
     </div>
-    <div class="goal" class.burned-out={shown.progress == :all_burned_out}>
+    <div class="goal">
       <div role="status">
-        <h2>{shown.headline()}</h2>
+        <h2 class.spare={shown.can_spare_headline()}>{shown.headline()}</h2>
         if serving is none { <p>{shown.advice()}</p> }
       </div>
       // Supper's advice changes too often to be announced each time, so see announcer.stet.

@@ -53,6 +53,14 @@ pub fn Report.headline(self) -> Text {
   }
 }
 
+// A low window leaves out a headline that the advice can do without.
+pub fn Report.can_spare_headline(self) -> Bool { @progress != :all_burned_out }
+
+// Whenever no grill is burning, the headline that says why is for every window.
+pub proof fn keeps_headline_once_no_grill_burns(fire: Fire) {
+  claim of(fire).can_spare_headline() == any grill in fire.grills { grill.state == :burning }
+}
+
 pub fn Report.advice(self) -> Text {
   if @progress is :passing(_, to) and not @has_fire_beside(to) {
     return "The {menu.dish_at(to).title} grill is far from any fire. Try a new evening."
