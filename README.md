@@ -25,6 +25,7 @@ SPEC.md leaves these open, and the owner has decided them.
 - **"Whole row" shows all six grills,** in a window of any shape, and the view keeps still once the camera has settled. With it off, an evening that's over is seen from closer in a tall window, and the view drifts along the row.
 - **The market is open only while a grill is burning.** Once all six have burned out, the panel says "The last grill has burned out", and the evening is over.
 - **A grill with no fire beside it is said to be far from any.** While the panel asks for a grill and neither grill beside that one is burning, the advice is, for example, "The prawn grill is far from any fire. Try a new evening." The headline, the gauge and the evening's wait are as usual, and the grill can still catch.
+- **Every window says why no grill is burning.** "The last embers are in the air", "The fire has gone out" and "The last grill has burned out" show above their advice, and are given to a screen reader. A window that's 480 pixels high or less leaves out the other headlines.
 - **A grill that burns out dims, and is plain ash within five seconds,** with no glow, no light cast and no new smoke. Its stall keeps its lamp and its people. A cold grill loses 20 degrees a second.
 - **Each press of a button acts exactly once,** whatever other fingers are doing, and a finger on the picture keeps the fan meanwhile. A finger presses a button by coming down on it and lifting from it, so one that slides on or off presses nothing.
 - **F, S, W and N work in any alphabet.** A key that types a Latin letter goes by that letter. One that types a letter of another alphabet counts as the letter in its place on a US keyboard. Ctrl, Alt and Meta leave the key to the browser.
@@ -125,6 +126,7 @@ These are **proved** of the evening:
 - The advice that's worked out for the panel calls that grill far from any fire exactly when neither grill beside it is burning.
 - Those figures say that the fire has gone out exactly when a grill is still cold and nothing is alight, and that the last grill has burned out exactly when all six have. Putting those into words is only tested.
 - The headline that's worked out for the panel is "Karibu! The market is open" exactly when every grill has caught and at least one is burning.
+- The headline is marked as one that a low window may leave out exactly when a grill is burning. That the others show is only tested.
 - The view that "Whole row" aims for shows all six grills, in any window up to 10,000 times as wide as it's tall, or as tall as it's wide. That the camera gets there, and then keeps still, is only tested.
 
 The rest is **only tested**:

@@ -54,7 +54,7 @@ pub fn Report.headline(self) -> Text {
 }
 
 // A low window leaves out a headline that the advice can do without.
-pub fn Report.can_spare_headline(self) -> Bool { @progress != :all_burned_out }
+pub fn Report.can_spare_headline(self) -> Bool { @progress is :passing(_, _) | :all_lit }
 
 // Whenever no grill is burning, the headline that says why is for every window.
 pub proof fn keeps_headline_once_no_grill_burns(fire: Fire) {
