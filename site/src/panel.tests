@@ -1,4 +1,5 @@
 import test_tabs { BrowserTab, becomes_true, css, wait }
+import ./layout { flaw_at }
 import ./viewer { Viewer, open_market }
 
 with test_tabs
@@ -29,4 +30,34 @@ test "a low window says that the last embers are in the air, and then that the f
     == ["The fire has gone out", "Its charcoal was used up before the next grill caught."]
   headline = tab.bounding_box(css("h2"))
   expect headline.y + headline.height <= tab.bounding_box(css(".goal p")).y
+}
+
+// `parts` is what should show besides the advice, the flames, the weights and the buttons.
+fn expect_small_windows_fit(tab: BrowserTab, parts: [Str]) {
+  for k, (width, height) in [(320, 454), (412, 420), (280, 653), (400, 300), (280, 256)] {
+    expect (width, height, flaw_at(tab, width, height)) == (width, height, none)
+    expect parts.all(part => tab.is_visible(css(part)))
+    expect tab.bounding_boxes(css(".flames svg, button")).size == 6 + 3
+    expect tab.texts(css(".ledger dd")).count(weight => weight.ends_with(" kg")) == 2
+
+    // The coals are above the top of the quay, which is 71% of the way down.
+    advice = tab.bounding_box(css(".goal p"))
+    if k < 3 { expect advice.y > F64(height) * 0.71 }
+  }
+}
+
+test "the panel fits a small window at the start, after a scoop in supper and under the result" {
+  set_time_limit(30m)
+  tab = open_market(has_touch_screen: each(false, true)).tab
+  tab.set_gpu_drawing(false)
+  wait(4s)
+  expect_small_windows_fit(tab, ["progress"])
+
+  wait(115s)
+  tab.press("s")
+  wait(100ms)
+  expect_small_windows_fit(tab, [".scoop p", ".counts"])
+
+  wait(2m)
+  expect_small_windows_fit(tab, [".counts", ".result"])
 }
