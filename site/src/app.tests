@@ -1,4 +1,5 @@
 import test_tabs { BrowserTab, becomes_true, css, open_tab, wait }
+import ./layout { expect_any_window_fits }
 import ./report { Kilograms }
 import ./viewer { Viewer, open_market, open_supper }
 import ./world { World }
@@ -207,6 +208,7 @@ test "grills that are fanned until they're out go dark under their lamps, and th
   // With no fire left, nothing but the arcs is red in the night sky.
   for x in [0.0, 3.0, 6.2, 9.6, 13.2] { expect viewer.redness(x + 0.5, x + 1.5, -2.3) > 70 }
   expect viewer.redness(-2.2, -1.2, -2.3) < 30
+  expect_any_window_fits(tab)
 }
 
 test "the panel names the next grill, shows it warming, and accounts for the charcoal" {

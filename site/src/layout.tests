@@ -1,4 +1,5 @@
 // Whether the panel fits its window.
+import random
 import test_tabs { BrowserTab, css }
 
 // All that the page shows over the picture, in its smallest pieces.
@@ -24,4 +25,21 @@ pub fn flaw_at(tab: BrowserTab, width: Int, height: Int) -> Text? {
   }
 
   none
+}
+
+// The least window, both sides of each size at which the style sheet changes, and some at random.
+fn windows() -> List<(Int, Int)> {
+  var rng = random.new(1)
+  var sizes = List.filled_by(25, _ => (280 + rng.below(700), 256 + rng.below(600)))
+  for width in [280, 336, 337, 480, 481, 576, 577, 832, 833] {
+    for height in [256, 480, 481, 704, 705] { sizes.push((width, height)) }
+  }
+
+  sizes
+}
+
+// No time passes, but the window is left at another size.
+pub fn expect_any_window_fits(tab: BrowserTab) {
+  flawed = windows().filter(((width, height)) => flaw_at(tab, width, height) is not none)
+  expect flawed == []
 }

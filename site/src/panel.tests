@@ -1,5 +1,5 @@
 import test_tabs { BrowserTab, becomes_true, css, wait }
-import ./layout { flaw_at }
+import ./layout { expect_any_window_fits, flaw_at }
 import ./viewer { Viewer, open_market }
 
 with test_tabs
@@ -9,7 +9,7 @@ fn status_lines(tab: BrowserTab) -> List<Text> { tab.texts(css(".goal [role=stat
 
 test "a low window says that the last embers are in the air, and then that the fire has gone out" {
   set_time_limit(30m)
-  viewer = Viewer { ..open_market(), scale: 60.94, origin: (422.0, 276.9) }
+  viewer = Viewer { ..open_market(has_touch_screen: true), scale: 60.94, origin: (422.0, 276.9) }
   tab = viewer.tab
   tab.set_gpu_drawing(false)
   tab.resize(844, 390)
@@ -25,15 +25,36 @@ test "a low window says that the last embers are in the air, and then that the f
     "The charcoal is used up, but they may still light a grill.",
   ]
 
+  expect_any_window_fits(tab)
+  tab.resize(844, 390)
   wait(10s)
   expect status_lines(tab)
     == ["The fire has gone out", "Its charcoal was used up before the next grill caught."]
   headline = tab.bounding_box(css("h2"))
   expect headline.y + headline.height <= tab.bounding_box(css(".goal p")).y
+  expect_any_window_fits(tab)
+}
+
+test "any window says that the next grill is far, once the newest fire has been used up" {
+  set_time_limit(30m)
+  viewer = Viewer { ..open_market(has_touch_screen: true), center: 11.4 }
+  tab = viewer.tab
+  tab.set_gpu_drawing(false)
+  expect becomes_true(2m, () => tab.count(css(".flame-burning")) == 4)
+  viewer.point(8.4, -0.92)
+  tab.key_down("f")
+  expect becomes_true(10m, () => tab.count(css(".flame-burned_out")) == 1)
+
+  advice = "The prawn grill is far from any fire. Try a new evening."
+  expect status_lines(tab) == [advice] and tab.is_visible(css("progress"))
+  tab.resize(960, 600)
+  expect status_lines(tab) == ["Light the prawn grill", advice]
+  expect_any_window_fits(tab)
 }
 
 // `parts` is what should show besides the advice, the flames, the weights and the buttons.
-fn expect_small_windows_fit(tab: BrowserTab, parts: [Str]) {
+fn expect_panel_fits(tab: BrowserTab, parts: [Str]) {
+  expect_any_window_fits(tab)
   for k, (width, height) in [(320, 454), (412, 420), (280, 653), (400, 300), (280, 256)] {
     expect (width, height, flaw_at(tab, width, height)) == (width, height, none)
     expect parts.all(part => tab.is_visible(css(part)))
@@ -46,18 +67,18 @@ fn expect_small_windows_fit(tab: BrowserTab, parts: [Str]) {
   }
 }
 
-test "the panel fits a small window at the start, after a scoop in supper and under the result" {
+test "the panel fits any window at the start, after a scoop in supper and under the result" {
   set_time_limit(30m)
   tab = open_market(has_touch_screen: each(false, true)).tab
   tab.set_gpu_drawing(false)
   wait(4s)
-  expect_small_windows_fit(tab, ["progress"])
+  expect_panel_fits(tab, ["progress"])
 
   wait(115s)
   tab.press("s")
   wait(100ms)
-  expect_small_windows_fit(tab, [".scoop p", ".counts"])
+  expect_panel_fits(tab, [".scoop p", ".counts"])
 
   wait(2m)
-  expect_small_windows_fit(tab, [".counts", ".result"])
+  expect_panel_fits(tab, [".counts", ".result"])
 }
