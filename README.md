@@ -16,7 +16,7 @@ It's written in Stet, and needs a browser that has WebGPU.
 
     stet run      # builds it, and serves it at http://127.0.0.1:8080
     stet prove    # proves the claims
-    stet test     # runs the tests. Those that look at the picture need Chromium, and take about a quarter of an hour
+    stet test     # runs the tests. Those that look at the picture need Chromium, and take about 25 minutes
 
 ## How an evening goes
 
@@ -73,6 +73,7 @@ What's left of an ember that dies or misses falls on the quay, and can be swept 
 
 The owner accepts these.
 
+- The panel needs a window that's at least 280 pixels wide and 256 high. In any such window, all that it shows is inside, with no words over others and none under 12 pixels. In the smallest, it lies over the grills.
 - W does nothing where its place types no letter, as on a Hebrew keyboard. The "Whole row" button still works.
 - With two mouse buttons down, the flutter follows the first, until both are let go.
 - The icons are hard to see in a light high-contrast theme.
@@ -142,6 +143,7 @@ The rest is **only tested**:
 - that a grill that burns out is drawn dimming, and then with no glow, no light and no new smoke, and that a cold one loses 20 degrees a second;
 - that an evening with no scoop plays as it did before there were any: evenings 1 to 12 light the row on the same ticks, and evening 1's grills have the same milligrams after two minutes;
 - a scoop's lumps, and its words, which last two seconds, fit the window and cover no others;
+- that the panel fits its window, in 70 sizes from 280 by 256 up, at each stage of an evening. That's with the fonts that the tests' Chromium has;
 - the pointer, touch, the keys and the buttons. Unless two mouse buttons are down, the fan flutters exactly while F, the button or a finger is held, and the first finger down keeps it. A test's browser only has a US keyboard, so other keyboards' keys are passed straight to the code that reads them;
 - that each press of a button acts once, by finger, mouse, Enter or Space, with another finger down, coming or going. Touch has only been emulated, in Chromium;
 - that a still hand makes no gust when the picture moves under it, and nor does a finger that's put down somewhere new;

@@ -40,14 +40,17 @@ canvas { position: fixed; inset: 0; width: 100%; height: 100%; touch-action: non
 .goal { grid-area: goal; text-align: center; border-radius: 2rem; background: #04040c80; box-shadow: 0 0 1.5rem 1rem #04040c80; }
 .goal h2 { margin: 0; font-size: 1.35rem; font-weight: 400; }
 .goal p { margin: 0.1rem 0 0; text-wrap: balance; color: var(--dim); }
-.goal progress { display: block; width: 14rem; height: 4px; margin: 0.6rem auto 0; }
+.goal progress { display: block; width: 100%; max-width: 14rem; height: 4px; margin: 0.6rem auto 0; }
+
+/* The advice and the flames stand in front of their neighbors' shades. */
+.goal > *, .flames { position: relative; }
 
 /* A scoop's words stand on top of the goal and take no room, so that nothing hops or is covered. */
 .scoop { grid-area: goal; align-self: start; position: relative; }
 .scoop p { position: absolute; bottom: 0.15em; left: 50%; translate: -50%; margin: 0; padding: 0 0.75em; border-radius: 1rem; background: #04040cd0; color: var(--ember); white-space: nowrap; }
 
 .tally { grid-area: tally; justify-self: center; border-radius: 1rem; background: #04040c80; box-shadow: 0 0 0.5rem 0.3rem #04040c80; white-space: nowrap; }
-.tally dl { display: flex; justify-content: center; gap: 0 min(1.25rem, 3vw); margin: 0; }
+.tally dl { display: flex; flex-wrap: wrap; justify-content: center; gap: 0 min(1.25rem, 3vw); margin: 0; }
 .tally dt { font-size: 0.75rem; color: var(--dim); }
 .tally dd { margin: 0; font-variant-numeric: tabular-nums; }
 .result { text-align: center; line-height: 1.25; padding-block: 0.2em; border-block: 1px solid #ffa53d60; }
@@ -85,14 +88,25 @@ canvas { position: fixed; inset: 0; width: 100%; height: 100%; touch-action: non
 /* A low window has only a strip of water to write on. */
 @media (max-height: 30rem) {
   .top { padding: 0.25rem 0.75rem; }
-  .panel { padding: 0 0.75rem 0.4rem; background: none; font-size: 0.75rem; }
+  .panel { padding-block: 0 0.4rem; background: none; font-size: 0.75rem; }
   .panel.supper { grid-template: "flames goal ledger" "tally tally tally" / auto 1fr auto; row-gap: 0; }
-  .flames { font-size: 0.8rem; }
   .goal { box-shadow: 0 0 0.5rem 0.3rem #04040c80; }
   .panel .goal h2 { font-size: 0.85rem; }
   .goal h2.spare { display: none; }
   .goal progress { margin-top: 0.2rem; }
-  .result { flex-wrap: wrap; padding: 0; border: 0; }
+}
+
+/* If it's narrow too, the advice needs a row of its own. */
+@media (max-width: 30rem) and (max-height: 30rem) {
+  .panel { grid-template: "goal goal" "flames ledger" / 1fr auto; row-gap: 0.1rem; line-height: 1.25; }
+  .panel.supper { grid-template: "goal goal" "tally tally" "flames ledger" / 1fr auto; }
+}
+
+/* The figures are packed closer in a window that's low, or very narrow. */
+@media (max-height: 30rem), (max-width: 21rem) {
+  .panel { padding-inline: 0.75rem; }
+  .flames { font-size: 0.8rem; }
+  .result { padding: 0; border: 0; }
   .result div { display: flex; align-items: baseline; gap: 0.25rem; }
   .ledger { gap: 0.6rem; }
 }
