@@ -92,8 +92,7 @@ view Page() {
       on.pointerdown={controls.press(event)}
       on.pointerup={controls.release(event)}
       on.pointercancel={controls.release(event)}
-      // A tap here mustn't pass for a click, which would end a press that a button is in the middle
-      // of.
+      // A tap here mustn't pass for a click, which would cut short a press of a button.
       on.touchend={event.prevent_default()}
       on.contextmenu={controls.open_menu()}
     ></canvas>

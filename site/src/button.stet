@@ -23,8 +23,11 @@ pub view Button(children: view(), on.press, ...button) {
 fn taps_in(handle: EventHandle) -> Int {
   lifting = browser.event_of(handle)?.as<TouchEvent>() else return 0
   button = lifting.current_target?.as<Element>() else return 0
+  touched = lifting.target?.as<Node>() else return 0
+
+  // Each element that was touched gets its own event, and they all list every finger.
   lifting.changed_touches.count(
-    finger => button.contains(finger.target.as<Node>())
+    finger => touched.is_same_node(finger.target.as<Node>())
       and button.contains(document.element_from_point(finger.client_x, finger.client_y))
   )
 }
