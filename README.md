@@ -111,7 +111,7 @@ These are **proved** of supper, whatever the fire does:
 - **A portion gains points, burns and is replaced just as supper's rules above say,** going by the heat of its own place. It's never done with fewer than 150,000 points, and nothing harms one that's done. That it's done as soon as it has 150,000 is only tested.
 - **Each customer comes on their own tick,** unless every grill has burned out, and then the rest leave hungry at once. They only ever order at a burning grill, and no two wait at one. That they do order if there's a free one, and pick it at random, is only tested.
 - **One who's waiting is served exactly when all their portions are done.** Failing that, they leave exactly when 20 seconds have passed or their grill has burned out.
-- **The warning that's worked out for the panel is for the earliest waiting order that was too hot in the last half second,** and there's none if there's no such order. That counts the tick on which raw food is put on. Putting it into words is only tested.
+- **The warning that's worked out for the panel is for the earliest waiting order that was too hot in the last half second,** and there's none if there's no such order. That counts the tick on which raw food is put on. Listing the waiting orders from the earliest, and putting the warning into words, are only tested.
 - **Supper ends exactly when all thirty are served or gone.** It records the charcoal spent by then. After that, nothing changes its record of that charcoal, of who was served, of the portions burnt or of the time that lighting the row took. Counting the burnt portions, timing the row and working out the result's four figures from that record are only tested.
 
 Supper can only read the fire, so the rules about charcoal hold through it too.
@@ -165,4 +165,4 @@ It's all in site/src.
 - **The picture** starts at scene/picture.stet. There are no images: the backdrop is one shader, and the people, stalls, food, signs and palms are put together from the rods and slabs of scene/shapes.stet.
 - **The page** is app.stet, with controls.stet for input, button.stet for taps, grip.stet for what the player is holding, keyboard.stet for other alphabets, and panel.stet for the words.
 
-The page uses Stet's look, its icons and widgets/shortcuts. It leaves out extra/zoomable and extra/gestures, because dragging waves the fan and the camera moves by itself. It leaves out widgets/toasts, because a scoop's words belong in the panel, and go by the evening's clock. The counts and the result are a few figures each, and not tables. The arrows and F have their own handlers, because a shortcut doesn't say when its key is let go.
+The page uses Stet's look, its icons and widgets/shortcuts. It leaves out extra/zoomable and extra/gestures, because dragging waves the fan and the camera moves by itself. The buttons don't use gestures' taps either, since those can't cancel the browser's own click. It leaves out widgets/toasts, because a scoop's words belong in the panel, and go by the evening's clock. The counts and the result are a few figures each, and not tables. The arrows and F have their own handlers, because a shortcut doesn't say when its key is let go.

@@ -30,6 +30,9 @@ pub fn Customer.order(self) -> Order? {
 }
 
 pub fn Order.is_too_hot(self, bed: Grill) -> Bool {
+  claim result
+    == any place, food in @portions { food is :cooking(_, _) and bed.heats[place] > 1200 }
+
   any place, cooked in @portions { cooked.is_too_hot(bed.heats[place]) }
 }
 

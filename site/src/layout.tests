@@ -10,7 +10,10 @@ pub fn flaw_at(tab: BrowserTab, width: Int, height: Int) -> Text? {
   tab.resize(width, height)
   boxes = tab.bounding_boxes(css(pieces))
   for k, box in boxes {
-    if box.x < 0 or box.x + box.width > F64(width) or box.y < 0 or box.y + box.height > F64(height) {
+    if box.x < 0
+        or box.x + box.width > F64(width)
+        or box.y < 0
+        or box.y + box.height > F64(height) {
       return "{box} is cut off"
     }
 
