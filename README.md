@@ -16,7 +16,7 @@ It's written in Stet, and needs a browser that has WebGPU.
 
     stet run      # builds it, and serves it at http://127.0.0.1:8080
     stet prove    # proves the claims
-    stet test     # runs the tests. Those that look at the picture need Chromium, and take about 25 minutes
+    stet test     # runs the tests. Those that look at the picture need Chromium, and take about 20 minutes
 
 ## How an evening goes
 
