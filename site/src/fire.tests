@@ -1,5 +1,20 @@
-fn lift_ember(edit fire: Fire, charcoal: Milligrams) -> EmberId {
-  fire.lift(0, 0, charcoal) else panic("the first grill is lit")
+import ./kitchen { burn_out, burn_to_ash, land_embers, lift_ember, light, weights }
+
+fn Fire.spill(edit self, charcoal: Milligrams) { @drop(lift_ember(edit self, charcoal)) }
+
+// The rest goes up as one ember, which stays in the air.
+fn Fire.leave_only(edit self, id: GrillId, charcoal: Milligrams) {
+  _ = lift_ember(edit self, charcoal: @grills[id].charcoal - charcoal, from: id)
+}
+
+fn Fire.ticks_to_burn_out(edit self, id: GrillId) -> Int {
+  var ticks = 0
+  while @grills[id].state == :burning {
+    @tick_grill(id, [0; place_count])
+    ticks += 1
+  }
+
+  ticks
 }
 
 test "an evening begins with 90 kg, and only the first grill gives embers" {
@@ -11,7 +26,7 @@ test "an evening begins with 90 kg, and only the first grill gives embers" {
 
 test "both pieces of a split ember burn, and all of it ends up spent" {
   var fire = Fire()
-  whole = lift_ember(edit fire, 1000)
+  whole = lift_ember(edit fire, charcoal: 1000)
   chip = fire.split(whole, 300) else panic("it's large enough")
   for _ in 0..100 {
     fire.tick_ember(whole, 10)
@@ -24,7 +39,7 @@ test "both pieces of a split ember burn, and all of it ends up spent" {
 
 test "a dead ember can't be fanned, split or landed back to life" {
   var fire = Fire()
-  id = lift_ember(edit fire, 1000)
+  id = lift_ember(edit fire, charcoal: 1000)
   while fire.embers.has(id) { fire.tick_ember(id, 0) }
   expect fire.fallen > 900
 
@@ -39,7 +54,7 @@ test "eighteen embers from a resting grill light another, if they land together"
   var fire = Fire()
   for _ in 0..18 {
     expect fire.grills[1].state == :cold
-    fire.land(lift_ember(edit fire, 1000), 1, 3)
+    land_embers(edit fire, 1, 1, place: 3)
   }
 
   expect fire.grills[1].state == :burning
@@ -48,12 +63,12 @@ test "eighteen embers from a resting grill light another, if they land together"
 
 test "a grill that has burned out stays out, and keeps what lands in it unburned" {
   var fire = Fire()
-  for _ in 0..18 { fire.land(lift_ember(edit fire, 1000), 1, 0) }
-  while fire.grills[1].state == :burning { fire.tick_grill(1, [20; place_count]) }
+  light(edit fire, 1)
+  burn_out(edit fire, 1)
 
   spent = fire.spent
   for _ in 0..30 {
-    fire.land(lift_ember(edit fire, 1000), 1, 0)
+    land_embers(edit fire, 1, 1)
     fire.tick_grill(1, [20; place_count])
   }
 
@@ -63,50 +78,25 @@ test "a grill that has burned out stays out, and keeps what lands in it unburned
 
 test "a grill that has burned out and gone dark doesn't glow again" {
   var fire = Fire()
-  for _ in 0..18 { fire.land(lift_ember(edit fire, 1000), 1, 0) }
-  while fire.grills[1].peak_heat() > 0 { fire.tick_grill(1, [20; place_count]) }
+  light(edit fire, 1)
+  burn_to_ash(edit fire, 1)
 
-  for _ in 0..30 { fire.land(lift_ember(edit fire, 1000), 1, 0) }
+  land_embers(edit fire, 1, 30)
   expect fire.grills[1].peak_heat() == 0
 }
-
-fn Fire.light(edit self, id: GrillId) {
-  while @grills[id].state == :cold { @land(lift_ember(edit self, 1000), id, 0) }
-}
-
-fn Fire.spill(edit self, from: GrillId, charcoal: Milligrams) {
-  @drop(@lift(from, 0, charcoal) else panic("it's burning, and has that much"))
-}
-
-// The rest goes up as one ember, which stays in the air.
-fn Fire.leave_only(edit self, id: GrillId, charcoal: Milligrams) {
-  _ = @lift(id, 0, @grills[id].charcoal - charcoal) else panic("it's burning, and has more")
-}
-
-fn Fire.ticks_to_burn_out(edit self, id: GrillId) -> Int {
-  var ticks = 0
-  while @grills[id].state == :burning {
-    @tick_grill(id, [0; place_count])
-    ticks += 1
-  }
-
-  ticks
-}
-
-fn Fire.weights(self) -> List<Int> { @grills.map(bed => Int(bed.charcoal)) }
 
 test "a scoop goes to the burning grill that has least, and the leftmost wins a tie" {
   var fire = Fire()
   for id in [1, 2] {
-    fire.light(id)
+    light(edit fire, id)
     fire.leave_only(id, 4_000_000)
   }
 
-  fire.spill(0, 2_000_000)
-  _ = fire.ticks_to_burn_out(0)
+  fire.spill(2_000_000)
+  burn_out(edit fire, 0)
   for (id, corn, octopus) in [(1, 4500, 4000), (2, 4500, 4500), (1, 5000, 4500)] {
     expect fire.scoop() == Scoop { grill: id, charcoal: 500_000 }
-    expect fire.weights() == [0, corn, octopus, 15_000, 15_000, 15_000].map(grams => grams * 1000)
+    expect weights(fire) == [0, corn, octopus, 15_000, 15_000, 15_000].map(grams => grams * 1000)
   }
 
   expect fire.fallen == 500_000
@@ -114,15 +104,15 @@ test "a scoop goes to the burning grill that has least, and the leftmost wins a 
 
 test "a cold grill gets no scoop, even when it has less than the burning one" {
   var fire = Fire()
-  fire.light(3)
-  fire.spill(0, 1_000_000)
-  _ = fire.ticks_to_burn_out(0)
+  light(edit fire, 3)
+  fire.spill(1_000_000)
+  burn_out(edit fire, 0)
   expect fire.grills[3].charcoal > fire.grills[1].charcoal and fire.scoop()?.grill == 3
 }
 
 test "a scoop burns like the rest of the bed, and so lasts 5,000 ticks in still air" {
   var fire = Fire()
-  fire.spill(0, 1_000_000)
+  fire.spill(1_000_000)
   fire.leave_only(0, 1000)
   var scooped = copy fire
   _ = scooped.scoop()
@@ -131,8 +121,8 @@ test "a scoop burns like the rest of the bed, and so lasts 5,000 ticks in still 
 
 test "a fire that has gone out gets no scoop" {
   var fire = Fire()
-  fire.spill(0, 1_900_000)
-  _ = fire.ticks_to_burn_out(0)
+  fire.spill(1_900_000)
+  burn_out(edit fire, 0)
   before = copy fire
   expect fire.scoop() is none and fire == before
 }
@@ -142,7 +132,7 @@ test "a scoop takes no more than has fallen, and there's none when nothing has" 
   var fire = Fire()
   expect fire.scoop() is none and fire == Fire()
 
-  fire.spill(0, fallen)
+  fire.spill(fallen)
   expect fire.scoop()?.charcoal == taken and fire.fallen == fallen - taken
   expect (fire.scoop() is none) == (fallen == taken)
   expect fire.fallen == 0 and fire.grills[0].charcoal == 15_000_000

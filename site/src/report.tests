@@ -1,23 +1,17 @@
-import ./kitchen { burn_out }
-
-fn light(edit fire: Fire, id: GrillId, embers: Int) {
-  for _ in 0..embers {
-    fire.land(fire.lift(0, 0, 1000) else panic("the first grill is lit"), id, 0)
-  }
-}
+import ./kitchen { burn_out, land_embers, lift_ember, light }
 
 test "the report follows the fire along the row" {
   var fire = Fire()
-  light(edit fire, 1, 5)
+  land_embers(edit fire, 1, 5)
   expect of(fire).headline() == "Light the corn grill" and of(fire).warmth == 28
 
   // A grill that's lit out of turn is skipped, and the one before it is still wanted.
-  light(edit fire, 2, 18)
+  light(edit fire, 2)
   expect of(fire).progress == :passing(0, 1)
-  light(edit fire, 1, 13)
+  light(edit fire, 1)
   expect of(fire).progress == :passing(2, 3) and of(fire).headline() == "Light the cassava grill"
 
-  for id in 3..6 { light(edit fire, id, 18) }
+  for id in 3..6 { light(edit fire, id) }
   expect of(fire).headline() == "Karibu! The market is open"
 }
 
@@ -26,7 +20,7 @@ test "the weights are in kilograms, and the report says when the fire is out" {
   for _ in 0..12_345 { fire.tick_grill(0, [0; 4]) }
   expect "{of(fire).unburned} {of(fire).spent}" == "88.77 1.23"
 
-  while fire.grills[0].state == :burning { fire.tick_grill(0, [20; 4]) }
+  burn_out(edit fire, 0)
   expect "{of(fire).unburned} {of(fire).spent}" == "75.00 15.00"
   expect of(fire).headline() == "The fire has gone out"
 }
@@ -35,7 +29,7 @@ test "a screen reader isn't told that a grill is lit once the fire has gone out"
   var fire = Fire()
   expect flames_in_words(of(fire).states) == "1 of 6 grills lit"
 
-  while fire.grills[0].state == :burning { fire.tick_grill(0, [20; 4]) }
+  burn_out(edit fire, 0)
   expect flames_in_words(of(fire).states) == "0 of 6 grills lit, and 1 burned out"
 }
 
@@ -51,8 +45,8 @@ test "whenever a flame changes, so do the words for the row" (
 
 test "the fire isn't said to be out while its last embers can still light a grill" {
   var fire = Fire()
-  last = List.filled_by(18, _ => fire.lift(0, 0, 1000) else panic("the first grill is lit"))
-  while fire.grills[0].state == :burning { fire.tick_grill(0, [20; 4]) }
+  last = List.filled_by(18, _ => lift_ember(edit fire))
+  burn_out(edit fire, 0)
   expect of(fire).headline() == "The last embers are in the air"
 
   for id in last { fire.land(id, 1, 0) }
@@ -61,11 +55,8 @@ test "the fire isn't said to be out while its last embers can still light a gril
 
 test "the gauge shows the hottest place of the next grill, and not their sum" {
   var fire = Fire()
-  light(edit fire, 1, 2)
-  for _ in 0..5 {
-    fire.land(fire.lift(0, 0, 1000) else panic("the first grill is lit"), 1, 3)
-  }
-
+  land_embers(edit fire, 1, 2)
+  land_embers(edit fire, 1, 5, place: 3)
   expect of(fire).warmth == 28
 }
 
@@ -77,7 +68,7 @@ test "the first advice is to wave briskly" {
 fn fire_with(states: [State; 6]) -> Fire {
   var fire = Fire()
   for id, state in states {
-    if id > 0 and state != :cold { light(edit fire, id, 18) }
+    if state != :cold { light(edit fire, id) }
   }
 
   for id, state in states {
@@ -90,11 +81,11 @@ fn fire_with(states: [State; 6]) -> Fire {
 
 test "a grill with no fire beside it is called far, but keeps its gauge and can still catch" {
   var fire = fire_with([:burning, :burning, :burning, :burned_out, :cold, :cold])
-  light(edit fire, 4, 5)
+  land_embers(edit fire, 4, 5)
   expect of(fire).headline() == "Light the prawn grill" and of(fire).warmth == 28
   expect of(fire).advice() == "The prawn grill is far from any fire. Try a new evening."
 
-  light(edit fire, 4, 13)
+  light(edit fire, 4)
   expect of(fire).headline() == "Light the kingfish grill"
   expect of(fire).advice() == "The heat has to gather in one place. Watch the four vents."
 

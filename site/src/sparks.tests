@@ -1,9 +1,9 @@
 import ./ember { Heat, Milligrams }
+import ./kitchen { burn_out, lift_ember }
 import ./wind { Draft, Gust }
 
 fn Sparks.add(edit self, edit fire: Fire, charcoal: Milligrams, at: Vec2, velocity: Vec2) {
-  id = fire.lift(0, 0, charcoal) else panic("the first grill is lit")
-  @flying.push(Spark(id, at, velocity))
+  @flying.push(Spark(lift_ember(edit fire, charcoal), at, velocity))
 }
 
 // Throws an ember from the first grill into a steady fanning, and gives the x at which it sinks to
@@ -189,7 +189,7 @@ test "the ember that lights a grill has its path kept, and no later one does, ev
   while fire.grills[1].state == :cold { expect sparks.drop_in_second(edit fire) == 1 }
   expect sparks.drop_in_second(edit fire) == 0
 
-  while fire.grills[1].state == :burning { fire.tick_grill(1, [20; 4]) }
+  burn_out(edit fire, 1)
   expect sparks.drop_in_second(edit fire) == 0 and fire.grills[1].charcoal > 400
 }
 

@@ -74,7 +74,7 @@ test "serving wins a tie with running out of patience" {
 test "serving wins a tie with the grill burning out" {
   (points, outcome) = each((Int(149_940), (1, 0, 0, 29)), (149_939, (0, 0, 1, 29)))
   var fire = lit_row(), meal = with_first_order([:cooking(points, 0)])
-  burn_out(edit fire, 0)
+  burn_out(edit fire, 0, air: 0)
   meal.tick(fire)
   expect meal.tally() == outcome
 }

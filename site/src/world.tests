@@ -1,17 +1,18 @@
 import ./fire { GrillId }
-import ./kitchen
+import ./kitchen { burn_out, hold_air, lift_ember, light, weights }
 import ./report
 import ./service
 import ./supper { Counts }
 
-fn World.hold_fan(edit self, at: Vec2, is_fluttering: Bool = false) {
-  @move_hand(Hand { at: (at - @view().top_left) / @view().size, is_fluttering })
+// `at` is a place on the quay, in meters.
+pub fn hold_fan(edit world: World, at: Vec2, is_fluttering: Bool = false) {
+  world.move_hand(Hand { at: world.to_window(at), is_fluttering })
 }
 
 // Waves the fan from side to side, twice a second.
 fn World.wave_fan(edit self, center: Vec2, seconds: Int) {
   for tick in 0..seconds * 60 {
-    @hold_fan(center + vec2((F32(tick) * 0.21).sin() * 0.6, 0))
+    hold_fan(edit self, center + vec2((F32(tick) * 0.21).sin() * 0.6, 0))
     @tick()
   }
 }
@@ -28,7 +29,7 @@ test "waving the fan over the coals brightens them, and spends more charcoal" {
 test "a fan at one end of a bed brightens that end" {
   var world = World(1)
   for _ in 0..120 {
-    world.hold_fan(vec2(0.8, -0.92), is_fluttering: true)
+    hold_fan(edit world, vec2(0.8, -0.92), is_fluttering: true)
     world.tick()
   }
 
@@ -38,7 +39,7 @@ test "a fan at one end of a bed brightens that end" {
 
 test "taking the fan from afar makes no gust on the way" {
   var world = World(1)
-  world.hold_fan(vec2(3, -1.1))
+  hold_fan(edit world, vec2(3, -1.1))
   for _ in 0..10 {
     world.tick()
     expect world.wind.at(world.fan.at).stir == 0
@@ -60,7 +61,7 @@ test "a fan that's held still does nothing, until it's fluttered" {
   var world = World(1)
   for is_fluttering in [false, true] {
     for _ in 0..120 {
-      world.hold_fan(vec2(-0.8, -1), is_fluttering)
+      hold_fan(edit world, vec2(-0.8, -1), is_fluttering)
       world.tick()
     }
 
@@ -174,7 +175,7 @@ test "the camera moves on to the next cold grill, in a wide window or a narrow o
 
 test "the fan stays with the player until they've kept still for eight seconds" {
   var world = World(1)
-  world.hold_fan(vec2(3, -4))
+  hold_fan(edit world, vec2(3, -4))
   world.run_for(8)
   expect (world.fan.at - vec2(3, -4)).length() < 0.01
 
@@ -186,14 +187,14 @@ test "the fan stays with the player until they've kept still for eight seconds" 
 }
 
 test "a fire that's never passed on goes out, and all of its grill's charcoal is spent" {
-  world = burned_out_world()
+  world = gone_out_world()
   expect world.progress() == :gone_out and world.fire.spent == 15_000_000
 }
 
 test "a grill flares up as it catches, and then settles" {
   var world = World(1)
   while world.lit_count() < 2 { world.tick() }
-  world.hold_fan(vec2(0, -4.4))
+  hold_fan(edit world, vec2(0, -4.4))
   world.run_for(1)
   expect world.fire.grills[1].heats.all(heat => heat > 1300)
 
@@ -203,14 +204,14 @@ test "a grill flares up as it catches, and then settles" {
   expect world.fire.grills[1].heats.min() == grill.resting_heat
 }
 
-fn burned_out_world() -> World {
+fn gone_out_world() -> World {
   var world = World(1)
-  while world.progress() is :passing(_, _) { world.fire.tick_grill(0, [20; place_count]) }
+  burn_out(edit world.fire, 0)
   world
 }
 
 test "an evening that's over fades into a new one, with fresh charcoal" {
-  var world = burned_out_world()
+  var world = gone_out_world()
   world.run_for(40)
   expect world.progress() == :gone_out and world.brightness() == 1
 
@@ -227,7 +228,7 @@ test "an evening that's over fades into a new one, with fresh charcoal" {
 
 test "an evening doesn't close while someone is playing" {
   set_time_limit(3m)
-  var world = burned_out_world()
+  var world = gone_out_world()
   world.wave_fan(vec2(3, -2), 320)
   expect world.progress() == :gone_out
 }
@@ -255,7 +256,7 @@ test "one touch keeps an evening for five minutes, and the next for only 40 seco
   set_time_limit(3m)
   var world = World(1)
   for _ in 0..30 { world.tick() }
-  world.hold_fan(vec2(3, -4))
+  hold_fan(edit world, vec2(3, -4))
   expect world.seconds_lingered() == 300 and world.seed == 1
 
   world.run_for(1)
@@ -264,7 +265,7 @@ test "one touch keeps an evening for five minutes, and the next for only 40 seco
 
 test "taking the fan when the evening is over starts five minutes afresh, once it's let go" {
   set_time_limit(3m)
-  var world = burned_out_world()
+  var world = gone_out_world()
   for wait in [35, 290] {
     world.run_for(wait)
     world.nudge_hand(vec2(1, 0), is_fluttering: false)
@@ -276,14 +277,14 @@ test "taking the fan when the evening is over starts five minutes afresh, once i
 test "an evening that begins with the fan in the player's hand has been played" {
   set_time_limit(3m)
   var world = World(1)
-  world.hold_fan(vec2(3, -4))
+  hold_fan(edit world, vec2(3, -4))
   world.close()
   world.run_for(1)
   expect world.seed == 2 and world.seconds_lingered() == 300
 }
 
 test "asking for the whole row or resizing the window isn't having the fan" {
-  var world = burned_out_world()
+  var world = gone_out_world()
   world.show_whole_row(true)
   world.resize(0.5)
   expect world.seconds_lingered() == 40
@@ -297,7 +298,7 @@ test "the idle fan leaves the first cold grill alone for ten seconds" {
 
 test "a player who's fluttering the fan still has it when a new evening begins" {
   var world = World(1)
-  world.hold_fan(vec2(3, -4), is_fluttering: true)
+  hold_fan(edit world, vec2(3, -4), is_fluttering: true)
   world.close()
   world.run_for(3)
   expect world.time() < 3 and (world.fan.at - vec2(3, -4)).length() < 0.01
@@ -305,7 +306,7 @@ test "a player who's fluttering the fan still has it when a new evening begins" 
 
 test "a hand that's still as a new evening begins doesn't fan its first grill" {
   var world = World(1)
-  world.hold_fan(vec2(0.6, -1.1))
+  hold_fan(edit world, vec2(0.6, -1.1))
   world.close()
   for _ in 0..70 { world.tick() }
   expect world.seed == 2 and world.fire.grills[0].peak_heat() == grill.resting_heat
@@ -315,19 +316,12 @@ test "a hand that's still as a new evening begins doesn't fan its first grill" {
 type Upheaval = new_evening | whole_row(Bool) | window(tenths_wide: u8) | next_grill_catches
 type Upheavals = List<(Upheaval, u8)> where it.size <= 6
 
-fn World.light_next_grill(edit self) {
-  :passing(from, to) = @progress() else return
-  while @fire.grills[to].state == :cold {
-    @fire.land(@fire.lift(from, 0, 1000) else panic("it's burning"), to, 0)
-  }
-}
-
 fn World.undergo(edit self, upheaval: Upheaval) {
   match upheaval {
     :new_evening => @close()
     :whole_row(is_shown) => @show_whole_row(is_shown)
     :window(tenths_wide) => @resize(F32(Int(tenths_wide) + 1) / 10)
-    :next_grill_catches => @light_next_grill()
+    :next_grill_catches => if @progress() is :passing(from, to) { light(edit @fire, to, from) }
   }
 }
 
@@ -433,7 +427,7 @@ test "whatever came before, the whole row settles into a window of any shape, an
 
 fn World.fan_until_out(edit self, id: GrillId) {
   while @fire.grills[id].state == :burning {
-    @hold_fan(row.bed_center(id) + vec2(-0.4, -0.2), is_fluttering: true)
+    hold_fan(edit self, row.bed_center(id) + vec2(-0.4, -0.2), is_fluttering: true)
     @tick()
   }
 }
@@ -458,7 +452,7 @@ test "the market is open until its last grill burns out, and then the panel says
 test "once the newest fire burns out, the next grill is called far, and the evening waits" {
   set_time_limit(3m)
   var world = World(1)
-  for _ in 1..4 { world.light_next_grill() }
+  for id in 1..4 { light(edit world.fire, id, from: id - 1) }
   world.fan_until_out(3)
   world.run_for(6 * 60)
   shown = report.of(world.fire)
@@ -470,11 +464,8 @@ test "once the newest fire burns out, the next grill is called far, and the even
 test "an evening whose six grills have all burned out fades as any other does" {
   set_time_limit(3m)
   var world = World(1)
-  for _ in 1..6 { world.light_next_grill() }
-  for id in 0..6 {
-    while world.fire.grills[id].state == :burning { world.fire.tick_grill(id, [20; place_count]) }
-  }
-
+  for id in 1..6 { light(edit world.fire, id, from: id - 1) }
+  for id in 0..6 { burn_out(edit world.fire, id) }
   world.run_for(40)
   expect world.seed == 1 and world.brightness() == 1
   world.run_for(1)
@@ -525,7 +516,7 @@ fn supper_by_hand(seed: u16, waves_per_second: F32, reach: F32) -> Supper {
   while not world.meal().has_ended() {
     tended = world.meal().orders().first()?.grill else tended
     swing = (world.time() * waves_per_second * 6.2832).sin() * reach
-    world.hold_fan(row.bed_center(tended) + vec2(swing, -0.1))
+    hold_fan(edit world, row.bed_center(tended) + vec2(swing, -0.1))
     world.tick()
   }
 
@@ -541,19 +532,19 @@ test "a steady wave serves nearly everyone, and a frantic one serves fewer and b
 }
 
 test "a fire that goes out before the row is lit has no supper" {
-  var world = burned_out_world()
+  var world = gone_out_world()
   world.run_for(10)
   expect world.supper is none
 }
 
 test "supper begins when the last cold grill catches, even if another has burned out by then" {
   var world = World(1)
-  for _ in 1..5 { world.light_next_grill() }
-  while world.fire.grills[0].state == :burning { world.fire.tick_grill(0, [20; place_count]) }
+  for id in 1..5 { light(edit world.fire, id, from: id - 1) }
+  burn_out(edit world.fire, 0)
   world.tick()
   expect world.supper is none
 
-  world.light_next_grill()
+  light(edit world.fire, 5, from: 4)
   world.tick()
   expect world.meal().counts().to_come == 30
 }
@@ -572,7 +563,7 @@ test "a new evening has none of the last one's supper" {
 // Supper has just begun, and the camera is still at the far end of the row.
 fn hurried_to_supper(seed: u16, aspect: F32) -> World {
   var world = World { ..World(seed), camera: Camera(camera.shot_of(4, 5)), aspect }
-  for _ in 1..6 { world.light_next_grill() }
+  for id in 1..6 { light(edit world.fire, id, from: id - 1) }
   world.tick()
   world
 }
@@ -650,7 +641,7 @@ test "dark smoke rises from a portion while it's too hot, and from no other" {
   id = world.meal().orders()[0].grill
   for is_burnt in [false, true] {
     for _ in 0..60 {
-      kitchen.hold_air(edit world.fire, id, [20, 0, 0, 0])
+      hold_air(edit world.fire, id, [20, 0, 0, 0])
       world.hold_fan_aloft(1)
     }
 
@@ -664,7 +655,7 @@ test "when the last grill burns out in supper, the panel says so and has the res
   set_time_limit(3m)
   var world = lit_world(1)
   while world.meal().counts().served < 6 { world.tick() }
-  for id in 0..6 { kitchen.burn_out(edit world.fire, id) }
+  for id in 0..6 { burn_out(edit world.fire, id) }
   world.tick()
 
   shown = service.of(world.meal())
@@ -699,8 +690,6 @@ test "the prawn's warning goes when its customer does" {
   expect said[8] == "The kingfish order has waited longest. Fan it steadily."
 }
 
-fn World.weights(self) -> List<Int> { @fire.grills.map(bed => Int(bed.charcoal)) }
-
 fn World.scooped_grills(self) -> List<GrillId> { @recent_scoops().map(it => it.scoop.grill) }
 
 test "two minutes in, scoops go to the prawns and then the corn, and show for two seconds" {
@@ -708,11 +697,14 @@ test "two minutes in, scoops go to the prawns and then the corn, and show for tw
   var world = World(1)
   world.run_for(120)
   before = copy world
-  expect world.weights() == [13_204_138, 12_322_059, 12_763_534, 12_909_473, 12_040_406, 14_422_966]
+  expect weights(world.fire)
+    == [13_204_138, 12_322_059, 12_763_534, 12_909_473, 12_040_406, 14_422_966]
   world.scoop()
-  expect world.weights() == [13_204_138, 12_322_059, 12_763_534, 12_909_473, 12_540_406, 14_422_966]
+  expect weights(world.fire)
+    == [13_204_138, 12_322_059, 12_763_534, 12_909_473, 12_540_406, 14_422_966]
   world.scoop()
-  expect world.weights() == [13_204_138, 12_822_059, 12_763_534, 12_909_473, 12_540_406, 14_422_966]
+  expect weights(world.fire)
+    == [13_204_138, 12_822_059, 12_763_534, 12_909_473, 12_540_406, 14_422_966]
   expect world.fire.grills.map(bed => bed.heats) == before.fire.grills.map(bed => bed.heats)
   expect world.meal().orders() == before.meal().orders() and world.meal().orders().size == 5
 
@@ -724,8 +716,8 @@ test "two minutes in, scoops go to the prawns and then the corn, and show for tw
 
 test "once the fire has gone out, asking for a scoop changes nothing and shows nothing" {
   var world = World(1)
-  world.fire.drop(world.fire.lift(0, 0, 1_900_000) else panic("it's burning"))
-  while world.progress() != :gone_out { world.fire.tick_grill(0, [20; place_count]) }
+  world.fire.drop(lift_ember(edit world.fire, charcoal: 1_900_000))
+  burn_out(edit world.fire, 0)
   before = copy world.fire
   world.scoop()
   expect world.fire == before
@@ -741,7 +733,7 @@ test "a scoop after supper leaves the result, the idle fan and the 40 seconds as
   world.run_for(5)
   var untouched = copy world
   world.scoop()
-  expect world.weights().sum() == untouched.weights().sum() + 500_000
+  expect weights(world.fire).sum() == weights(untouched.fire).sum() + 500_000
 
   world.run_for(35)
   untouched.run_for(35)

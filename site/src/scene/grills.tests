@@ -1,9 +1,9 @@
 import shading { Camera2d }
 import ../ember { Air }
-import ../fan { Hand }
+import ../kitchen { burn_to_ash, hold_air }
 import ../smoke { Smoke }
 import ../wind { Wind }
-import ../world { World }
+import ../world { World, hold_fan }
 
 const dusk = Light {
   time: 0,
@@ -17,7 +17,7 @@ const dusk = Light {
 
 test "a grill that has burned out has sunk to a bed of pale ash" {
   var fire = Fire()
-  while fire.grills[0].peak_heat() > 0 { fire.tick_grill(0, [20; place_count]) }
+  burn_to_ash(edit fire, 0)
   (spent, fresh) = (troughs(fire)[0], troughs(fire)[1])
 
   (top, vent) = (vec2(0, 0.015), vec2(0.17, 0.21))
@@ -41,8 +41,7 @@ fn first_glow(fire: Fire) -> F32 {
 
 // One tick of a wave over the first grill, once a second and this many meters each way.
 fn wave(edit world: World, reach: F32) {
-  at = vec2(sin(world.time() * 6.2832) * reach, -1.1)
-  world.move_hand(Hand { at: (at - world.view().top_left) / world.view().size })
+  hold_fan(edit world, vec2(sin(world.time() * 6.2832) * reach, -1.1))
   world.tick()
 }
 
@@ -70,7 +69,7 @@ test "a grill that's waved until it burns out still glows, and is plain ash five
 // the last tick of its burning.
 fn about_to_burn_out(airs: [Air; place_count]) -> Fire {
   var fire = Fire()
-  for _ in 0..120 { fire.tick_grill(0, airs) }
+  hold_air(edit fire, 0, airs)
   _ = fire.lift(0, 0, fire.grills[0].charcoal - 1)
   fire
 }
