@@ -130,3 +130,14 @@ test "only a pointer's own motion or an arrow sweeps the fan" (steps: Steps) {
     expect world.fan.velocity.length() < if has_used_arrow { 3.6 } else { 0.01 }
   }
 }
+
+test "the middle or the right mouse button puts the fan under the pointer, and doesn't flutter it" {
+  var grip = Grip(), world = World(1)
+  grip.press(PointerEvent { ..Pointer.mouse.event(200), button: each(1, 2) })
+  for _ in 0..60 {
+    grip.steer(edit world)
+    world.tick()
+    under_pointer = world.view().top_left + vec2(200, 100) / 255 * world.view().size
+    expect (world.fan.at - under_pointer).length() < 0.001 and world.fan.flutter == 0
+  }
+}

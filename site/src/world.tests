@@ -1,7 +1,7 @@
 import ./fire { GrillId }
 import ./kitchen { burn_out, hold_air, lift_ember, light, weights }
 import ./report
-import ./service
+import ./service { Outcome }
 import ./supper { Counts }
 
 // `at` is a place on the quay, in meters.
@@ -755,4 +755,40 @@ test "a scoop works while the row is being lit, and the next evening has no trac
   var fresh = World(2)
   fresh.tick()
   expect world.seed == 2 and world.fire == fresh.fire and world.recent_scoops().is_empty()
+}
+
+test "left alone, evenings 1 and 2 end with the results that README.md gives" {
+  set_time_limit(3m)
+  var world = lit_world(1)
+  world.finish_supper()
+  expect world.ticks == 14_117
+  expect service.of(world.meal()).outcome
+    == Outcome { served: 16, burnt: 3, lighting_seconds: 60 + 36, spent: 20.58 }
+
+  while world.seed == 1 or world.supper is none { world.tick() }
+  world.finish_supper()
+  expect service.of(world.meal()).outcome
+    == Outcome { served: 17, burnt: 3, lighting_seconds: 120 + 27, spent: 23.81 }
+}
+
+test "thirty seconds into evening 1, the panel asks for the cassava grill and for short bouts" {
+  var world = World(1)
+  world.run_for(30)
+  expect report.of(world.fire).headline() == "Light the cassava grill"
+  expect report.of(world.fire).advice() == "Your wrist tires, so flutter in short bouts."
+}
+
+test "asking again during the fade neither puts off the new evening nor ends it" {
+  var world = World(1)
+  world.run_for(10)
+  world.close()
+  for _ in 0..30 { world.tick() }
+  world.close()
+  for _ in 30..44 { world.tick() }
+  expect world.seed == 1
+  world.tick()
+  expect world.seed == 2
+
+  world.run_for(5)
+  expect world.seed == 2 and world.time() > 5 and world.brightness() == 1
 }

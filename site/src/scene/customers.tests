@@ -30,3 +30,21 @@ test "a customer stands at their stall, and walks off with a plate only if they 
   pass_ticks(edit meal, fire, 120)
   expect shapes_of(meal).is_empty()
 }
+
+test "one who finds no grill walks left from the corn stall with no plate, for 210 ticks" {
+  var fire = lit_row(), meal = Supper(1, 0)
+  for id in 1..6 { burn_out(edit fire, id) }
+  pass_ticks(edit meal, fire, 479)
+
+  // The first customer is drawn first, and waits at the mishkaki grill throughout.
+  first = shapes_of(meal).size
+  for (tick, x) in [(480, F32(2.18)), (480 + 209, 0.09)] {
+    pass_ticks(edit meal, fire, tick - meal.ticks)
+    second = shapes_of(meal)[first..]
+    expect second.size > 10
+    expect second.all(it => (it.from.x - x).abs() < 0.35 and it.paint != food.china)
+  }
+
+  meal.tick(fire)
+  expect shapes_of(meal).size == first and meal.counts().waiting == 1
+}

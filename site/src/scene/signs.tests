@@ -24,3 +24,11 @@ test "a sign shows how far each portion has come, which is too hot, and the time
   expect lengths(sketch, red) == [64, 44, 44]
   expect lengths(sketch, empty) == [56, 171] and lengths(sketch, white) == [128]
 }
+
+test "the bar is white until they've waited 900 ticks, and red after that" {
+  (waited, paint, other) = each((Int(900), white, red), (901, red, white))
+  var sketch = Sketch()
+  order = Order { grill: 0, portions: [portion.raw], placed_at: 240 }
+  draw(edit sketch, order, lit_row().grills[0], 240 + waited, 1)
+  expect lengths(sketch, paint) == [43] and lengths(sketch, other).is_empty()
+}
