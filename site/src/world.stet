@@ -15,11 +15,7 @@ import ./sparks { Sparks }
 import ./supper { Supper }
 import ./wind { Wind }
 
-// The player lets go of the fan by keeping still for this long.
-const letting_go_ticks = 8 * ticks_per_second
-
-// In meters a second.
-const nudging_speed: F32 = 3.5
+part world/hand
 
 // Once there's no more to light or cook, the evening closes if it's left alone for this long. A
 // picture that the player had a hand in stays for longer.
@@ -135,20 +131,6 @@ fn World.carry_fan(edit self, in_window: Vec2) {
   if @player is not none { @fan.at = @from_window(in_window) }
 }
 
-// `is_new` says that this isn't the hand that last had the fan, as when another finger comes down.
-pub fn World.move_hand(edit self, hand: Hand, is_new: Bool = false) {
-  // A hand that has just taken the fan hasn't swept through the air on its way there.
-  if is_new or @player is none { @fan.at = @from_window(hand.at) }
-  (@player, @was_played, @still_ticks) = (hand, true, 0)
-}
-
-// Moves the hand by one tick's worth, as a held key does, but not out of the window.
-pub fn World.nudge_hand(edit self, heading: Vec2, is_fluttering: Bool) {
-  from = @player?.at else @to_window(@fan.at)
-  to = from + heading * (nudging_speed * tick_seconds) / @view().size
-  @move_hand(Hand { at: to.map(saturate), is_fluttering })
-}
-
 pub fn World.show_whole_row(edit self, is_shown: Bool) { @shows_whole_row = is_shown }
 
 // Gives a grill a scoop of the fallen charcoal, if there's any and a grill is burning.
@@ -232,17 +214,6 @@ fn World.tick_closing(edit self) {
 
 // The grill of whoever has waited longest.
 fn World.longest_wait(self) -> GrillId? { (try @supper).orders().first()?.grill }
-
-fn World.hand(self) -> Hand {
-  if @player is some(hand) { return Hand { ..hand, at: @from_window(hand.at) } }
-  if @longest_wait() is some(id) { return idle_hand.tending(id, @fan.at, @time()) }
-  tended = match @progress() {
-    :passing(from, _) => from
-    else => (@ticks / (18 * ticks_per_second)).floor_mod(grill_count)
-  }
-
-  idle_hand.tending(tended, @fan.at, @time())
-}
 
 // Where the camera should go, or none if it should keep still.
 fn World.shot(self) -> Shot? {

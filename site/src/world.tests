@@ -1,3 +1,4 @@
+// The helpers that the parts' tests share, and then the tests of the fire through a whole evening.
 import ./fire { GrillId }
 import ./kitchen { burn_out, hold_air, lift_ember, light, weights }
 import ./report
@@ -17,81 +18,55 @@ fn World.wave_fan(edit self, center: Vec2, seconds: Int) {
   }
 }
 
-test "waving the fan over the coals brightens them, and spends more charcoal" {
-  var near = World(1), far = World(1)
-  near.wave_fan(vec2(0, -1.1), 2)
-  far.wave_fan(vec2(0, -4), 2)
-  expect near.fire.grills[0].peak_heat() > 1100
-  expect far.fire.grills[0].peak_heat() == grill.resting_heat
-  expect near.fire.spent > far.fire.spent * 3
-}
-
-test "a fan at one end of a bed brightens that end" {
-  var world = World(1)
-  for _ in 0..120 {
-    hold_fan(edit world, vec2(0.8, -0.92), is_fluttering: true)
-    world.tick()
-  }
-
-  heats = world.fire.grills[0].heats
-  expect heats[3] > heats[0] + 300
-}
-
-test "taking the fan from afar makes no gust on the way" {
-  var world = World(1)
-  hold_fan(edit world, vec2(3, -1.1))
-  for _ in 0..10 {
-    world.tick()
-    expect world.wind.at(world.fan.at).stir == 0
-  }
-}
-
-test "the keys can't carry the fan out of the window" {
-  (heading, corner) = each((vec2(-1, -1), vec2(0, 0)), (vec2(1, 1), vec2(1, 1)))
-  var world = World(1)
-  for _ in 0..240 {
-    world.nudge_hand(heading, is_fluttering: false)
-    world.tick()
-  }
-
-  expect (world.fan.at - world.view().top_left - corner * world.view().size).length() < 0.05
-}
-
-test "a fan that's held still does nothing, until it's fluttered" {
-  var world = World(1)
-  for is_fluttering in [false, true] {
-    for _ in 0..120 {
-      hold_fan(edit world, vec2(-0.8, -1), is_fluttering)
-      world.tick()
-    }
-
-    expect (world.fire.grills[0].peak_heat() > 900) == is_fluttering
-  }
-}
-
-test "waving over the first grill lights the second, and waving at the sky doesn't" {
-  var near = World(1), far = World(1)
-  near.wave_fan(vec2(0, -1.1), 20)
-  far.wave_fan(vec2(0, -4.4), 20)
-  expect near.fire.grills[1].state == :burning
-  expect far.fire.grills[1].state == :cold
-}
-
-test "however the fan moves, each live ember is in the air exactly once" (
-  moves: List<(u8, u8, Bool)>,
-) {
-  var world = World(1)
-  for (x, y, is_fluttering) in moves {
-    world.move_hand(Hand { at: vec2(F32(x), F32(y)) / 255, is_fluttering })
-    for _ in 0..10 { world.tick() }
-    flying = world.sparks.flying
-    expect flying.map(spark => spark.id).sorted() == world.fire.embers.keys().sorted()
-    expect flying.all(spark => spark.at.is_finite())
+fn World.hold_fan_aloft(edit self, ticks: Int) {
+  for _ in 0..ticks {
+    @move_hand(Hand { at: vec2(0.5, 0.05) })
+    @tick()
   }
 }
 
 fn World.run_for(edit self, seconds: Int) {
   for _ in 0..seconds * 60 { @tick() }
+}
+
+fn lit_world(seed: u16) -> World {
+  var world = World(seed)
+  while world.progress() is :passing(_, _) and world.time() < 300 { world.tick() }
+  expect world.progress() == :all_lit
+  world
+}
+
+fn gone_out_world() -> World {
+  var world = World(1)
+  burn_out(edit world.fire, 0)
+  world
+}
+
+// Supper has just begun, and the camera is still at the far end of the row.
+fn hurried_to_supper(seed: u16, aspect: F32) -> World {
+  var world = World { ..World(seed), camera: Camera(camera.shot_of(4, 5)), aspect }
+  for id in 1..6 { light(edit world.fire, id, from: id - 1) }
+  world.tick()
+  world
+}
+
+fn World.meal(self) -> Supper { @supper else panic("supper has begun") }
+
+fn World.finish_supper(edit self) {
+  while @supper?.has_ended() == false { @tick() }
+}
+
+// Runs until the evening is over, and then returns the whole seconds until it begins to fade.
+fn World.seconds_lingered(edit self) -> Int {
+  while @progress() is :passing(_, _) | :last_embers { @tick() }
+  @finish_supper()
+  var ticks = 0
+  while @closing is none {
+    @tick()
+    ticks += 1
+  }
+
+  ticks / 60
 }
 
 fn World.shows(self, id: GrillId) -> Bool {
@@ -107,19 +82,6 @@ test "left alone, the fan lights the whole row, night falls and the camera draws
 
   world.run_for(10)
   expect world.night > 0.9 and world.shows(0) and world.shows(5)
-}
-
-fn lit_world(seed: u16) -> World {
-  var world = World(seed)
-  while world.progress() is :passing(_, _) and world.time() < 300 { world.tick() }
-  expect world.progress() == :all_lit
-  world
-}
-
-fn World.meal(self) -> Supper { @supper else panic("supper has begun") }
-
-fn World.finish_supper(edit self) {
-  while @supper?.has_ended() == false { @tick() }
 }
 
 // README.md promises these times, so change it if they change.
@@ -173,19 +135,6 @@ test "the camera moves on to the next cold grill, in a wide window or a narrow o
   expect world.shows(2) and world.shows(3) and not world.shows(0)
 }
 
-test "the fan stays with the player until they've kept still for eight seconds" {
-  var world = World(1)
-  hold_fan(edit world, vec2(3, -4))
-  world.run_for(8)
-  expect (world.fan.at - vec2(3, -4)).length() < 0.01
-
-  for _ in 0..15 { world.tick() }
-  expect (world.fan.at - vec2(3, -4)).length() > 0.3
-
-  world.run_for(4)
-  expect (world.fan.at - row.bed_center(0)).length() < 1.5
-}
-
 test "a fire that's never passed on goes out, and all of its grill's charcoal is spent" {
   world = gone_out_world()
   expect world.progress() == :gone_out and world.fire.spent == 15_000_000
@@ -202,12 +151,6 @@ test "a grill flares up as it catches, and then settles" {
 
   // Some of its embers fall back in and warm a place for a moment, so this looks at the coolest.
   expect world.fire.grills[1].heats.min() == grill.resting_heat
-}
-
-fn gone_out_world() -> World {
-  var world = World(1)
-  burn_out(edit world.fire, 0)
-  world
 }
 
 test "an evening that's over fades into a new one, with fresh charcoal" {
@@ -231,19 +174,6 @@ test "an evening doesn't close while someone is playing" {
   var world = gone_out_world()
   world.wave_fan(vec2(3, -2), 320)
   expect world.progress() == :gone_out
-}
-
-// Runs until the evening is over, and then returns the whole seconds until it begins to fade.
-fn World.seconds_lingered(edit self) -> Int {
-  while @progress() is :passing(_, _) | :last_embers { @tick() }
-  @finish_supper()
-  var ticks = 0
-  while @closing is none {
-    @tick()
-    ticks += 1
-  }
-
-  ticks / 60
 }
 
 test "an evening that nobody touched is lit at 96 seconds, and fades 40 seconds after supper" {
@@ -288,12 +218,6 @@ test "asking for the whole row or resizing the window isn't having the fan" {
   world.show_whole_row(true)
   world.resize(0.5)
   expect world.seconds_lingered() == 40
-}
-
-test "the idle fan leaves the first cold grill alone for ten seconds" {
-  var world = World(each(1, 2, 3))
-  world.run_for(10)
-  expect world.lit_count() == 1 and not world.sparks.exposure.kept.is_empty()
 }
 
 test "a player who's fluttering the fan still has it when a new evening begins" {
@@ -483,13 +407,6 @@ test "untouched evenings light the row on the ticks that they always have, and s
   expect 10 <= world.meal().counts().served <= 25 and world.seconds_lingered() == 40
 }
 
-fn World.hold_fan_aloft(edit self, ticks: Int) {
-  for _ in 0..ticks {
-    @move_hand(Hand { at: vec2(0.5, 0.05) })
-    @tick()
-  }
-}
-
 test "with the fan kept in the sky nobody is served, and supper ends at 140 seconds" {
   set_time_limit(3m)
   var world = lit_world(1)
@@ -558,14 +475,6 @@ test "a new evening has none of the last one's supper" {
   world.close()
   world.run_for(1)
   expect world.supper is none and world.fire.unburned() + world.fire.spent == 90_000_000
-}
-
-// Supper has just begun, and the camera is still at the far end of the row.
-fn hurried_to_supper(seed: u16, aspect: F32) -> World {
-  var world = World { ..World(seed), camera: Camera(camera.shot_of(4, 5)), aspect }
-  for id in 1..6 { light(edit world.fire, id, from: id - 1) }
-  world.tick()
-  world
 }
 
 test "on a phone the first customer's whole stall is in view within 4 seconds, whichever it is" {
