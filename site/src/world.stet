@@ -15,7 +15,7 @@ import ./sparks { Sparks }
 import ./supper { Supper }
 import ./wind { Wind }
 
-part world/hand
+part world/hand, world/view
 
 // Once there's no more to light or cook, the evening closes if it's left alone for this long. A
 // picture that the player had a hand in stays for longer.
@@ -95,13 +95,6 @@ pub fn World.new(seed: u16) -> World {
   World { sparks: Sparks(seed), wind: Wind(F32(seed % 100) * 7), seed }
 }
 
-// `aspect` is the window's width over its height.
-pub fn World.resize(edit self, aspect: F32) {
-  fan_in_window = @to_window(@fan.at)
-  @aspect = aspect
-  @carry_fan(fan_in_window)
-}
-
 // The seconds since the evening began.
 pub fn World.time(self) -> F32 { clock.seconds(@ticks) }
 
@@ -118,20 +111,6 @@ pub fn World.open_for(self) -> F32 {
   for id in 0..grill_count { least = min(least, @lit_for(id) else 0) }
   least
 }
-
-pub fn World.view(self) -> Camera2d { @camera.view(@aspect) }
-
-fn World.from_window(self, at: Vec2) -> Vec2 { @view().top_left + at * @view().size }
-
-fn World.to_window(self, at: Vec2) -> Vec2 { (at - @view().top_left) / @view().size }
-
-// Only a hand's own motion makes a gust. So when the picture moves, a fan that the player holds is
-// put back at this place in the window, without sweeping through the air.
-fn World.carry_fan(edit self, in_window: Vec2) {
-  if @player is not none { @fan.at = @from_window(in_window) }
-}
-
-pub fn World.show_whole_row(edit self, is_shown: Bool) { @shows_whole_row = is_shown }
 
 // Gives a grill a scoop of the fallen charcoal, if there's any and a grill is burning.
 pub fn World.scoop(edit self) {
@@ -214,19 +193,6 @@ fn World.tick_closing(edit self) {
 
 // The grill of whoever has waited longest.
 fn World.longest_wait(self) -> GrillId? { (try @supper).orders().first()?.grill }
-
-// Where the camera should go, or none if it should keep still.
-fn World.shot(self) -> Shot? {
-  if @shows_whole_row {
-    camera.whole_row()
-  } else if @progress() is :passing(from, to) {
-    camera.shot_of(from, to)
-  } else if @supper?.has_ended() == false and camera.is_too_narrow_for_row(@aspect) {
-    camera.at_stall(try @longest_wait(), @aspect)
-  } else {
-    camera.along_row(@aspect, @time())
-  }
-}
 
 fn World.tick_grills(edit self) {
   claim @fire.comes_after(old @fire) and identical(@sparks.exposure, old @sparks.exposure)
