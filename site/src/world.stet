@@ -15,15 +15,7 @@ import ./sparks { Sparks }
 import ./supper { Supper }
 import ./wind { Wind }
 
-part world/hand, world/view
-
-// Once there's no more to light or cook, the evening closes if it's left alone for this long. A
-// picture that the player had a hand in stays for longer.
-const lingering_ticks = 40 * ticks_per_second
-const played_lingering_ticks = 5 * 60 * ticks_per_second
-
-// One evening fades out, and the next fades in, in this long each.
-const fade_ticks = 45
+part world/ending, world/hand, world/view
 
 // `player` is the player's hand, whose place runs from (0, 0) to (1, 1) across the window.
 // `was_played` says whether they've had the fan this evening. `caught_at` has the time at which
@@ -123,14 +115,6 @@ pub fn World.scoop(edit self) {
 // The scoops of the last two seconds, ending with the latest.
 pub fn World.recent_scoops(self) -> List<Tipped> { @scoops.recent(@ticks) }
 
-// Fades to a new evening, with new charcoal.
-pub fn World.close(edit self) { @closing = @closing else 0 }
-
-// How much of the picture shows, from 0 between two evenings to 1.
-pub fn World.brightness(self) -> F32 {
-  F32(min(@ticks, fade_ticks - (@closing else 0))) / F32(fade_ticks)
-}
-
 pub fn World.tick(edit self) {
   claim every id, grill in @fire.grills { (@caught_at[id] is none) == (grill.state == :cold) }
 
@@ -161,34 +145,6 @@ pub fn World.tick(edit self) {
   // Night falls with the clock, and each grill that catches hurries it along.
   darkness = min(@time() / 300 + F32(@lit_count() - 1) * 0.17, 1)
   @night = mix(@night, darkness, 0.2 * tick_seconds)
-}
-
-fn World.tick_closing(edit self) {
-  claim if old @closing is none {
-    identical(@fire, old @fire)
-      and identical(@sparks, old @sparks)
-      and identical(@supper, old @supper)
-  }
-
-  claim if old @supper is some(meal) and not meal.has_ended() { @lingered == 0 }
-
-  is_over = @supper?.has_ended() else (@progress() == :gone_out)
-  @lingered = if is_over and @player is none { @lingered + 1 } else { 0 }
-  longest = if @was_played { played_lingering_ticks } else { lingering_ticks }
-  if @lingered > longest { @close() }
-
-  @closing = @closing.map(ticks => ticks + 1)
-  if @closing == fade_ticks {
-    fan_in_window = @to_window(@fan.at)
-    self = World {
-      ..World(@seed +% 1),
-      aspect: @aspect,
-      player: @player,
-      was_played: @player is not none,
-    }
-
-    @carry_fan(fan_in_window)
-  }
 }
 
 // The grill of whoever has waited longest.

@@ -112,19 +112,6 @@ test "over a whole evening, each kept arc leaves a grill and ends in one that wa
   expect arcs_into[0] == 0 and arcs_into[1..].all(arcs => arcs >= 7)
 }
 
-test "a lit row that's left alone gives way to a different evening, in the same window" {
-  set_time_limit(3m)
-  var world = lit_world(1)
-  world.resize(0.5)
-  world.finish_supper()
-  world.run_for(40)
-  expect world.progress() == :all_lit and world.brightness() == 1
-
-  world.run_for(1)
-  expect world.progress() == :passing(0, 1) and world.lit_for(1) is none
-  expect world.seed == 2 and world.view().size.x == world.view().size.y * 0.5
-}
-
 test "a fire that's never passed on goes out, and all of its grill's charcoal is spent" {
   world = gone_out_world()
   expect world.progress() == :gone_out and world.fire.spent == 15_000_000
@@ -141,89 +128,6 @@ test "a grill flares up as it catches, and then settles" {
 
   // Some of its embers fall back in and warm a place for a moment, so this looks at the coolest.
   expect world.fire.grills[1].heats.min() == grill.resting_heat
-}
-
-test "an evening that's over fades into a new one, with fresh charcoal" {
-  var world = gone_out_world()
-  world.run_for(40)
-  expect world.progress() == :gone_out and world.brightness() == 1
-
-  for _ in 0..30 { world.tick() }
-  expect world.brightness() < 0.5
-
-  for _ in 0..15 { world.tick() }
-  expect world.progress() == :passing(0, 1) and world.brightness() < 0.05
-  expect world.fire.spent == 100 and world.sparks.exposure.kept.is_empty()
-
-  world.run_for(1)
-  expect world.brightness() == 1
-}
-
-test "an evening doesn't close while someone is playing" {
-  set_time_limit(3m)
-  var world = gone_out_world()
-  world.wave_fan(vec2(3, -2), 320)
-  expect world.progress() == :gone_out
-}
-
-test "an evening that nobody touched is lit at 96 seconds, and fades 40 seconds after supper" {
-  set_time_limit(3m)
-  var world = lit_world(1)
-  expect world.time().floor() == 96 and world.seconds_lingered() == 40
-}
-
-test "one touch keeps an evening for five minutes, and the next for only 40 seconds" {
-  set_time_limit(3m)
-  var world = World(1)
-  for _ in 0..30 { world.tick() }
-  hold_fan(edit world, vec2(3, -4))
-  expect world.seconds_lingered() == 300 and world.seed == 1
-
-  world.run_for(1)
-  expect world.seed == 2 and world.seconds_lingered() == 40
-}
-
-test "taking the fan when the evening is over starts five minutes afresh, once it's let go" {
-  set_time_limit(3m)
-  var world = gone_out_world()
-  for wait in [35, 290] {
-    world.run_for(wait)
-    world.nudge_hand(vec2(1, 0), is_fluttering: false)
-  }
-
-  expect world.seconds_lingered() == 8 + 300 and world.seed == 1
-}
-
-test "an evening that begins with the fan in the player's hand has been played" {
-  set_time_limit(3m)
-  var world = World(1)
-  hold_fan(edit world, vec2(3, -4))
-  world.close()
-  world.run_for(1)
-  expect world.seed == 2 and world.seconds_lingered() == 300
-}
-
-test "asking for the whole row or resizing the window isn't having the fan" {
-  var world = gone_out_world()
-  world.show_whole_row(true)
-  world.resize(0.5)
-  expect world.seconds_lingered() == 40
-}
-
-test "a player who's fluttering the fan still has it when a new evening begins" {
-  var world = World(1)
-  hold_fan(edit world, vec2(3, -4), is_fluttering: true)
-  world.close()
-  world.run_for(3)
-  expect world.time() < 3 and (world.fan.at - vec2(3, -4)).length() < 0.01
-}
-
-test "a hand that's still as a new evening begins doesn't fan its first grill" {
-  var world = World(1)
-  hold_fan(edit world, vec2(0.6, -1.1))
-  world.close()
-  for _ in 0..70 { world.tick() }
-  expect world.seed == 2 and world.fire.grills[0].peak_heat() == grill.resting_heat
 }
 
 fn World.fan_until_out(edit self, id: GrillId) {
@@ -260,17 +164,6 @@ test "once the newest fire burns out, the next grill is called far, and the even
   expect shown.states == [:burning, :burning, :burning, :burned_out, :cold, :cold]
   expect shown.advice() == "The prawn grill is far from any fire. Try a new evening."
   expect world.seed == 1 and world.closing is none and world.lingered == 0
-}
-
-test "an evening whose six grills have all burned out fades as any other does" {
-  set_time_limit(3m)
-  var world = World(1)
-  for id in 1..6 { light(edit world.fire, id, from: id - 1) }
-  for id in 0..6 { burn_out(edit world.fire, id) }
-  world.run_for(40)
-  expect world.seed == 1 and world.brightness() == 1
-  world.run_for(1)
-  expect world.seed == 2
 }
 
 test "untouched evenings light the row on the ticks that they always have, and serve 10 to 25" {
@@ -497,19 +390,4 @@ test "thirty seconds into evening 1, the panel asks for the cassava grill and fo
   world.run_for(30)
   expect report.of(world.fire).headline() == "Light the cassava grill"
   expect report.of(world.fire).advice() == "Your wrist tires, so flutter in short bouts."
-}
-
-test "asking again during the fade neither puts off the new evening nor ends it" {
-  var world = World(1)
-  world.run_for(10)
-  world.close()
-  for _ in 0..30 { world.tick() }
-  world.close()
-  for _ in 30..44 { world.tick() }
-  expect world.seed == 1
-  world.tick()
-  expect world.seed == 2
-
-  world.run_for(5)
-  expect world.seed == 2 and world.time() > 5 and world.brightness() == 1
 }
