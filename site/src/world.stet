@@ -15,7 +15,7 @@ import ./sparks { Sparks }
 import ./supper { Supper }
 import ./wind { Wind }
 
-part world/ending, world/hand, world/view
+part world/ending, world/hand, world/scooping, world/serving, world/view
 
 // `player` is the player's hand, whose place runs from (0, 0) to (1, 1) across the window.
 // `was_played` says whether they've had the fan this evening. `caught_at` has the time at which
@@ -104,17 +104,6 @@ pub fn World.open_for(self) -> F32 {
   least
 }
 
-// Gives a grill a scoop of the fallen charcoal, if there's any and a grill is burning.
-pub fn World.scoop(edit self) {
-  // The fan, the camera, the food and the evening's wait are all as they were.
-  claim identical(self, World { ..old self, fire: @fire, scoops: @scoops })
-
-  if @fire.scoop() is some(given) { @scoops.add(given, @ticks) }
-}
-
-// The scoops of the last two seconds, ending with the latest.
-pub fn World.recent_scoops(self) -> List<Tipped> { @scoops.recent(@ticks) }
-
 pub fn World.tick(edit self) {
   claim every id, grill in @fire.grills { (@caught_at[id] is none) == (grill.state == :cold) }
 
@@ -147,9 +136,6 @@ pub fn World.tick(edit self) {
   @night = mix(@night, darkness, 0.2 * tick_seconds)
 }
 
-// The grill of whoever has waited longest.
-fn World.longest_wait(self) -> GrillId? { (try @supper).orders().first()?.grill }
-
 fn World.tick_grills(edit self) {
   claim @fire.comes_after(old @fire) and identical(@sparks.exposure, old @sparks.exposure)
   claim @closing == old @closing and identical(@supper, old @supper)
@@ -169,24 +155,6 @@ fn World.tick_grills(edit self) {
 fn World.flare(self, id: GrillId) -> Air {
   seconds = @lit_for(id) else return 0
   (45 - seconds * 30).to_int_clamped(0, ember.max_air)
-}
-
-fn World.tick_supper(edit self) {
-  claim identical(self, World { ..old self, supper: @supper, smoke: @smoke })
-  claim if old @supper is some(earlier) { @supper is some(meal) and meal.comes_after(earlier) }
-  claim (@supper is not none) == every grill in @fire.grills { grill.state != :cold }
-
-  if edit @supper is some(meal) {
-    meal.tick(@fire)
-    for order in meal.orders() {
-      for place, cooked in order.portions {
-        heat = @fire.grills[order.grill].heats[place]
-        if cooked.is_too_hot(heat) { @smoke.scorch(row.place_center(order.grill, place)) }
-      }
-    }
-  } else if @fire.grills.all(grill => grill.state != :cold) {
-    @supper = Supper(@seed, @ticks)
-  }
 }
 
 fn World.note_catches(edit self) {
