@@ -18,10 +18,8 @@ import ./wind { Wind }
 part world/ending, world/hand, world/scooping, world/serving, world/view
 
 // `player` is the player's hand, whose place runs from (0, 0) to (1, 1) across the window.
-// `was_played` says whether they've had the fan this evening. `caught_at` has the time at which
-// each grill caught. `lingered` counts the ticks for which it's been over with nobody
-// playing, and `closing` those since the evening began to fade. There's a `supper` from the moment
-// that the row is lit, which stays once it has ended.
+// `caught_at` has the time at which each grill caught. There's a `supper` from the moment that the
+// row is lit, which stays once it has ended.
 pub type World {
   pub readonly fire: Fire = Fire(),
   pub readonly fan: Fan = Fan { at: vec2(-0.85, -1.17) },
@@ -33,14 +31,12 @@ pub type World {
   pub readonly night: F32 = 0,
   wind: Wind,
   player: Hand? = none,
-  was_played: Bool = false,
   still_ticks: Int = 0,
   ticks: Int = 0,
   camera: Camera = Camera(camera.shot_of(0, 1)),
   aspect: F32 = 1.6,
   shows_whole_row: Bool = false,
-  lingered: Int = 0,
-  closing: Int? = none,
+  ending: Ending = Ending {},
   seed: u16,
 }
   // Every live ember is in the air exactly once. That each is moved once a tick is only tested.
@@ -49,37 +45,37 @@ pub type World {
   claim every id, grill in @fire.grills { @caught_at[id] is none or grill.state != :cold }
   // Until an evening begins to fade, nothing swaps its fire for a fresh one or wipes its sky.
   claim every method {
-    if old @closing is none {
+    if old @ending.closing is none {
       @fire.comes_after(old @fire) and @sparks.exposure.still_keeps(old @sparks.exposure)
     }
   }
   // An evening never closes by itself while someone is playing, or there's a grill to light.
   claim every method except [close] {
-    if old @closing is none
+    if old @ending.closing is none
         and (old @player is not none or (old self).progress() is :passing(_, _) | :last_embers) {
-      @closing is none
+      @ending.closing is none
     }
   }
   // Once the player has had the fan, the evening doesn't close by itself until it has lingered for
   // five minutes.
-  claim @player is none or @was_played
-  claim every method except [tick, tick_closing] { @lingered == old @lingered }
+  claim @player is none or @ending.was_played
+  claim every method except [tick, tick_wait] { @ending.lingered == old @ending.lingered }
   claim every method except [close] {
-    if old @closing is none and old @was_played {
-      @was_played and (@closing is none or @lingered > 18_000)
+    if old @ending.closing is none and old @ending.was_played {
+      @ending.was_played and (@ending.closing is none or @ending.lingered > 18_000)
     }
   }
   // Supper comes only once the row is lit. Until the evening fades nothing starts it over, and the
   // evening doesn't close by itself during it.
   claim @supper is none or every grill in @fire.grills { grill.state != :cold }
   claim every method {
-    if old @closing is none and old @supper is some(earlier) {
+    if old @ending.closing is none and old @supper is some(earlier) {
       @supper is some(meal) and meal.comes_after(earlier)
     }
   }
   claim every method except [close] {
-    if old @closing is none and old @supper is some(meal) and not meal.has_ended() {
-      @closing is none
+    if old @ending.closing is none and old @supper is some(meal) and not meal.has_ended() {
+      @ending.closing is none
     }
   }
 
@@ -108,13 +104,17 @@ pub fn World.tick(edit self) {
   claim every id, grill in @fire.grills { (@caught_at[id] is none) == (grill.state == :cold) }
 
   // The wait grows by one tick at a time, and starts afresh while the player has the fan.
-  claim @lingered == 0 or (old @player is none and @lingered == old @lingered + 1)
+  claim @ending.lingered == 0
+    or (old @player is none and @ending.lingered == old @ending.lingered + 1)
 
   // Supper begins on the tick that the last grill catches, and the wait only after it has ended.
   claim (@supper is not none) == every grill in @fire.grills { grill.state != :cold }
-  claim if old @supper is some(meal) and not meal.has_ended() { @lingered == 0 }
+  claim if old @supper is some(meal) and not meal.has_ended() { @ending.lingered == 0 }
 
-  @tick_closing()
+  @tick_wait()
+  @ending.tick_fade()
+  if @ending.has_faded() { self = @next_evening() }
+
   @ticks += 1
   @still_ticks = if @player?.is_fluttering == true { 0 } else { @still_ticks + 1 }
   if @still_ticks > letting_go_ticks { @player = none }
@@ -138,7 +138,7 @@ pub fn World.tick(edit self) {
 
 fn World.tick_grills(edit self) {
   claim @fire.comes_after(old @fire) and identical(@sparks.exposure, old @sparks.exposure)
-  claim @closing == old @closing and identical(@supper, old @supper)
+  claim @ending.closing == old @ending.closing and identical(@supper, old @supper)
 
   for id in 0..grill_count {
     var airs: [Air; place_count] = [0; place_count]

@@ -66,7 +66,7 @@ fn World.seconds_lingered(edit self) -> Int {
   while @progress() is :passing(_, _) | :last_embers { @tick() }
   @finish_supper()
   var ticks = 0
-  while @closing is none {
+  while @ending.closing is none {
     @tick()
     ticks += 1
   }
@@ -161,7 +161,7 @@ test "once the newest fire burns out, the next grill is called far, and the even
   shown = report.of(world.fire)
   expect shown.states == [:burning, :burning, :burning, :burned_out, :cold, :cold]
   expect shown.advice() == "The prawn grill is far from any fire. Try a new evening."
-  expect world.seed == 1 and world.closing is none and world.lingered == 0
+  expect world.seed == 1 and world.ending.closing is none and world.ending.lingered == 0
 }
 
 test "thirty seconds into evening 1, the panel asks for the cassava grill and for short bouts" {

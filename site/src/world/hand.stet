@@ -11,7 +11,7 @@ const nudging_speed: F32 = 3.5
 pub fn World.move_hand(edit self, hand: Hand, is_new: Bool = false) {
   // A hand that has just taken the fan hasn't swept through the air on its way there.
   if is_new or @player is none { @fan.at = @from_window(hand.at) }
-  (@player, @was_played, @still_ticks) = (hand, true, 0)
+  (@player, @ending.was_played, @still_ticks) = (hand, true, 0)
 }
 
 // Moves the hand by one tick's worth, as a held key does, but not out of the window.

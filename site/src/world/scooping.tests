@@ -50,9 +50,9 @@ test "a scoop after supper leaves the result, the idle fan and the 40 seconds as
   untouched.run_for(35)
   expect world.fan == untouched.fan and world.view() == untouched.view()
   expect outcome is not none and service.of(world.meal()).outcome == outcome
-  expect world.closing is none
+  expect world.ending.closing is none
   world.tick()
-  expect world.closing is not none
+  expect world.ending.closing is not none
 }
 
 test "a scoop works while the row is being lit, and the next evening has no trace of it" {
