@@ -126,10 +126,7 @@ pub fn World.tick(edit self) {
   @smoke.tick(@fire, @wind)
   @note_catches()
   @tick_supper()
-
-  fan_in_window = @to_window(@fan.at)
-  if @shot() is some(goal) { @camera.follow(goal) } else { @camera.stop() }
-  @carry_fan(fan_in_window)
+  @tick_camera()
 
   // Night falls with the clock, and each grill that catches hurries it along.
   darkness = min(@time() / 300 + F32(@lit_count() - 1) * 0.17, 1)

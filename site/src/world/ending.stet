@@ -42,13 +42,17 @@ pub fn World.brightness(self) -> F32 {
 fn World.next_evening(self) -> World {
   claim result.ending.lingered == 0
 
+  fresh = World(@seed +% 1)
   var next = World {
-    ..World(@seed +% 1),
+    ..fresh,
+    camera: @camera,
     aspect: @aspect,
     player: @player,
     ending: Ending { was_played: @player is not none },
   }
 
-  next.carry_fan(@to_window(@fan.at))
+  // The camera cuts back to the first grill, and takes along a fan that's being held.
+  if @player is not none { next.fan.at = @fan.at }
+  next.reframe(fresh.camera, @aspect)
   next
 }

@@ -7,20 +7,24 @@ fn World.from_window(self, at: Vec2) -> Vec2 { @view().top_left + at * @view().s
 
 fn World.to_window(self, at: Vec2) -> Vec2 { (at - @view().top_left) / @view().size }
 
-// Only a hand's own motion makes a gust. So when the picture moves, a fan that the player holds is
-// put back at this place in the window, without sweeping through the air.
-fn World.carry_fan(edit self, in_window: Vec2) {
-  if @player is not none { @fan.at = @from_window(in_window) }
+// Only a hand's own motion makes a gust. So when the picture moves, a fan that the player holds
+// keeps its place in the window, without sweeping through the air.
+fn World.reframe(edit self, moved: Camera, aspect: F32) {
+  fan_in_window = @to_window(@fan.at)
+  (@camera, @aspect) = (moved, aspect)
+  if @player is not none { @fan.at = @from_window(fan_in_window) }
 }
 
 // `aspect` is the window's width over its height.
-pub fn World.resize(edit self, aspect: F32) {
-  fan_in_window = @to_window(@fan.at)
-  @aspect = aspect
-  @carry_fan(fan_in_window)
-}
+pub fn World.resize(edit self, aspect: F32) { @reframe(@camera, aspect) }
 
 pub fn World.show_whole_row(edit self, is_shown: Bool) { @shows_whole_row = is_shown }
+
+fn World.tick_camera(edit self) {
+  var moved = copy @camera
+  if @shot() is some(goal) { moved.follow(goal) } else { moved.stop() }
+  @reframe(moved, @aspect)
+}
 
 // Where the camera should go, or none if it should keep still.
 fn World.shot(self) -> Shot? {
