@@ -1,6 +1,7 @@
 // Smoke, which shows where the air is going. It's only for show, and holds none of the charcoal.
 import shading { Vec2, random, vec2 }
 import ./clock { tick_seconds }
+import ./customer { Order }
 import ./fire { Fire }
 import ./grill { place_count }
 import ./row
@@ -49,9 +50,18 @@ fn Smoke.rise_from(edit self, fire: Fire) {
   }
 }
 
-// Call it on each tick for which food is too hot here.
-pub fn Smoke.scorch(edit self, at: Vec2) {
+// Dark smoke rises from each portion that's too hot. Call it on each tick, after supper's own.
+pub fn Smoke.rise_from_food(edit self, orders: [Order], fire: Fire) {
   if @ticks % ticks_per_dark_puff != 0 { return }
+  for order in orders {
+    for place, cooked in order.portions {
+      heat = fire.grills[order.grill].heats[place]
+      if cooked.is_too_hot(heat) { @scorch(row.place_center(order.grill, place)) }
+    }
+  }
+}
+
+fn Smoke.scorch(edit self, at: Vec2) {
   seed = random(@ticks + @puffs.size)
   @puffs.push(Puff {
     at: at - vec2(0, 0.3),

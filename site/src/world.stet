@@ -126,6 +126,7 @@ pub fn World.tick(edit self) {
   @smoke.tick(@fire, @wind)
   @note_catches()
   @tick_supper()
+  if @supper is some(meal) { @smoke.rise_from_food(meal.orders(), @fire) }
   @tick_camera()
 
   // Night falls with the clock, and each grill that catches hurries it along.

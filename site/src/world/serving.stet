@@ -2,18 +2,12 @@
 part of world
 
 fn World.tick_supper(edit self) {
-  claim identical(self, World { ..old self, supper: @supper, smoke: @smoke })
+  claim identical(self, World { ..old self, supper: @supper })
   claim if old @supper is some(earlier) { @supper is some(meal) and meal.comes_after(earlier) }
   claim (@supper is not none) == every grill in @fire.grills { grill.state != :cold }
 
   if edit @supper is some(meal) {
     meal.tick(@fire)
-    for order in meal.orders() {
-      for place, cooked in order.portions {
-        heat = @fire.grills[order.grill].heats[place]
-        if cooked.is_too_hot(heat) { @smoke.scorch(row.place_center(order.grill, place)) }
-      }
-    }
   } else if @fire.grills.all(grill => grill.state != :cold) {
     @supper = Supper(@seed, @ticks)
   }
