@@ -17,6 +17,15 @@ import ./wind { Wind }
 
 part world/ending, world/hand, world/scooping, world/serving, world/view
 
+// The first grill counts as lit a minute before the evening began. So its flare is long over, and
+// its lamp and its people are there from the first frame.
+const first_caught_at: F32 = -60
+
+// A flare starts with more air than a bed can take, and loses some each second. So it roars at full
+// strength for most of a second, and is over after one and a half.
+const flare_air: F32 = 45
+const flare_loss_per_second: F32 = 30
+
 // `player` is the player's hand, whose place runs from (0, 0) to (1, 1) across the window.
 // `caught_at` has the time at which each grill caught. There's a `supper` from the moment that the
 // row is lit, which stays once it has ended.
@@ -27,7 +36,7 @@ pub type World {
   pub readonly smoke: Smoke = Smoke(),
   pub readonly supper: Supper? = none,
   scoops: Scoops = Scoops(),
-  caught_at: [F32?; grill_count] = [-60, none, none, none, none, none],
+  caught_at: [F32?; grill_count] = [first_caught_at, none, none, none, none, none],
   pub readonly night: F32 = 0,
   wind: Wind,
   player: Hand? = none,
@@ -116,10 +125,7 @@ pub fn World.tick(edit self) {
   if @ending.has_faded() { self = @next_evening() }
 
   @ticks += 1
-  @still_ticks = if @player?.is_fluttering == true { 0 } else { @still_ticks + 1 }
-  if @still_ticks > letting_go_ticks { @player = none }
-
-  @fan.follow(@hand(), edit @wind)
+  @tick_fan()
   @wind.tick()
   @tick_grills()
   @sparks.tick(edit @fire, @wind)
@@ -152,7 +158,7 @@ fn World.tick_grills(edit self) {
 // A grill that has just caught draws in its own air, and sends up a fountain of embers.
 fn World.flare(self, id: GrillId) -> Air {
   seconds = @lit_for(id) else return 0
-  (45 - seconds * 30).to_int_clamped(0, ember.max_air)
+  (flare_air - seconds * flare_loss_per_second).to_int_clamped(0, ember.max_air)
 }
 
 fn World.note_catches(edit self) {
