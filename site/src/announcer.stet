@@ -2,6 +2,7 @@
 // out now and then.
 import ./service { Service }
 import ./supper { customer_count }
+import ./words
 
 const pause_seconds: F32 = 10
 
@@ -30,7 +31,7 @@ pub fn Announcer.follow(edit self, serving: Service?, time: F32) {
     return
   }
 
-  advice = now.advice() else return
+  advice = words.cooking_advice(now) else return
   is_warning = now.too_hot is not none
   pause = if is_warning and not @has_warned { warning_pause_seconds } else { pause_seconds }
 

@@ -5,29 +5,28 @@ import ./report { Report }
 import ./scoops { Tipped }
 import ./service { Service }
 import ./supper { customer_count }
+import ./words
 
 // `serving` is none until supper begins.
 pub view Panel(shown: Report, serving: Service?, latest_scoop: Tipped?) {
-  marks = serving?.marks_in_words() else ""
+  waited_at: List<GrillId> = serving?.waited_at else []
+  advice = words.advice(shown, serving)
 
   <footer class="panel" class.supper={serving is not none}>
-    <div class="flames" role="img" aria-label={report.flames_in_words(shown.states) + marks}>
+    <div class="flames" role="img" aria-label={words.flames(shown.states, waited_at)}>
       for id, state in shown.states key id {
-        <span
-          class="flame-{state.name}"
-          class.waited-at={serving?.waited_at.has(GrillId(id)) == true}
-        >
+        <span class="flame-{state.name}" class.waited-at={waited_at.has(GrillId(id))}>
           <Icon name={icons.flame}/>
         </span>
       }
     </div>
     <div class="goal">
       <div role="status">
-        <h2 class.spare={shown.can_spare_headline()}>{shown.headline()}</h2>
-        if serving is none { <p>{shown.advice()}</p> }
+        <h2 class.spare={words.can_spare_headline(shown)}>{words.headline(shown)}</h2>
+        if serving is none { <p>{advice}</p> }
       </div>
-      // Supper's advice changes too often to be announced each time, so see announcer.stet.
-      if serving is some(now) { <p>{now.advice() else shown.advice()}</p> }
+      // In supper it changes too often to be a status, so announcer.stet reads it out instead.
+      if serving is not none { <p>{advice}</p> }
       if shown.progress is :passing(_, _) {
         <progress aria-label="Heat in the next grill" max="100" value={shown.warmth}></progress>
       }
@@ -35,7 +34,7 @@ pub view Panel(shown: Report, serving: Service?, latest_scoop: Tipped?) {
     <div class="scoop" role="status">
       // Each scoop has a new element, so that a screen reader is told even of two that are alike.
       if latest_scoop is some(tipped) {
-        <p key={tipped.number}>{report.scoop_in_words(tipped.scoop)}</p>
+        <p key={tipped.number}>{words.scoop(tipped.scoop)}</p>
       }
     </div>
     if serving is some(now) { <Tally now={now}/> }

@@ -1,7 +1,6 @@
-// The figures and the advice that the page shows.
-import ./fire { Fire, GrillId, Scoop }
+// The figures that the page shows about the fire. words.stet has the sentences.
+import ./fire { Fire }
 import ./grill { State, catching_heat }
-import ./menu
 import ./progress { Progress }
 
 pub type Kilograms = Decimal(2)
@@ -41,90 +40,4 @@ pub fn of(fire: Fire) -> Report {
     unburned: Kilograms.units(fire.unburned().ceil_div(milligrams_per_unit)),
     spent: Kilograms.units(fire.spent / milligrams_per_unit),
   }
-}
-
-pub fn Report.headline(self) -> Text {
-  match @progress {
-    :passing(_, to) => "Light the {menu.dish_at(to).title} grill"
-    :last_embers => "The last embers are in the air"
-    :all_lit => "Karibu! The market is open"
-    :all_burned_out => "The last grill has burned out"
-    :gone_out => "The fire has gone out"
-  }
-}
-
-// A low window leaves out a headline that the advice can do without.
-pub fn Report.can_spare_headline(self) -> Bool { @progress is :passing(_, _) | :all_lit }
-
-// Whenever no grill is burning, the headline that says why is for every window.
-pub proof fn keeps_headline_once_no_grill_burns(fire: Fire) {
-  claim of(fire).can_spare_headline() == any grill in fire.grills { grill.state == :burning }
-}
-
-pub fn Report.advice(self) -> Text {
-  if @progress is :passing(_, to) and not @has_fire_beside(to) {
-    return "The {menu.dish_at(to).title} grill is far from any fire. Try a new evening."
-  }
-
-  usual_advice(@progress)
-}
-
-fn Report.has_fire_beside(self, id: GrillId) -> Bool {
-  @states.get(id - 1) == :burning or @states.get(id + 1) == :burning
-}
-
-// The panel calls a grill far from any fire exactly when it asks for that grill, and neither one
-// beside it is burning.
-pub proof fn is_far_only_with_no_fire_beside(fire: Fire) {
-  spec shown = of(fire)
-
-  claim if shown.progress is :passing(_, to) {
-    spec is_far = every id, grill in fire.grills { grill.state != :burning or (id - to).abs() > 1 }
-    (shown.advice()
-        == "The {menu.dish_at(to).title} grill is far from any fire. Try a new evening.")
-      == is_far
-  }
-
-  // Nobody is told to give up once the row is lit, or before a grill has burned out. An evening's
-  // first grill is never cold.
-  claim if shown.advice().ends_with("Try a new evening.") {
-    (any grill in fire.grills { grill.state == :cold })
-      and (fire.grills[0].state == :cold or any grill in fire.grills { grill.state == :burned_out })
-  }
-}
-
-// The panel calls the market open, and offers a grill to fan, exactly when the whole row has caught
-// and some of it is burning. While someone waits, supper's advice takes the place of that offer.
-pub proof fn is_open_only_while_burning(fire: Fire) {
-  spec shown = of(fire)
-  spec is_open = (any grill in fire.grills { grill.state == :burning })
-    and every grill in fire.grills { grill.state != :cold }
-
-  claim (shown.headline() == "Karibu! The market is open") == is_open
-  claim shown.advice().ends_with("Fan any grill you like.") == is_open
-}
-
-// What a screen reader says for the row of flames.
-pub fn flames_in_words(states: [State]) -> Text {
-  lit = "{states.count(state => state == :burning)} of {states.size} grills lit"
-  out = states.count(state => state == :burned_out)
-  if out == 0 { lit } else { "{lit}, and {out} burned out" }
-}
-
-// A short scoop's weight is rounded down to a gram, unless that would leave nothing.
-pub fn scoop_in_words(given: Scoop) -> Text {
-  weight = if given.charcoal < 1000 { "{given.charcoal} mg" } else { "{given.charcoal / 1000} g" }
-  "{weight} for the {menu.dish_at(given.grill).title} grill"
-}
-
-table usual_advice(now: Progress) -> Str {
-  :passing(_, 1)  => "Wave the fan briskly over the coals, or press and hold to flutter it."
-  :passing(_, 2)  => "Heavy embers fall short, and light ones die on the way."
-  :passing(_, 3)  => "Your wrist tires, so flutter in short bouts."
-  :passing(_, 4)  => "Sweep the fan through falling embers to carry them farther."
-  :passing(_, _)  => "The heat has to gather in one place. Watch the four vents."
-  :last_embers    => "The charcoal is used up, but they may still light a grill."
-  :all_lit        => "Each golden arc is an ember that landed alive. Fan any grill you like."
-  :all_burned_out => "Begin a new evening for fresh charcoal."
-  :gone_out       => "Its charcoal was used up before the next grill caught."
 }

@@ -1,8 +1,7 @@
-// The figures and the advice that the page shows about supper.
+// The figures that the page shows about supper. words.stet has the sentences.
 import ./clock { ticks_per_second }
 import ./customer { Order }
 import ./fire { GrillId }
-import ./menu
 import ./report { Kilograms, milligrams_per_unit }
 import ./supper { Counts, Supper }
 
@@ -50,23 +49,4 @@ pub fn Outcome.lighting_time(self) -> Text {
 
 fn needs_warning(order: Order, now: Size) -> Bool {
   order.too_hot_at is some(then) and now - then < warning_ticks
-}
-
-// There's none while nobody is waiting.
-pub fn Service.advice(self) -> Text? {
-  dish = menu.dish_at(try @waited_at.first())
-  pace = if @too_hot is some(id) {
-    "Ease off the {menu.dish_at(id).title}!"
-  } else {
-    "Fan it steadily."
-  }
-
-  "The {dish.title} order has waited longest. {pace}"
-}
-
-// What a screen reader adds to its words for the row of flames.
-pub fn Service.marks_in_words(self) -> Text {
-  if @waited_at.is_empty() { return "" }
-  dishes = @waited_at.map(id => menu.dish_at(id).title).join(", ")
-  ". Orders waiting: {dishes}"
 }

@@ -1,23 +1,8 @@
 import ./ember { Air }
 import ./fire { Fire }
 import ./kitchen { burn_out, hold_air, lit_row, pass_ticks }
-
-test "the advice names the dish of whoever has waited longest, and then the next one's" (
-  seed: u16,
-) {
-  fire = lit_row()
-  var meal = Supper(seed, 0)
-  expect of(meal).advice() is none and of(meal).marks_in_words() == ""
-
-  pass_ticks(edit meal, fire, 20 * 60)
-  for id in 0..3 {
-    order = meal.customers[id].order() else panic("they're still waiting")
-    dish = ["mishkaki", "corn", "octopus", "cassava", "prawn", "kingfish"][order.grill]
-    expect of(meal).advice() == "The {dish} order has waited longest. Fan it steadily."
-    expect of(meal).marks_in_words().starts_with(". Orders waiting: {dish}, ")
-    pass_ticks(edit meal, fire, 4 * 60)
-  }
-}
+import ./menu
+import ./words { cooking_advice }
 
 test "it says to ease off while anyone's portion is too hot, and for half a second after" {
   var fire = lit_row(), meal = Supper(1, 0)
@@ -25,7 +10,8 @@ test "it says to ease off while anyone's portion is too hot, and for half a seco
   hot = meal.orders()[each(0..3)].grill
   hold_air(edit fire, hot, [20, 0, 0, 0])
   meal.tick(fire)
-  expect of(meal).advice()?.ends_with("longest. Ease off the {menu.dish_at(hot).title}!") == true
+  expect cooking_advice(of(meal))?.ends_with("longest. Ease off the {menu.dish_at(hot).title}!")
+    == true
 
   hold_air(edit fire, hot, [0; 4])
   pass_ticks(edit meal, fire, 29)

@@ -2,6 +2,7 @@
 import ./fire { GrillId }
 import ./kitchen { burn_out, light }
 import ./report
+import ./words { advice_for, headline_for }
 
 // `at` is a place on the quay, in meters.
 pub fn hold_fan(edit world: World, at: Vec2, is_fluttering: Bool = false) {
@@ -142,13 +143,13 @@ test "the market is open until its last grill burns out, and then the panel says
   for id in 0..5 { world.fan_until_out(id) }
   open = report.of(world.fire)
   expect open.states.count(state => state == :burning) == 1
-  expect open.headline() == "Karibu! The market is open"
-  expect open.advice().ends_with("Fan any grill you like.")
+  expect headline_for(world.fire) == "Karibu! The market is open"
+  expect advice_for(world.fire).ends_with("Fan any grill you like.")
 
   world.fan_until_out(5)
   closed = report.of(world.fire)
-  expect closed.headline() == "The last grill has burned out"
-  expect closed.advice() == "Begin a new evening for fresh charcoal."
+  expect headline_for(world.fire) == "The last grill has burned out"
+  expect advice_for(world.fire) == "Begin a new evening for fresh charcoal."
   expect closed.unburned + closed.spent == 90 and world.sparks.exposure.kept == arcs
 }
 
@@ -160,13 +161,13 @@ test "once the newest fire burns out, the next grill is called far, and the even
   world.run_for(6 * 60)
   shown = report.of(world.fire)
   expect shown.states == [:burning, :burning, :burning, :burned_out, :cold, :cold]
-  expect shown.advice() == "The prawn grill is far from any fire. Try a new evening."
+  expect advice_for(world.fire) == "The prawn grill is far from any fire. Try a new evening."
   expect world.seed == 1 and world.ending.closing is none and world.ending.lingered == 0
 }
 
 test "thirty seconds into evening 1, the panel asks for the cassava grill and for short bouts" {
   var world = World(1)
   world.run_for(30)
-  expect report.of(world.fire).headline() == "Light the cassava grill"
-  expect report.of(world.fire).advice() == "Your wrist tires, so flutter in short bouts."
+  expect headline_for(world.fire) == "Light the cassava grill"
+  expect advice_for(world.fire) == "Your wrist tires, so flutter in short bouts."
 }

@@ -1,7 +1,7 @@
 import ../kitchen { burn_out, hold_air, light }
-import ../report
 import ../service { Outcome }
 import ../supper { Counts }
+import ../words { cooking_advice, headline_for }
 
 // Waves 10 cm over the middle of the grill of whoever has waited longest, all through supper.
 fn supper_by_hand(seed: u16, waves_per_second: F32, reach: F32) -> Supper {
@@ -22,7 +22,7 @@ fn advice_on_ticks(first: Int, last: Int) -> List<Text> {
   var world = World(1), said = List<Text>()
   while world.ticks < last {
     world.tick()
-    if world.ticks >= first { said.push(service.of(world.meal()).advice() else "") }
+    if world.ticks >= first { said.push(cooking_advice(service.of(world.meal())) else "") }
   }
 
   said
@@ -117,9 +117,11 @@ test "when the last grill burns out in supper, the panel says so and has the res
   world.tick()
 
   shown = service.of(world.meal())
-  expect report.of(world.fire).headline() == "The last grill has burned out"
+  expect headline_for(world.fire) == "The last grill has burned out"
   expect shown.counts == Counts { served: 6, waiting: 0, left_hungry: 24, to_come: 0 }
-  expect shown.outcome?.served == 6 and shown.advice() is none and world.seconds_lingered() == 40
+  expect shown.outcome?.served == 6
+    and cooking_advice(shown) is none
+    and world.seconds_lingered() == 40
 }
 
 test "dark smoke rises from a portion while it's too hot, and from no other" {
