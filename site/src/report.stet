@@ -1,4 +1,5 @@
 // The figures that the page shows about the fire. words.stet has the sentences.
+import ./ember { Milligrams }
 import ./fire { Fire }
 import ./grill { State, catching_heat }
 import ./progress { Progress }
@@ -14,7 +15,11 @@ pub data Report {
   spent: Kilograms,
 }
 
-pub const milligrams_per_unit = 10_000
+const milligrams_per_unit = 10_000
+
+pub fn rounded_down(charcoal: Milligrams) -> Kilograms {
+  Kilograms.units(charcoal / milligrams_per_unit)
+}
 
 // One weight is rounded up and the other down, so that the two that are shown always add up.
 pub fn of(fire: Fire) -> Report {
@@ -38,6 +43,6 @@ pub fn of(fire: Fire) -> Report {
       0
     },
     unburned: Kilograms.units(fire.unburned().ceil_div(milligrams_per_unit)),
-    spent: Kilograms.units(fire.spent / milligrams_per_unit),
+    spent: rounded_down(fire.spent),
   }
 }

@@ -2,7 +2,7 @@
 import ./clock { ticks_per_second }
 import ./customer { Order }
 import ./fire { GrillId }
-import ./report { Kilograms, milligrams_per_unit }
+import ./report { Kilograms }
 import ./supper { Counts, Supper }
 
 // A wave's heat can peak for only a few ticks, so a warning stays this long, to be read.
@@ -39,7 +39,7 @@ fn outcome_of(meal: Supper) -> Outcome? {
     served: meal.counts().served,
     burnt: meal.burnt,
     lighting_seconds: meal.lighting_ticks / ticks_per_second,
-    spent: Kilograms.units(spent / milligrams_per_unit),
+    spent: report.rounded_down(spent),
   }
 }
 
