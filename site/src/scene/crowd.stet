@@ -1,5 +1,6 @@
-// The cooks, their customers and the cats. None of them has any state, since the time and how long
-// each grill has been lit say what they're doing.
+// The cooks, the strollers, the children who eat on the quay, and the cats. None of them has any
+// state, since the time and how long each grill has been lit say what they're doing. Supper's
+// customers are in customers.stet.
 import shading { abs, direction, gray, modulo, random, rgb, sin, smoothstep, vec2 }
 import ../fire { GrillId }
 import ../row
@@ -49,7 +50,7 @@ pub fn draw_strollers(edit sketch: Sketch, id: GrillId, lit_for: F32) {
       facing: if leg < 0 { 1 } else { -1 },
       opacity: smoothstep(0, 0.4, walked),
     )
-    people.draw(edit sketch, people.looks_of(number), people.walking(walked * 6.2 / size))
+    people.draw(edit sketch, people.looks_of(number), people.walking(walked, size))
   }
 }
 

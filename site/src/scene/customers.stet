@@ -41,10 +41,7 @@ fn draw_waiting(edit sketch: Sketch, id: CustomerId, grill: GrillId, ticks: Int)
   seconds = clock.seconds(ticks)
   to_go = smoothstep(0.8, 0, seconds) * 0.5
   sketch.start(spot_at(grill) - vec2(to_go, 0), opacity: smoothstep(0, 0.3, seconds))
-  draw_person(edit sketch, id, Pose {
-    ..people.walking(to_go * 6.2),
-    nod: sin(seconds * 1.3) * 0.4,
-  })
+  draw_person(edit sketch, id, Pose { ..people.walking(to_go), nod: sin(seconds * 1.3) * 0.4 })
 }
 
 // With no `plate`, they hang their head and hold their stomach.
@@ -60,7 +57,7 @@ fn draw_leaving(
 
   at = spot_at(from) - vec2(seconds * pace, 0)
   opacity = smoothstep(leaving_seconds, leaving_seconds - 0.7, seconds)
-  walking = people.walking(seconds * pace * 6.2)
+  walking = people.walking(seconds * pace)
   sketch.start(at, facing: -1, opacity: opacity)
   order = plate else {
     draw_person(edit sketch, id, Pose { ..walking, near_hand: vec2(0.13, -0.98), nod: 3.5 })

@@ -74,7 +74,7 @@ fn Trough.heat_at(self, x: F32) -> F32 {
 // Each lump has a dark crust, which turns to pale ash, and the heat shows in the cracks between
 // them.
 fn Trough.coals(self, light: Light, place: Vec2) -> Rgb {
-  (crack, lump) = lumps(place * vec2(13, 17))
+  (crack, lump) = coal_pattern(place * vec2(13, 17))
   breath = sin(light.time * (1 + lump * 2) + lump * 40) * 0.08
   heat = @heat_at(place.x) * (0.42 + crack * 0.7 + lump * 0.3 + breath)
   crust = gray(0.04 + (1 - crack) * lump * 0.3 + @used.powi(2) * 0.6) * light.ambient()
@@ -82,7 +82,7 @@ fn Trough.coals(self, light: Light, place: Vec2) -> Rgb {
 }
 
 // How near this is to a crack, from 0 to 1, and a random number for the lump that it's on.
-fn lumps(at: Vec2) -> (F32, F32) {
+fn coal_pattern(at: Vec2) -> (F32, F32) {
   var nearest: F32 = 9, second: F32 = 9, lump: F32 = 0
   for neighbor in 0..9 {
     cell = at.map(floor) + vec2(F32(neighbor % 3 - 1), F32(neighbor / 3 - 1))

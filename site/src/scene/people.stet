@@ -22,6 +22,9 @@ const hip = vec2(0, -0.85)
 const arm_bone: F32 = 0.28
 const trousers = plain(rgb(0.05, 0.055, 0.08))
 
+// In radians. A grown-up's legs go through their cycle about once a meter.
+const stride_per_meter: F32 = 6.2
+
 // Someone who's seated has their hips this far above the origin.
 pub const seat_height: F32 = 0.78
 
@@ -130,8 +133,9 @@ fn draw_arm(edit sketch: Sketch, looks: Looks, hand: Vec2, shade: F32) {
   }
 }
 
-// `phase` is the angle that the legs have reached in their cycle.
-pub fn walking(phase: F32) -> Pose {
+// The pose of someone who has walked this far. A smaller person takes shorter steps.
+pub fn walking(meters: F32, size: F32 = 1) -> Pose {
+  phase = meters * stride_per_meter / size
   swing = vec2(sin(phase) * 0.16, 0)
   Pose {
     stride: sin(phase),
