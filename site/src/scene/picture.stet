@@ -35,14 +35,7 @@ pub fn draw(world: World, canvas: HTMLCanvasElement) {
     pass.fill(pixel => backdrop(light, pixel.position_2d()))
     draw_market(edit pass, world, light)
     draw_sparks(edit pass, world, light)
-
-    // What supper adds would be lost behind the arcs.
-    if world.supper is some(meal) {
-      draw_smoke(edit pass, world.smoke.puffs.filter(puff => puff.is_dark), light)
-      var sketch = Sketch()
-      customers.draw(edit sketch, meal)
-      draw_sketch(edit pass, sketch, light)
-    }
+    draw_supper(edit pass, world, light)
   })
 
   brightness = world.brightness()
@@ -61,7 +54,7 @@ pub fn draw(world: World, canvas: HTMLCanvasElement) {
       film.develop((seen + halo) * brightness, pixel.uv)
     })
 
-    draw_over_coals(edit pass, world, light)
+    draw_developed(edit pass, over_coals(world, light), light, brightness)
     draw_fan(edit pass, world, light)
   })
 }
@@ -154,11 +147,23 @@ fn before_grills(world: World, light: Light) -> Sketch {
 }
 
 fn draw_sketch(edit pass: RenderPass, sketch: Sketch, light: Light) {
+  draw_tinted(edit pass, sketch, light, color => color)
+}
+
+// What's drawn on top of the developed scene has to be developed by itself.
+fn draw_developed(edit pass: RenderPass, sketch: Sketch, light: Light, brightness: F32) {
+  draw_tinted(edit pass, sketch, light, color => film.develop(color * brightness, vec2(0.5, 0.5)))
+}
+
+fn draw_tinted(edit pass: RenderPass, sketch: Sketch, light: Light, tint: fn(Rgb) -> Rgb) {
   pass.draw_quads(
     Buffer.of(sketch.shapes),
     :alpha,
     shape => shape.quad(light),
-    (pixel, shape) => shape.color_at(light, pixel.position_2d()),
+    (pixel, shape) => {
+      color = try shape.color_at(light, pixel.position_2d())
+      some(tint(color.rgb()).with_alpha(color.a))
+    },
   )
 }
 
@@ -183,32 +188,31 @@ fn draw_sparks(edit pass: RenderPass, world: World, light: Light) {
   )
 }
 
-// These are developed by themselves, since the halo of the coals would wash them out. A scoop's
-// lumps fall behind the food.
-fn draw_over_coals(edit pass: RenderPass, world: World, light: Light) {
+// This comes after the sparks, since it would be lost behind their arcs.
+fn draw_supper(edit pass: RenderPass, world: World, light: Light) {
+  meal = world.supper else return
+  draw_smoke(edit pass, world.smoke.puffs.filter(puff => puff.is_dark), light)
+  var sketch = Sketch()
+  customers.draw(edit sketch, meal)
+  draw_sketch(edit pass, sketch, light)
+}
+
+// The halo of the coals would wash these out, so they're drawn after it. A scoop's lumps fall
+// behind the food.
+fn over_coals(world: World, light: Light) -> Sketch {
   var sketch = Sketch()
   for tipped in world.recent_scoops() {
     lumps.draw(edit sketch, tipped, light.time, light.far_scale())
   }
 
-  if world.supper is some(meal) {
-    for order in meal.orders() {
-      bed = world.fire.grills[order.grill]
-      food.draw_order(edit sketch, order, bed, light.time)
-      signs.draw(edit sketch, order, bed, meal.ticks, light.far_scale())
-    }
+  meal = world.supper else return sketch
+  for order in meal.orders() {
+    bed = world.fire.grills[order.grill]
+    food.draw_order(edit sketch, order, bed, light.time)
+    signs.draw(edit sketch, order, bed, meal.ticks, light.far_scale())
   }
 
-  brightness = world.brightness()
-  pass.draw_quads(
-    Buffer.of(sketch.shapes),
-    :alpha,
-    shape => shape.quad(light),
-    (pixel, shape) => {
-      color = shape.color_at(light, pixel.position_2d()) else transparent
-      film.develop(color.rgb() * brightness, vec2(0.5, 0.5)).with_alpha(color.a)
-    },
-  )
+  sketch
 }
 
 // The fan is in front of everything, even the water, so it's developed by itself.
