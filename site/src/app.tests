@@ -1,6 +1,6 @@
 import test_tabs { BrowserTab, becomes_true, css, open_tab, wait }
 import ./layout { expect_any_window_fits }
-import ./report { Kilograms }
+import ./readout { is_fresh_evening, scoop_words, spent, spent_in, unburned }
 import ./viewer { Viewer, open_market, open_supper }
 import ./world { World }
 
@@ -196,9 +196,7 @@ test "grills that are fanned until they're out go dark under their lamps, and th
   expect tab.texts(css("h2")) == ["The last grill has burned out"] and tab.is_visible(css("h2"))
   expect tab.texts(css(".goal p")) == ["Begin a new evening for fresh charcoal."]
   expect tab.is_visible(css(".result"))
-  weights =
-    tab.texts(css(".ledger dd")).filter_map(text => Kilograms.read(try text.strip_suffix(" kg")))
-  expect weights[0] + weights[1] == 90
+  expect unburned(tab) + spent(tab) == 90
 
   viewer.pass_time(500ms)
   expect viewer.redness(16.5, 17.5, -0.86) > 120
@@ -222,8 +220,7 @@ test "the panel names the next grill, shows it warming, and accounts for the cha
   expect tab.texts(css("dt")) == ["Unburned", "Spent"]
 
   wait(3s)
-  weights = tab.texts(css("dd")).filter_map(text => Kilograms.read(try text.strip_suffix(" kg")))
-  expect 89 < weights[0] < 90 and weights[0] + weights[1] == 90
+  expect 89 < unburned(tab) < 90 and unburned(tab) + spent(tab) == 90
   expect 10 < (tab.value(css("progress")).to_int() else 0) < 100
 }
 
@@ -244,19 +241,6 @@ test "the arrow keys carry the fan, and F flutters it until it's let go" {
   viewer.tab.key_up("f")
   viewer.pass_time(2s)
   expect viewer.color(0.0, -0.1).r < resting + 5
-}
-
-// What the panel says is spent in this time. The first grill and its embers spend about 7 g a
-// second at rest and 70 g under a flutter, and take three seconds to settle after one.
-fn spent_in(tab: BrowserTab, time: Duration) -> Kilograms {
-  before = spent(tab)
-  wait(time)
-  spent(tab) - before
-}
-
-fn spent(tab: BrowserTab) -> Kilograms {
-  Kilograms.read(tab.texts(css(".ledger dd"))[1].replace(" kg", ""))
-    else panic("the panel has a weight")
 }
 
 // A flutter that was left on would burn a grill out, and keep the idle fan from ever taking over.
@@ -364,7 +348,7 @@ test "the whole row can be seen, and a new evening begun" {
 
   viewer.tab.click("New evening")
   viewer.pass_time(800ms)
-  expect viewer.tab.texts(css("dd")) == ["90.00 kg", "0.00 kg"]
+  expect is_fresh_evening(viewer.tab)
   expect viewer.tab.attribute("Whole row", "aria-pressed") == "false"
 }
 
@@ -372,10 +356,10 @@ test "the evening goes on from where it was after the GPU is lost" {
   set_time_limit(12m)
   viewer = open_market()
   viewer.pass_time(2s)
-  before = viewer.tab.texts(css("dd"))[1]
+  before = spent(viewer.tab)
   viewer.tab.lose_gpu(missing_for: 1s)
   viewer.pass_time(2500ms)
-  expect viewer.tab.texts(css("dd"))[1] > before
+  expect spent(viewer.tab) > before
   expect viewer.redness(-0.5, 0.5, -0.89) > 150
 }
 
@@ -463,7 +447,7 @@ test "N clears supper away, with three customers waiting" {
 
   tab.press("n")
   wait(800ms)
-  expect tab.texts(css("dd")) == ["90.00 kg", "0.00 kg"] and marked_flames(tab).is_empty()
+  expect is_fresh_evening(tab) and marked_flames(tab).is_empty()
 }
 
 // The arcs all lie above the top of the quay, which is 71% of the way down.
@@ -543,8 +527,6 @@ fn open_at_two_minutes(width: Int, height: Int, has_touch_screen: Bool = false) 
   tab.resize(width, height)
   tab
 }
-
-fn scoop_words(tab: BrowserTab) -> List<Text> { tab.texts(css(".scoop[role=status] p")) }
 
 test "two presses of S before a tick give two scoops, and the panel names the last for 2 seconds" {
   set_time_limit(12m)
@@ -640,7 +622,7 @@ test "each button takes a tap while another finger holds the fan, which flutters
 
   tap_with_second_finger(tab, "New evening")
   wait(700ms)
-  expect tab.texts(css("dd")) == ["90.00 kg", "0.00 kg"]
+  expect is_fresh_evening(tab)
 
   // The finger is now over the new evening's first grill, and hasn't stirred since it came down.
   wait(1s)

@@ -1,5 +1,6 @@
 // Each press of a button acts exactly once, however it's pressed and whatever other fingers do.
 import test_tabs { BrowserTab, css, wait }
+import ./readout { is_fresh_evening }
 import ./viewer { open_market }
 
 with test_tabs
@@ -40,7 +41,7 @@ fn has_acted(tab: BrowserTab, label: Label) -> Bool {
     }
     :new_evening => {
       wait(800ms)
-      is_fresh = tab.texts(css(".ledger dd"))[1] == "0.00 kg"
+      is_fresh = is_fresh_evening(tab)
       if is_fresh { wait(2s) }
       is_fresh
     }
