@@ -68,3 +68,12 @@ pub fn Viewer.gold_in_sky(self, x: F64) -> Int {
     .filled_by(20, k => @color(x + F64(k) * 0.05, -2.3))
     .count(seen => seen.r > seen.b + 20 and seen.g > 80)
 }
+
+// There's enough on the quay for two whole scoops. The prawn grill has least, and then the corn.
+pub fn open_at_two_minutes(width: Int, height: Int, has_touch_screen: Bool = false) -> BrowserTab {
+  tab = open_market(has_touch_screen: has_touch_screen).tab
+  tab.set_gpu_drawing(false)
+  wait(119s)
+  tab.resize(width, height)
+  tab
+}
