@@ -9,10 +9,10 @@ with test_tabs
 test "the evening goes on from where it was after the GPU is lost" {
   set_time_limit(12m)
   viewer = open_market()
-  viewer.pass_time(2s)
+  wait(2s)
   before = spent(viewer.tab)
   viewer.tab.lose_gpu(missing_for: 1s)
-  viewer.pass_time(2500ms)
+  viewer.look_after(2500ms)
   expect spent(viewer.tab) > before
   expect viewer.redness(-0.5, 0.5, -0.89) > 150
 }
@@ -29,7 +29,6 @@ test "a browser that has no GPU is told so" {
 test "as a GPU goes and comes back, the page shows the canvas or the notice, and never both" {
   set_time_limit(12m)
   tab = open_market().tab
-  tab.set_gpu_drawing(false)
   tab.lose_gpu(missing_for: 3s)
 
   var notices = List<Bool>()

@@ -89,7 +89,6 @@ test "each press of any button acts once, and nothing else does, whatever anothe
   set_time_limit(20m)
   label = each(Label.all)
   tab = open_market(has_touch_screen: true).tab
-  tab.set_gpu_drawing(false)
   expect tab.count(css("button")) == Label.all.size
 
   // The fan flutters over the coals throughout, so there's always fresh charcoal to scoop.
@@ -139,7 +138,7 @@ fn words_while_holding(tab: BrowserTab, way: Holding) -> List<Text> {
 
 test "a key or the button that's held for three seconds gives one scoop, and Ctrl+S gives none" {
   set_time_limit(12m)
-  tab = open_at_two_minutes(512, 320)
+  tab = open_at_two_minutes(512, 320).tab
   tab.press("ctrl+s")
   wait(100ms)
   expect scoop_words(tab).is_empty()
@@ -153,7 +152,7 @@ test "a key or the button that's held for three seconds gives one scoop, and Ctr
 
 test "a tap on Scoop gives one scoop on a phone, and leaves the idle fan to carry on" {
   set_time_limit(12m)
-  tab = open_at_two_minutes(390, 844, has_touch_screen: true)
+  tab = open_at_two_minutes(390, 844, has_touch_screen: true).tab
   tab.tap("Scoop")
   wait(100ms)
   expect scoop_words(tab) == ["500 g for the prawn grill"]
@@ -172,7 +171,7 @@ fn tap_with_second_finger(tab: BrowserTab, button: Str) {
 
 test "each button takes a tap while another finger holds the fan, which flutters on" {
   set_time_limit(12m)
-  tab = open_at_two_minutes(390, 844, has_touch_screen: true)
+  tab = open_at_two_minutes(390, 844, has_touch_screen: true).tab
   tab.finger_down(css("canvas"), 72.0, 547.0)
   tap_with_second_finger(tab, "Scoop")
   expect scoop_words(tab) == ["500 g for the prawn grill"]
@@ -196,7 +195,7 @@ test "each button takes a tap while another finger holds the fan, which flutters
 
 test "on a touch screen a click gives one scoop, and a finger that slides on does nothing" {
   set_time_limit(12m)
-  tab = open_at_two_minutes(390, 844, has_touch_screen: true)
+  tab = open_at_two_minutes(390, 844, has_touch_screen: true).tab
   tab.click("Scoop")
   wait(100ms)
   expect scoop_words(tab) == ["500 g for the prawn grill"]

@@ -21,18 +21,18 @@ test "the arrow keys carry the fan, and F flutters it until it's let go" {
   set_time_limit(12m)
   viewer = open_market()
   viewer.point(-0.4, -3.9)
-  viewer.pass_time(3s)
+  wait(3s)
   viewer.tab.key_down("down")
-  viewer.pass_time(800ms)
+  wait(800ms)
   viewer.tab.key_up("down")
-  viewer.pass_time(2s)
+  viewer.look_after(2s)
   resting = viewer.color(0.0, -0.1).r
 
   viewer.tab.key_down("f")
-  viewer.pass_time(1s)
+  viewer.look_after(1s)
   expect viewer.color(0.0, -0.1).r > resting + 15
   viewer.tab.key_up("f")
-  viewer.pass_time(2s)
+  viewer.look_after(2s)
   expect viewer.color(0.0, -0.1).r < resting + 5
 }
 
@@ -41,20 +41,20 @@ test "the left and right arrows carry the fan their own ways, and N begins a new
   viewer = open_market()
   tab = viewer.tab
   viewer.point(1.5, -3.0)
-  viewer.pass_time(200ms)
+  viewer.look_after(200ms)
   for (key, held_for, x) in [("right", 400ms, 2.9), ("left", 800ms, 0.1)] {
     sky = viewer.color(x + 0.15, -2.97)
     tab.key_down(key)
-    viewer.pass_time(held_for)
+    wait(held_for)
     tab.key_up(key)
-    viewer.pass_time(200ms)
+    viewer.look_after(200ms)
     straw = viewer.color(x + 0.15, -2.97)
     expect sky.r < sky.b + 20 and straw.r > straw.b + 20
   }
 
   expect spent(tab) > 0
   tab.press("n")
-  viewer.pass_time(800ms)
+  wait(800ms)
   expect spent(tab) == 0
 }
 
@@ -63,12 +63,11 @@ test "a flutter ends however the player lets go" {
   way = each(LettingGo.all)
   viewer = open_market()
   tab = viewer.tab
-  tab.set_gpu_drawing(false)
 
   // The flutter is brief, since a second grill that caught would spend charcoal too.
   viewer.point(-0.4, -0.8)
   match way {
-    :finger_lifted | :touch_canceled => tab.finger_down(css("canvas"), 161.0, 187.0)
+    :finger_lifted | :touch_canceled => viewer.touch(-0.4, -0.8)
     :released_over_button | :window_left_while_pressed | :menu_opened => tab.pointer_down()
     :window_left => tab.key_down("f")
   }
@@ -97,7 +96,6 @@ test "a flutter lasts as long as it's held, whatever else the player touches" {
   set_time_limit(12m)
   viewer = open_market()
   tab = viewer.tab
-  tab.set_gpu_drawing(false)
   viewer.point(-0.4, -0.8)
   match each(Meanwhile.all) {
     :arrow_tapped => {
@@ -107,8 +105,8 @@ test "a flutter lasts as long as it's held, whatever else the player touches" {
       tab.key_up("up")
     }
     :second_finger_tapped => {
-      tab.finger_down(css("canvas"), 161.0, 187.0)
-      tab.finger_down(css("canvas"), 450.0, 100.0, finger: 2)
+      viewer.touch(-0.4, -0.8)
+      viewer.touch(5.4, -2.5, finger: 2)
       wait(100ms)
       tab.finger_up(finger: 2)
     }
@@ -123,13 +121,13 @@ test "the whole row can be seen, and a new evening begun" {
   var viewer = open_market()
   viewer.point(1.5, -4.0)
   viewer.tab.press("w")
-  viewer.pass_time(7s)
+  viewer.look_after(7s)
   expect viewer.tab.attribute("Whole row", "aria-pressed") == "true"
-  (viewer.center, viewer.scale) = (8.5, 23.3)
+  viewer.shot = :whole_row
   expect viewer.redness(-0.5, 0.5, -0.89) > 120 and viewer.redness(16.5, 17.5, -0.89) < 60
 
   viewer.tab.click("New evening")
-  viewer.pass_time(800ms)
+  wait(800ms)
   expect is_fresh_evening(viewer.tab)
   expect viewer.tab.attribute("Whole row", "aria-pressed") == "false"
 }

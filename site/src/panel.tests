@@ -1,7 +1,7 @@
 // What the panel shows, and whether it fits its window.
-import test_tabs { BrowserTab, becomes_true, css, wait }
+import test_tabs { BrowserTab, css, wait }
 import ./layout { expect_any_window_fits, flaw_at }
-import ./readout { is_fresh_evening, scoop_words, spent, spent_in, unburned }
+import ./readout { is_fresh_evening, scoop_words, spent, spent_in, unburned, wait_for_flames }
 import ./viewer { Viewer, open_at_two_minutes, open_market, open_supper }
 
 with test_tabs
@@ -17,7 +17,6 @@ test "the panel names the next grill, shows it warming, and accounts for the cha
   set_time_limit(12m)
   viewer = open_market()
   tab = viewer.tab
-  tab.set_gpu_drawing(false)
   tab.resize(900, 560)
   expect tab.texts(css("h2")) == ["Light the corn grill"]
   expect tab.value(css("progress")) == "0"
@@ -30,7 +29,8 @@ test "the panel names the next grill, shows it warming, and accounts for the cha
 
 test "the panel counts supper's customers, names the longest wait, and keeps the result" {
   set_time_limit(40m)
-  tab = open_supper(960, 600)
+  viewer = open_supper(960, 600)
+  tab = viewer.tab
   expect tab.texts(css(".counts dt")) == ["Served", "Waiting", "Left hungry", "To come"]
   expect tab.texts(css(".counts dd")) == ["0", "0", "0", "30"]
 
@@ -49,7 +49,7 @@ test "the panel counts supper's customers, names the longest wait, and keeps the
   wait(16s)
   expect tab.texts(css(".counts dd")) == ["0", "5", "1", "24"]
 
-  wait(113500ms)
+  viewer.skip(113500ms)
   expect not tab.is_visible(css(".result"))
   wait(500ms)
   figures = tab.texts(css(".result dd"))
@@ -62,7 +62,7 @@ test "the panel counts supper's customers, names the longest wait, and keeps the
 
 test "N clears supper away, with three customers waiting" {
   set_time_limit(12m)
-  tab = open_supper(512, 320)
+  tab = open_supper(512, 320).tab
   wait(13s)
   expect tab.texts(css(".counts dd")) == ["0", "3", "0", "27"]
 
@@ -73,7 +73,7 @@ test "N clears supper away, with three customers waiting" {
 
 test "two presses of S before a tick give two scoops, and the panel names the last for 2 seconds" {
   set_time_limit(12m)
-  tab = open_at_two_minutes(960, 600)
+  tab = open_at_two_minutes(960, 600).tab
   tab.press("s")
   tab.press("s")
   wait(1900ms)
@@ -90,17 +90,17 @@ test "two presses of S before a tick give two scoops, and the panel names the la
 
 test "a low window says that the last embers are in the air, and then that the fire has gone out" {
   set_time_limit(30m)
-  viewer = Viewer { ..open_market(has_touch_screen: true), scale: 60.94, origin: (422.0, 276.9) }
+  var viewer = open_market(has_touch_screen: true)
   tab = viewer.tab
-  tab.set_gpu_drawing(false)
-  tab.resize(844, 390)
+  viewer.shrink()
   viewer.point(-1.2, -0.92)
   tab.key_down("f")
   wait(6m)
   expect status_lines(tab)
     == ["Wave the fan briskly over the coals, or press and hold to flutter it."]
 
-  expect becomes_true(1m, () => tab.count(css(".flame-burned_out")) == 1)
+  wait_for_flames(tab, 1, "burned_out", 1m)
+  viewer.resize(844, 390)
   expect status_lines(tab) == [
     "The last embers are in the air",
     "The charcoal is used up, but they may still light a grill.",
@@ -118,14 +118,15 @@ test "a low window says that the last embers are in the air, and then that the f
 
 test "any window says that the next grill is far, once the newest fire has been used up" {
   set_time_limit(30m)
-  viewer = Viewer { ..open_market(has_touch_screen: true), center: 11.4 }
+  var viewer = Viewer { ..open_market(has_touch_screen: true), shot: :fourth_gap }
   tab = viewer.tab
-  tab.set_gpu_drawing(false)
-  expect becomes_true(2m, () => tab.count(css(".flame-burning")) == 4)
+  viewer.shrink()
+  wait_for_flames(tab, 4, "burning", 2m)
   viewer.point(8.4, -0.92)
   tab.key_down("f")
-  expect becomes_true(10m, () => tab.count(css(".flame-burned_out")) == 1)
+  wait_for_flames(tab, 1, "burned_out", 10m)
 
+  viewer.resize(512, 320)
   advice = "The prawn grill is far from any fire. Try a new evening."
   expect status_lines(tab) == [advice] and tab.is_visible(css("progress"))
   tab.resize(960, 600)
@@ -150,17 +151,17 @@ fn expect_panel_fits(tab: BrowserTab, parts: [Str]) {
 
 test "the panel fits any window at the start, after a scoop in supper and under the result" {
   set_time_limit(30m)
-  tab = open_market(has_touch_screen: each(false, true)).tab
-  tab.set_gpu_drawing(false)
+  viewer = open_market(has_touch_screen: each(false, true))
+  tab = viewer.tab
   wait(4s)
   expect_panel_fits(tab, ["progress"])
 
-  wait(115s)
+  viewer.skip(115s)
   tab.press("s")
   wait(100ms)
   expect_panel_fits(tab, [".scoop p", ".counts"])
 
-  wait(2m)
+  viewer.skip(2m)
   expect_panel_fits(tab, [".counts", ".result"])
 }
 
@@ -206,7 +207,6 @@ fn expect_scoop_fits(tab: BrowserTab) {
 test "the words and buttons fit on a phone" {
   set_time_limit(12m)
   tab = open_market().tab
-  tab.set_gpu_drawing(false)
   tab.resize(360, 740)
   boxes = ["h1", "button:last-child", ".goal", ".flames", ".ledger"].map(
     part => tab.bounding_box(css(part))
@@ -219,10 +219,11 @@ test "the words and buttons fit on a phone" {
 
 test "the counts and then the result fit a phone or a desktop, below the arcs" {
   set_time_limit(40m)
-  tab = open_supper(390, 844)
-  wait(70s)
+  viewer = open_supper(390, 844)
+  tab = viewer.tab
+  viewer.skip(70s)
   expect_tally_fits(tab, [".counts"])
-  wait(71s)
+  viewer.skip(71s)
   expect_tally_fits(tab, [".counts", ".result"])
 
   tab.press("n")
@@ -232,8 +233,7 @@ test "the counts and then the result fit a phone or a desktop, below the arcs" {
 
 test "the title, three buttons and a scoop's words fit, and cover no advice and no counts" {
   set_time_limit(12m)
-  tab = open_market().tab
-  tab.set_gpu_drawing(false)
-  wait(each(20s, 119s, 240s))
-  expect_scoop_fits(tab)
+  viewer = open_market()
+  viewer.skip(each(20s, 119s, 240s))
+  expect_scoop_fits(viewer.tab)
 }

@@ -1,5 +1,5 @@
 // What the panel says, for any test of the page.
-import test_tabs { BrowserTab, css, wait }
+import test_tabs { BrowserTab, becomes_true, css, wait }
 import ./report { Kilograms }
 
 pub fn unburned(tab: BrowserTab) -> Kilograms { weight_in_ledger(tab, 0) }
@@ -23,3 +23,8 @@ pub fn spent_in(tab: BrowserTab, time: Duration) -> Kilograms {
 pub fn is_fresh_evening(tab: BrowserTab) -> Bool { tab.texts(css("dd")) == ["90.00 kg", "0.00 kg"] }
 
 pub fn scoop_words(tab: BrowserTab) -> List<Text> { tab.texts(css(".scoop[role=status] p")) }
+
+// `state` is "burning" or "burned_out".
+pub fn wait_for_flames(tab: BrowserTab, count: Int, state: Str, limit: Duration) {
+  expect becomes_true(limit, () => tab.count(css(".flame-{state}")) == count)
+}

@@ -1,8 +1,10 @@
 // What the picture shows, in Chromium.
-import test_tabs { becomes_true, css, wait }
+import test_tabs { css, wait }
 import ../layout { expect_any_window_fits }
-import ../readout { spent, unburned }
-import ../viewer { Viewer, open_at_two_minutes, open_market, open_supper }
+import ../readout { spent, unburned, wait_for_flames }
+import ../viewer {
+  Viewer, open_at_two_minutes, look_at_market, open_market, open_supper, quay_share,
+}
 
 with test_tabs
 
@@ -15,7 +17,7 @@ fn black_over(viewer: Viewer, x: F64) -> Int {
 
 test "the sky is amber at the horizon and blue overhead, and the moon is up" {
   set_time_limit(12m)
-  viewer = open_market()
+  viewer = look_at_market()
   (low, high) = (viewer.color(-1.1, -1.26), viewer.color(3.0, -4.3))
   expect low.r > 180 and low.r > low.b + 50
   expect high.b > high.r + 15 and high.b < 120
@@ -24,7 +26,7 @@ test "the sky is amber at the horizon and blue overhead, and the moon is up" {
 
 test "the clock tower and a dhow's sail stand dark against the sky" {
   set_time_limit(12m)
-  viewer = open_market()
+  viewer = look_at_market()
   (tower, clock) = (viewer.color(4.27, -2.15), viewer.color(4.27, -2.4))
   expect tower.b < viewer.color(4.7, -2.15).b - 20 and clock.r > tower.r + 60
   expect viewer.color(-2.06, -1.4).b < viewer.color(-2.9, -1.4).b - 30
@@ -32,7 +34,7 @@ test "the clock tower and a dhow's sail stand dark against the sky" {
 
 test "the first grill glows, lights the paving and shows in the water, and the second is cold" {
   set_time_limit(12m)
-  viewer = open_market()
+  viewer = look_at_market()
   expect viewer.redness(-0.5, 0.5, -0.89) > 150 and viewer.redness(2.5, 3.5, -0.89) < 60
   expect viewer.redness(-0.3, 0.3, -0.1) > viewer.redness(2.7, 3.3, -0.1) + 40
   expect viewer.redness(-0.5, 0.5, 1.08) > viewer.redness(2.5, 3.5, 1.08) + 15
@@ -40,21 +42,21 @@ test "the first grill glows, lights the paving and shows in the water, and the s
 
 test "only the first stall has its lamp and its bulbs lit" {
   set_time_limit(12m)
-  viewer = open_market()
+  viewer = look_at_market()
   expect viewer.color(-1.5, -0.8).g > 200 and viewer.color(1.5, -0.8).g < 110
   expect viewer.color(0.0, 0.235).g > 150 and viewer.color(4.05, 0.235).g < 60
 }
 
 test "the stalls have their cloths, and a palm stands to their left" {
   set_time_limit(12m)
-  viewer = open_market()
+  viewer = look_at_market()
   expect viewer.redness(-1.6, -1.0, -0.5) > viewer.redness(1.4, 2.0, -0.5) + 50
   expect viewer.color(-2.9, -3.65).b < 25 and viewer.color(-1.0, -3.65).b > 60
 }
 
 test "a cook stands at each grill, and children sit only by the lit stall" {
   set_time_limit(12m)
-  viewer = open_market()
+  viewer = look_at_market()
   (robe, wall) = (viewer.color(1.02, -0.45), viewer.color(0.8, -0.45))
   expect robe.g > wall.g + 15
   expect viewer.color(4.02, -1.3).g > viewer.color(4.02, -1.3).r
@@ -65,24 +67,24 @@ test "a cook stands at each grill, and children sit only by the lit stall" {
 
 test "a stroller walks past the sunset" {
   set_time_limit(12m)
-  viewer = open_market()
+  viewer = look_at_market()
   expect viewer.color(-2.52, -1.5).r > 130
-  viewer.pass_time(3400ms)
+  viewer.look_after(3400ms)
   expect viewer.color(-2.52, -1.5).r < 70
 }
 
 test "a cat sits on the wall" {
   set_time_limit(12m)
-  viewer = open_market()
+  viewer = look_at_market()
   expect viewer.color(-2.26, -0.7).b < 25 and viewer.color(-2.6, -0.7).b > 50
 }
 
 test "the fan is drawn under the pointer" {
   set_time_limit(12m)
-  viewer = open_market()
+  viewer = look_at_market()
   before = viewer.redness(2.85, 3.15, -3.0)
   viewer.point(3.0, -3.0)
-  viewer.pass_time(200ms)
+  viewer.look_after(200ms)
   straw = viewer.color(3.15, -2.97)
   expect straw.r > straw.b + 20 and viewer.redness(2.85, 3.15, -3.0) > before + 15
 }
@@ -90,7 +92,7 @@ test "the fan is drawn under the pointer" {
 test "each high ember is drawn where the world has it, with a streak behind it" {
   set_time_limit(12m)
   viewer = open_market()
-  viewer.pass_time(700ms)
+  viewer.look_after(700ms)
 
   // The page plays this same evening, and is 1.7 seconds into it.
   var twin = World(1)
@@ -108,13 +110,13 @@ test "each high ember is drawn where the world has it, with a streak behind it" 
 
 test "a few embers make a cold grill glow at its near end, and smoke" {
   set_time_limit(12m)
-  viewer = open_market()
+  viewer = look_at_market()
   town = viewer.color(2.95, -1.3)
   viewer.point(-0.4, -1.1)
   viewer.tab.pointer_down()
-  viewer.pass_time(1500ms)
+  wait(1500ms)
   viewer.tab.pointer_up()
-  viewer.pass_time(4s)
+  viewer.look_after(4s)
   expect viewer.redness(2.4, 2.6, -0.71) > viewer.redness(3.4, 3.6, -0.71) + 20
   expect viewer.color(2.95, -1.3).b > town.b + 4
 }
@@ -124,14 +126,14 @@ test "fanning lights the second grill, and the embers' paths stay in the sky" {
   var viewer = open_market()
   viewer.point(-0.4, -1.1)
   viewer.tab.pointer_down()
-  viewer.pass_time(7s)
+  wait(7s)
   viewer.tab.pointer_up()
-  viewer.pass_time(7s)
+  viewer.look_after(7s)
 
   expect viewer.tab.is_visible("Heavy embers fall short, and light ones die on the way.")
   expect viewer.tab.attribute(css(".flames"), "aria-label") == "2 of 6 grills lit"
 
-  viewer.center = 4.6
+  viewer.shot = :second_gap
   expect viewer.redness(2.8, 3.5, -0.89) > 150 and viewer.redness(5.7, 6.7, -0.89) < 60
   expect viewer.gold_in_sky(0.0) >= 3 and viewer.gold_in_sky(5.5) == 0
 }
@@ -140,18 +142,17 @@ test "left alone, the market opens under star trails, with arcs over every gap" 
   set_time_limit(12m)
   var viewer = open_market()
   tab = viewer.tab
-  tab.set_gpu_drawing(false)
-  tab.resize(128, 80)
-  expect becomes_true(4m, () => tab.count(css(".flame-burning")) == 6)
+  viewer.shrink()
+  wait_for_flames(tab, 6, "burning", 4m)
   expect tab.is_visible("Each golden arc is an ember that landed alive. Fan any grill you like.")
 
   // By now the signs have gone, and the arcs' slow shimmer is over the first gap.
-  wait(147s)
+  viewer.resize(512, 320)
+  viewer.skip(147s)
   expect tab.is_visible("Each golden arc is an ember that landed alive. Fan any grill you like.")
-  tab.resize(512, 320)
-  viewer.pass_time(200ms)
+  viewer.look_after(200ms)
 
-  (viewer.center, viewer.scale) = (8.5, 23.3)
+  viewer.shot = :whole_row
   for x in [0.0, 3.0, 6.2, 9.6, 13.2] { expect viewer.gold_in_sky(x + 0.5) >= 3 }
   expect viewer.gold_in_sky(-2.2) == 0
   expect viewer.redness(16.5, 17.5, -0.89) > 120 and viewer.color(15.5, -0.8).g > 150
@@ -163,38 +164,35 @@ test "left alone, the market opens under star trails, with arcs over every gap" 
 
 test "on a phone, the whole row shows six lit grills and their arcs, between sky and water" {
   set_time_limit(12m)
-  tab = open_market().tab
-  tab.set_gpu_drawing(false)
-  tab.resize(39, 84)
-  expect becomes_true(4m, () => tab.count(css(".flame-burning")) == 6)
-  wait(140s)
+  var viewer = Viewer { ..open_market(), shot: :whole_row }
+  tab = viewer.tab
+  viewer.shrink()
+  wait_for_flames(tab, 6, "burning", 4m)
+  viewer.resize(390, 844)
+  viewer.skip(140s)
   tab.press("w")
-  wait(9s)
-  tab.resize(390, 844)
-  viewer = Viewer { tab, center: 8.5, scale: 17.73, origin: (195.0, 599.0) }
-  viewer.pass_time(1s)
+  viewer.look_after(10s)
 
   for x in [0.0, 3.0, 6.2, 9.6, 13.2, 17.0] { expect viewer.redness(x - 0.5, x + 0.5, -0.89) > 120 }
   for x in [0.0, 3.0, 6.2, 9.6, 13.2] { expect viewer.gold_in_sky(x + 0.5) >= 3 }
 
   (sky, water) = (viewer.color(8.5, -33.0), viewer.color(8.5, 13.0))
   expect sky.b > sky.r + 5 and water.b > water.r
-  expect tab.bounding_box(css(".panel")).y > 599.0
+  expect tab.bounding_box(css(".panel")).y > 844.0 * quay_share
 }
 
 test "grills that are fanned until they're out go dark under their lamps, and the panel says so" {
   set_time_limit(100m)
-  viewer = Viewer { ..open_market(), center: 8.5, scale: 23.3 }
+  viewer = Viewer { ..open_market(), shot: :whole_row }
   tab = viewer.tab
-  tab.set_gpu_drawing(false)
   tab.press("w")
-  expect becomes_true(4m, () => tab.count(css(".flame-burning")) == 6)
+  wait_for_flames(tab, 6, "burning", 4m)
 
   tab.key_down("f")
   for done, x in [0.0, 3.0, 6.2, 9.6, 13.2, 17.0] {
     expect tab.has_text(css(".goal"), "Fan any grill you like.")
     viewer.point(x - 0.4, -0.6)
-    expect becomes_true(10m, () => tab.count(css(".flame-burned_out")) > done)
+    wait_for_flames(tab, done + 1, "burned_out", 10m)
   }
 
   // The window is a low one, where most headlines are hidden.
@@ -205,9 +203,9 @@ test "grills that are fanned until they're out go dark under their lamps, and th
   expect tab.is_visible(css(".result"))
   expect unburned(tab) + spent(tab) == 90
 
-  viewer.pass_time(500ms)
+  viewer.look_after(500ms)
   expect viewer.redness(16.5, 17.5, -0.86) > 120
-  viewer.pass_time(4500ms)
+  viewer.look_after(4500ms)
   expect viewer.redness(16.5, 17.5, -0.86) < 70 and viewer.color(15.5, -0.8).g > 150
 
   // With no fire left, nothing but the arcs is red in the night sky.
@@ -218,9 +216,8 @@ test "grills that are fanned until they're out go dark under their lamps, and th
 
 test "on a phone, the first customer, their food and their sign show within 4 seconds, until N" {
   set_time_limit(12m)
-  tab = open_supper(390, 844)
-  var viewer = Viewer { tab, center: 3.41, scale: 42.6, origin: (195.0, 599.0) }
-  viewer.pass_time(8s)
+  var viewer = Viewer { ..open_supper(390, 844), shot: :nearing_corn_stall }
+  viewer.look_after(8s)
   (robe, cob) = (viewer.color(2.18, -0.4), viewer.color(2.5, -1.15))
   expect robe.r > 100 and robe.b > 60 and cob.g > 180 and cob.b < 130
 
@@ -229,40 +226,38 @@ test "on a phone, the first customer, their food and their sign show within 4 se
   expect board.r < 40 and filling.r > 200 and filling.b < 110 and viewer.color(2.0, -3.0).r < 100
   expect viewer.color(3.2, -2.36).b > 220 and viewer.color(3.75, -2.36).b < 120
 
-  tab.press("n")
-  viewer.pass_time(2s)
-  (viewer.center, viewer.scale) = (1.5, 65.0)
+  viewer.tab.press("n")
+  viewer.look_after(2s)
+  viewer.shot = :first_gap
   expect viewer.color(2.5, -1.15).g < 130 and viewer.color(3.2, -2.36).b < 150
 }
 
 test "food that's fanned frantically brings a warning, and is then black on the grill" {
   set_time_limit(12m)
-  tab = open_supper(960, 600)
-  viewer = Viewer { tab, center: 8.5, scale: 43.64, origin: (480.0, 426.0) }
-  viewer.pass_time(9s)
+  viewer = Viewer { ..open_supper(960, 600), shot: :whole_row }
+  tab = viewer.tab
+  viewer.look_after(9s)
   expect viewer.color(2.85, -1.15).g > 180
 
   tab.key_up("f")
   for stroke in 0..16 {
     viewer.point(if stroke % 2 == 0 { 2.4 } else { 3.6 }, -1.0)
-    tab.set_gpu_drawing(false)
     wait(100ms)
     if stroke == 8 { expect tab.has_text(css(".goal"), "Ease off the corn!") }
   }
 
   viewer.point(3.0, -6.0)
-  viewer.pass_time(500ms)
+  viewer.look_after(500ms)
   expect viewer.color(2.85, -1.15).r < 40
 }
 
 test "a scoop's dark lumps tumble over the prawn grill and no other, and then are gone" {
   set_time_limit(12m)
-  tab = open_at_two_minutes(960, 600)
-  viewer = Viewer { tab, center: 8.5, scale: 43.64, origin: (480.0, 426.0) }
-  tab.press("s")
-  viewer.pass_time(700ms)
+  viewer = Viewer { ..open_at_two_minutes(960, 600), shot: :whole_row }
+  viewer.tab.press("s")
+  viewer.look_after(700ms)
   expect black_over(viewer, 13.2) >= 4
   expect black_over(viewer, 3.0) == 0 and black_over(viewer, 9.6) == 0
-  viewer.pass_time(1300ms)
+  viewer.look_after(1300ms)
   expect black_over(viewer, 13.2) == 0
 }
