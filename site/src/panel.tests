@@ -1,7 +1,7 @@
 // What the panel shows, and whether it fits its window.
 import test_tabs { BrowserTab, css, wait }
-import ./layout { expect_any_window_fits, flaw_at }
-import ./readout { is_fresh_evening, scoop_words, spent, spent_in, unburned, wait_for_flames }
+import ./layout { expect_panel_fits, tops_of_blocks }
+import ./readout { is_fresh_evening, scoop_words, spent, unburned, wait_for_flames }
 import ./viewer { Viewer, open_at_two_minutes, open_market, open_supper }
 
 with test_tabs
@@ -27,7 +27,7 @@ test "the panel names the next grill, shows it warming, and accounts for the cha
   expect 10 < (tab.value(css("progress")).to_int() else 0) < 100
 }
 
-test "the panel counts supper's customers, names the longest wait, and keeps the result" {
+test "the panel counts supper's customers, names the longest wait, and keeps the result until N" {
   set_time_limit(40m)
   viewer = open_supper(960, 600)
   tab = viewer.tab
@@ -49,7 +49,10 @@ test "the panel counts supper's customers, names the longest wait, and keeps the
   wait(16s)
   expect tab.texts(css(".counts dd")) == ["0", "5", "1", "24"]
 
-  viewer.skip(113500ms)
+  viewer.skip(44s)
+  expect_panel_fits(viewer, [".counts"])
+
+  viewer.skip(69500ms)
   expect not tab.is_visible(css(".result"))
   wait(500ms)
   figures = tab.texts(css(".result dd"))
@@ -57,7 +60,15 @@ test "the panel counts supper's customers, names the longest wait, and keeps the
     == ["Served", "Portions burnt", "Row lit in", "Charcoal spent"]
   expect figures[..3] == ["0 of 30", "0", "1:36"] and figures[3] == "{spent(tab)} kg"
   expect tab.has_text(spoken, "Supper is over. 0 of 30 served, 0 portions burnt, row lit in 1:36")
-  expect spent_in(tab, 1m) > 2 and tab.texts(css(".result dd")) == figures
+  expect_panel_fits(viewer, [".counts", ".result"])
+
+  at_end = spent(tab)
+  viewer.skip(1m)
+  expect spent(tab) - at_end > 2 and tab.texts(css(".result dd")) == figures
+
+  tab.press("n")
+  wait(1s)
+  expect not tab.is_visible(css(".result")) and not tab.is_visible(css(".counts"))
 }
 
 test "N clears supper away, with three customers waiting" {
@@ -106,14 +117,13 @@ test "a low window says that the last embers are in the air, and then that the f
     "The charcoal is used up, but they may still light a grill.",
   ]
 
-  expect_any_window_fits(tab)
-  tab.resize(844, 390)
+  expect_panel_fits(viewer, ["h2"])
   wait(10s)
   expect status_lines(tab)
     == ["The fire has gone out", "Its charcoal was used up before the next grill caught."]
   headline = tab.bounding_box(css("h2"))
   expect headline.y + headline.height <= tab.bounding_box(css(".goal p")).y
-  expect_any_window_fits(tab)
+  expect_panel_fits(viewer, ["h2"])
 }
 
 test "any window says that the next grill is far, once the newest fire has been used up" {
@@ -131,109 +141,48 @@ test "any window says that the next grill is far, once the newest fire has been 
   expect status_lines(tab) == [advice] and tab.is_visible(css("progress"))
   tab.resize(960, 600)
   expect status_lines(tab) == ["Light the prawn grill", advice]
-  expect_any_window_fits(tab)
+  expect_panel_fits(viewer, ["progress"])
 }
 
-// `parts` is what should show besides the advice, the flames, the weights and the buttons.
-fn expect_panel_fits(tab: BrowserTab, parts: [Str]) {
-  expect_any_window_fits(tab)
-  for k, (width, height) in [(320, 454), (412, 420), (280, 653), (400, 300), (280, 256)] {
-    expect (width, height, flaw_at(tab, width, height)) == (width, height, none)
-    expect parts.all(part => tab.is_visible(css(part)))
-    expect tab.bounding_boxes(css(".flames svg, button")).size == 6 + 3
-    expect tab.texts(css(".ledger dd")).count(weight => weight.ends_with(" kg")) == 2
-
-    // The coals are above the top of the quay, which is 71% of the way down.
-    advice = tab.bounding_box(css(".goal p"))
-    if k < 3 { expect advice.y > F64(height) * 0.71 }
-  }
-}
-
-test "the panel fits any window at the start, after a scoop in supper and under the result" {
+test "the panel fits any window at each stage of an evening, and a scoop's words move no others" {
   set_time_limit(30m)
   viewer = open_market(has_touch_screen: each(false, true))
-  tab = viewer.tab
   wait(4s)
-  expect_panel_fits(tab, ["progress"])
+  expect_panel_fits(viewer, ["progress"])
 
-  viewer.skip(115s)
-  tab.press("s")
-  wait(100ms)
-  expect_panel_fits(tab, [".scoop p", ".counts"])
-
-  viewer.skip(2m)
-  expect_panel_fits(tab, [".counts", ".result"])
-}
-
-// The arcs all lie above the top of the quay, which is 71% of the way down.
-fn expect_tally_fits(tab: BrowserTab, parts: [Text]) {
-  for (width, height) in [(390, 844), (320, 568), (844, 390), (512, 320), (840, 500), (960, 600)] {
-    tab.resize(width, height)
-    others = [".goal", ".flames", ".ledger"].map(part => tab.bounding_box(css(part)))
-    if height >= 480 { expect others[0].y > F64(height) * 0.71 }
-    for part in parts {
-      for end in ["first", "last"] {
-        box = tab.bounding_box(css("{part} div:{end}-child"))
-        expect box.x >= 0 and box.x + box.width <= F64(width)
-        expect box.y > F64(height) * 0.71 and box.y + box.height <= F64(height)
-        expect others.all(other => not other.overlaps(box))
-      }
-    }
-  }
-}
-
-// The words come and go without moving any others.
-fn expect_scoop_fits(tab: BrowserTab) {
-  for (width, height) in [(390, 844), (320, 568), (844, 390), (512, 320), (600, 500), (840, 500)] {
-    tab.resize(width, height)
-    others = css("h1, button, .goal, .tally, .flames, .ledger")
-    wait(2s)
-    before = tab.bounding_boxes(others)
-    tab.press("s")
+  // These come to 20 seconds, two minutes and just over four.
+  stages: List<(Duration, List<Str>)> = [
+    (15s, ["progress"]),
+    (100s, [".counts"]),
+    (2m, [".counts", ".result"]),
+  ]
+  for (time, parts) in stages {
+    viewer.skip(time)
+    tops = tops_of_blocks(viewer)
+    viewer.tab.press("s")
     wait(100ms)
-    boxes = tab.bounding_boxes(others)
-    expect boxes.map(box => box.y) == before.map(box => box.y)
-    expect tab.count(css("button")) == 3 and not tab.overflows_horizontally(css("h1"))
-
-    all = boxes + [tab.bounding_box(css(".scoop p"))]
-    for k, box in all {
-      expect box.x >= 0 and box.x + box.width <= F64(width)
-      expect box.y >= 0 and box.y + box.height <= F64(height)
-      expect all[..k].all(other => not other.overlaps(box))
-    }
+    expect tops_of_blocks(viewer) == tops
+    expect_panel_fits(viewer, parts + [".scoop p"])
   }
 }
 
-test "the words and buttons fit on a phone" {
+test "the headline, the buttons' words and the hint about keys each show from a certain size" {
   set_time_limit(12m)
-  tab = open_market().tab
-  tab.resize(360, 740)
-  boxes = ["h1", "button:last-child", ".goal", ".flames", ".ledger"].map(
-    part => tab.bounding_box(css(part))
-  )
-  for k, box in boxes {
-    expect box.x >= 0 and box.x + box.width <= 360 and box.y + box.height <= 740
-    expect boxes[..k].all(other => not other.overlaps(box))
+  has_touch_screen = each(false, true)
+  tab = open_market(has_touch_screen: has_touch_screen).tab
+  for (width, height, headline) in [(960, 481, true), (960, 480, false)] {
+    tab.resize(width, height)
+    expect tab.is_visible("Light the corn grill") == headline
   }
-}
 
-test "the counts and then the result fit a phone or a desktop, below the arcs" {
-  set_time_limit(40m)
-  viewer = open_supper(390, 844)
-  tab = viewer.tab
-  viewer.skip(70s)
-  expect_tally_fits(tab, [".counts"])
-  viewer.skip(71s)
-  expect_tally_fits(tab, [".counts", ".result"])
+  // A word that's kept only for a screen reader is one pixel wide.
+  for (width, has_words) in [(577, true), (576, false)] {
+    tab.resize(width, 600)
+    expect tab.bounding_boxes(css("button span")).map(word => word.width > 1) == [has_words; 3]
+  }
 
-  tab.press("n")
-  wait(1s)
-  expect not tab.is_visible(css(".result")) and not tab.is_visible(css(".counts"))
-}
-
-test "the title, three buttons and a scoop's words fit, and cover no advice and no counts" {
-  set_time_limit(12m)
-  viewer = open_market()
-  viewer.skip(each(20s, 119s, 240s))
-  expect_scoop_fits(viewer.tab)
+  for (width, has_hint) in [(833, not has_touch_screen), (832, false)] {
+    tab.resize(width, 600)
+    expect tab.is_visible("Arrows move the fan, and F flutters it") == has_hint
+  }
 }

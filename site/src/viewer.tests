@@ -15,10 +15,16 @@ pub table Shot       | center: F64 | span: F64 {
 const least_height = 6.4
 pub const quay_share = 0.71
 
-pub data Viewer { tab: BrowserTab, shot: Shot = :first_gap, width: Int = 512, height: Int = 320 }
+pub data Viewer {
+  tab: BrowserTab,
+  has_touch_screen: Bool,
+  shot: Shot = :first_gap,
+  width: Int = 512,
+  height: Int = 320,
+}
 
 fn visit(has_touch_screen: Bool) -> Viewer {
-  viewer = Viewer { tab: open_blank_tab() }
+  viewer = Viewer { tab: open_blank_tab(), has_touch_screen }
   if has_touch_screen { viewer.tab.add_touch_screen() }
   viewer.tab.add_gpu()
   viewer.tab.set_gpu_drawing(false)

@@ -1,6 +1,6 @@
 // What the picture shows, in Chromium.
 import test_tabs { css, wait }
-import ../layout { expect_any_window_fits }
+import ../layout { expect_panel_fits }
 import ../readout { spent, unburned, wait_for_flames }
 import ../viewer {
   Viewer, open_at_two_minutes, look_at_market, open_market, open_supper, quay_share,
@@ -211,7 +211,7 @@ test "grills that are fanned until they're out go dark under their lamps, and th
   // With no fire left, nothing but the arcs is red in the night sky.
   for x in [0.0, 3.0, 6.2, 9.6, 13.2] { expect viewer.redness(x + 0.5, x + 1.5, -2.3) > 70 }
   expect viewer.redness(-2.2, -1.2, -2.3) < 30
-  expect_any_window_fits(tab)
+  expect_panel_fits(viewer, ["h2", ".counts", ".result"])
 }
 
 test "on a phone, the first customer, their food and their sign show within 4 seconds, until N" {
