@@ -83,8 +83,7 @@ fn flaw_in(viewer: Viewer, window: Window, parts: [Str]) -> Text? {
   none
 }
 
-// `parts` is what should show at this stage, besides what always does. No time
-// passes.
+// `parts` is what should show at this stage, besides what always does. No time passes.
 pub fn expect_panel_fits(viewer: Viewer, parts: [Str]) {
   flaws = windows().filter_map(
     window => flaw_in(viewer, window, parts)

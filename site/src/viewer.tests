@@ -114,9 +114,9 @@ pub fn Viewer.touch(self, x: F64, y: F64, finger: Int = 1) {
   @tab.finger_down(css("canvas"), left, top, finger: finger)
 }
 
-pub fn Viewer.slide(self, x: F64, y: F64) {
+pub fn Viewer.slide(self, x: F64, y: F64, finger: Int = 1) {
   (left, top) = @to_pixels(x, y)
-  @tab.finger_move(css("canvas"), left, top)
+  @tab.finger_move(css("canvas"), left, top, finger: finger)
 }
 
 pub fn Viewer.color(self, x: F64, y: F64) -> TestColor {
