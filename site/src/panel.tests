@@ -1,4 +1,5 @@
-// What the panel shows, and whether it fits its window.
+// What the panel shows, and whether it fits its window. Its last stage, with all six grills out,
+// takes over 20 minutes of play to reach, so scene/picture.tests checks that one as it looks.
 import test_tabs { BrowserTab, css, wait }
 import ./layout { expect_panel_fits, tops_of_blocks }
 import ./readout { is_fresh_evening, scoop_words, spent, unburned, wait_for_flames }
@@ -46,7 +47,9 @@ test "the panel counts supper's customers, names the longest wait, and keeps the
   spoken = css(".sr-only[role=status]")
   expect tab.has_text(spoken, "Fan it steadily. 0 served, 1 waiting, 0 left hungry, 29 to come.")
 
-  wait(16s)
+  wait(3s)
+  expect tab.texts(css(".counts dd")) == ["0", "3", "0", "27"]
+  wait(13s)
   expect tab.texts(css(".counts dd")) == ["0", "5", "1", "24"]
 
   viewer.skip(44s)
@@ -71,20 +74,11 @@ test "the panel counts supper's customers, names the longest wait, and keeps the
   expect not tab.is_visible(css(".result")) and not tab.is_visible(css(".counts"))
 }
 
-test "N clears supper away, with three customers waiting" {
-  set_time_limit(12m)
-  tab = open_supper(512, 320).tab
-  wait(13s)
-  expect tab.texts(css(".counts dd")) == ["0", "3", "0", "27"]
-
-  tab.press("n")
-  wait(800ms)
-  expect is_fresh_evening(tab) and marked_flames(tab).is_empty()
-}
-
-test "two presses of S before a tick give two scoops, and the panel names the last for 2 seconds" {
+test "the panel names the last of two scoops for 2 seconds, and N clears it of those who wait" {
   set_time_limit(12m)
   tab = open_at_two_minutes(960, 600).tab
+
+  // Both presses come before the same tick.
   tab.press("s")
   tab.press("s")
   wait(1900ms)
@@ -97,6 +91,11 @@ test "two presses of S before a tick give two scoops, and the panel names the la
   tab.click("Scoop")
   wait(100ms)
   expect scoop_words(tab) == ["196 g for the prawn grill"]
+
+  expect marked_flames(tab).size >= 3
+  tab.press("n")
+  wait(800ms)
+  expect is_fresh_evening(tab) and marked_flames(tab).is_empty()
 }
 
 test "a low window says that the last embers are in the air, and then that the fire has gone out" {

@@ -138,8 +138,8 @@ test "fanning lights the second grill, and the embers' paths stay in the sky" {
   expect viewer.gold_in_sky(0.0) >= 3 and viewer.gold_in_sky(5.5) == 0
 }
 
-test "left alone, the market opens under star trails, with arcs over every gap" {
-  set_time_limit(12m)
+test "left alone, the market opens under star trails, with arcs over every gap, on a phone too" {
+  set_time_limit(30m)
   var viewer = open_market()
   tab = viewer.tab
   viewer.shrink()
@@ -160,19 +160,12 @@ test "left alone, the market opens under star trails, with arcs over every gap" 
   // Stars that were only points would seldom be hit by a line of pixels.
   high_sky = List.filled_by(50, k => viewer.color(6.0, -6.0 - F64(k) / 23.3).g)
   expect high_sky.count(green => green > 30) >= 4 and (high_sky.min() else 0) < 15
-}
 
-test "on a phone, the whole row shows six lit grills and their arcs, between sky and water" {
-  set_time_limit(12m)
-  var viewer = Viewer { ..open_market(), shot: :whole_row }
-  tab = viewer.tab
-  viewer.shrink()
-  wait_for_flames(tab, 6, "burning", 4m)
+  // On a phone, "Whole row" shows six lit grills and their arcs, between sky and water.
   viewer.resize(390, 844)
-  viewer.skip(140s)
+  wait(10s)
   tab.press("w")
   viewer.look_after(10s)
-
   for x in [0.0, 3.0, 6.2, 9.6, 13.2, 17.0] { expect viewer.redness(x - 0.5, x + 0.5, -0.89) > 120 }
   for x in [0.0, 3.0, 6.2, 9.6, 13.2] { expect viewer.gold_in_sky(x + 0.5) >= 3 }
 
