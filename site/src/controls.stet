@@ -1,18 +1,20 @@
 // The pointer, the keys and the buttons. What they ask for is kept here until the next frame.
-import icons { Icon }
+import icons { Drawing, Icon }
 import widgets/shortcuts { Command, Listener }
 import ./button { Button }
 import ./grip { Grip }
 import ./keyboard
 import ./world { World }
 
-type Action = scoop | whole_row | new_evening
+// Each has a button and a key.
+table Action  | label: Str    | letter: Str | icon: Drawing {
+  scoop       | "Scoop"       | "s"         | icons.shovel
+  whole_row   | "Whole row"   | "w"         | icons.camera
+  new_evening | "New evening" | "n"         | icons.sunset
+}
 
-const commands: List<Command<Action>> = [
-  Command { id: :scoop, label: "Scoop", keys: "s" },
-  Command { id: :whole_row, label: "Whole row", keys: "w" },
-  Command { id: :new_evening, label: "New evening", keys: "n" },
-]
+const commands: List<Command<Action>> =
+  Action.all.map(id => Command { id, label: id.label, keys: id.letter })
 
 var listener = Listener()
 var scoops_wanted = 0
@@ -67,13 +69,13 @@ pub fn steer(edit evening: World) {
 }
 
 pub view Buttons() {
-  <Button aria-keyshortcuts="s" on.press={run(:scoop)}>
-    <Icon name={icons.shovel}/><span>"Scoop"</span>
-  </Button>
-  <Button aria-pressed={@shows_whole_row} aria-keyshortcuts="w" on.press={run(:whole_row)}>
-    <Icon name={icons.camera}/><span>"Whole row"</span>
-  </Button>
-  <Button aria-keyshortcuts="n" on.press={run(:new_evening)}>
-    <Icon name={icons.sunset}/><span>"New evening"</span>
-  </Button>
+  for id in Action.all {
+    <Button
+      aria-pressed={if id == :whole_row { some(@shows_whole_row) } else { none }}
+      aria-keyshortcuts={id.letter}
+      on.press={run(id)}
+    >
+      <Icon name={id.icon}/><span>{id.label}</span>
+    </Button>
+  }
 }
