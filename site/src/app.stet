@@ -82,20 +82,13 @@ task play {
 }
 
 view Page() {
-  <main class="dark" on.keydown={controls.key_down(event)} on.keyup={controls.key_up(event)}>
-    <canvas
+  <controls.Main class="dark">
+    <controls.Canvas
       role="img"
       aria-label="A row of charcoal grills on a quay in Zanzibar, at dusk. Move a palm fan with the pointer or the arrow keys, and hold F to flutter it."
       hidden={@has_gpu == false}
       on.mount={@screen = element}
-      on.pointermove={controls.point(event)}
-      on.pointerdown={controls.press(event)}
-      on.pointerup={controls.release(event)}
-      on.pointercancel={controls.release(event)}
-      // A tap here mustn't pass for a click, which would cut short a press of a button.
-      on.touchend={event.prevent_default()}
-      on.contextmenu={controls.open_menu()}
-    ></canvas>
+    />
     <header class="top">
       <h1>"Sparks over the Night Market"</h1>
       <small class="keys">"Arrows move the fan, and F flutters it"</small>
@@ -107,5 +100,5 @@ view Page() {
       <Panel shown={shown} serving={@serving} latest_scoop={@latest_scoop}/>
     }
     <p class="sr-only" role="status">{@voice.words}</p>
-  </main>
+  </controls.Main>
 }

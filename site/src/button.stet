@@ -1,4 +1,5 @@
-// A button that acts once for each press, whatever other fingers are doing.
+// A button that acts once for each press, whatever other fingers are doing. That takes two
+// handlers: the button's own, and `ignore_tap` on the picture, which controls.stet attaches.
 import browser
 
 pub view Button(children: view(), on.press, ...button) {
@@ -18,6 +19,10 @@ pub view Button(children: view(), on.press, ...button) {
     children()
   </button>
 }
+
+// Call it when a finger lifts from the picture. That tap mustn't pass for a click, which would cut
+// short a press of a button by the mouse or Space.
+pub fn ignore_tap(lifting: BasicEvent) { lifting.prevent_default() }
 
 // How many of the fingers that have just lifted both came down on this button and left from it.
 fn taps_in(handle: EventHandle) -> Int {

@@ -22,19 +22,11 @@ var shows_whole_row = false
 var wants_new_evening = false
 var grip = Grip()
 
-pub fn point(event: PointerEvent) { @grip.point(event) }
-
-pub fn press(event: PointerEvent) { @grip.press(event) }
-
-pub fn release(event: PointerEvent) { @grip.release(event) }
-
-pub fn open_menu() { @grip.open_menu() }
-
 fn action_for(edit keys: Listener, event: KeyEvent) -> Action? {
   keys.press(keyboard.in_latin(event), commands)
 }
 
-pub fn key_down(event: KeyEvent) {
+fn key_down(event: KeyEvent) {
   if action_for(edit @listener, event) is some(chosen) {
     if not event.repeat { run(chosen) }
     return
@@ -42,8 +34,6 @@ pub fn key_down(event: KeyEvent) {
 
   if @grip.key_down(event) { event.prevent_default() }
 }
-
-pub fn key_up(event: KeyEvent) { @grip.key_up(event) }
 
 task watch_window {
   loop {
@@ -66,6 +56,25 @@ pub fn steer(edit evening: World) {
   for _ in 0..replace(edit @scoops_wanted, 0) { evening.scoop() }
   evening.show_whole_row(@shows_whole_row)
   if replace(edit @wants_new_evening, false) { evening.close() }
+}
+
+// This has to be the page's outermost element, which hears the keys even when nothing has the
+// focus.
+pub view Main(children: view(), ...main) {
+  <main on.keydown={key_down(event)} on.keyup={@grip.key_up(event)} ...>children()</main>
+}
+
+// The picture, over which a pointer or a finger takes the fan.
+pub view Canvas(...canvas) {
+  <canvas
+    on.pointermove={@grip.point(event)}
+    on.pointerdown={@grip.press(event)}
+    on.pointerup={@grip.release(event)}
+    on.pointercancel={@grip.release(event)}
+    on.contextmenu={@grip.open_menu()}
+    on.touchend={button.ignore_tap(event)}
+    ...
+  ></canvas>
 }
 
 pub view Buttons() {
