@@ -61,49 +61,64 @@ canvas { position: fixed; inset: 0; width: 100%; height: 100%; touch-action: non
 .ledger dt { font-size: 0.75rem; color: var(--dim); }
 .ledger dd { margin: 0; font-variant-numeric: tabular-nums; white-space: nowrap; }
 
-@media (max-width: 52rem), (hover: none) {
+/* The rest adapts that to smaller windows. A window is low if it's 30rem high or less, and
+   otherwise tall. No block here overrides another, so their order doesn't matter. */
+
+@media (width <= 52rem), (hover: none) {
   .keys { display: none; }
 }
 
 /* On a phone the buttons are just icons, and keep their words for screen readers. */
-@media (max-width: 36rem) {
+@media (width <= 36rem) {
   .top button span { position: absolute; clip-path: inset(50%); width: 1px; overflow: hidden; }
 }
 
-@media (max-width: 52rem) and (min-height: 30rem) {
-  .top { padding-inline: 1rem 0.5rem; }
-  .panel { grid-template: "goal goal" "flames ledger" / 1fr auto; padding-inline: 1rem; }
+/* In a narrow window the advice needs a row of its own. A low one puts that off for longer. */
+@media (width <= 52rem) and (height > 30rem), (width <= 30rem) {
+  .panel { grid-template: "goal goal" "flames ledger" / 1fr auto; }
   .panel.supper { grid-template: "goal goal" "tally tally" "flames ledger" / 1fr auto; }
+}
+
+/* A tall, narrow window, as on a phone that's upright. */
+@media (width <= 52rem) and (height > 30rem) {
+  .top { padding-inline: 1rem 0.5rem; }
 
   /* The headline mustn't hop as a warning comes and goes. */
   .supper .goal p { min-height: 2lh; align-content: center; }
-}
 
-/* Supper's extra lines would push a small phone's words up over the grills. */
-@media (max-width: 52rem) and (min-height: 30rem) and (max-height: 44rem) {
-  .panel.supper { row-gap: 0.1rem; padding-block: 0.5rem 0.4rem; font-size: 0.75rem; line-height: 1.25; }
-  .supper .goal h2 { font-size: 1rem; }
+  @media (width > 21rem) {
+    .panel { padding-inline: 1rem; }
+  }
+
+  /* Supper's extra lines would push a small phone's words up over the grills. */
+  @media (height <= 44rem) {
+    .panel.supper { row-gap: 0.1rem; padding-block: 0.5rem 0.4rem; font-size: 0.75rem; line-height: 1.25; }
+    .supper .goal h2 { font-size: 1rem; }
+  }
 }
 
 /* A low window has only a strip of water to write on. */
-@media (max-height: 30rem) {
+@media (height <= 30rem) {
   .top { padding: 0.25rem 0.75rem; }
   .panel { padding-block: 0 0.4rem; background: none; font-size: 0.75rem; }
-  .panel.supper { grid-template: "flames goal ledger" "tally tally tally" / auto 1fr auto; row-gap: 0; }
+  .panel.supper { row-gap: 0; }
   .goal { box-shadow: 0 0 0.5rem 0.3rem #04040c80; }
-  .panel .goal h2 { font-size: 0.85rem; }
+  .goal h2 { font-size: 0.85rem; }
   .goal h2.spare { display: none; }
   .goal progress { margin-top: 0.2rem; }
-}
 
-/* If it's narrow too, the advice needs a row of its own. */
-@media (max-width: 30rem) and (max-height: 30rem) {
-  .panel { grid-template: "goal goal" "flames ledger" / 1fr auto; row-gap: 0.1rem; line-height: 1.25; }
-  .panel.supper { grid-template: "goal goal" "tally tally" "flames ledger" / 1fr auto; }
+  @media (width > 30rem) {
+    .panel.supper { grid-template: "flames goal ledger" "tally tally tally" / auto 1fr auto; }
+  }
+
+  @media (width <= 30rem) {
+    .panel { line-height: 1.25; }
+    .panel:not(.supper) { row-gap: 0.1rem; }
+  }
 }
 
 /* The figures are packed closer in a window that's low, or very narrow. */
-@media (max-height: 30rem), (max-width: 21rem) {
+@media (height <= 30rem), (width <= 21rem) {
   .panel { padding-inline: 0.75rem; }
   .flames { font-size: 0.8rem; }
   .result { padding: 0; border: 0; }
