@@ -1,6 +1,42 @@
 # Sparks over the Night Market
 
-Six charcoal grills stand on a quay in Zanzibar at dusk, and only the first is lit. Fan it, and embers rise, burn lighter, climb on their own heat and split. Heavy ones fall short, and light ones die on the way. Land enough live ones in one part of the next grill and it catches: its lamp comes on, its cook cheers and people gather. The path of every ember that landed alive in a cold grill stays in the sky. Once the whole row is lit, the camera draws back to show the long exposure, and supper begins: thirty customers come, and you cook for them with the fan.
+This is a small game, which also plays itself. Six charcoal grills stand on a quay in Zanzibar at dusk, and only the first is lit. You fan it, and send embers along the row to light the others. Their paths stay in the sky, as in a long exposure. Then thirty customers come, and you cook their supper with the same fan.
+
+It's written in Stet, and it needs a browser that has WebGPU.
+
+## The three rules
+
+These come from SPEC.md, and all three are proved, however the fire is fanned.
+
+1. **Every unit of charcoal is either unburned or recorded as spent.** What's in the grills, in the air, fallen and spent always comes to 90 kg, and what's spent never goes down. When an ember splits, the two pieces weigh what it did, and each is as hot as it was.
+2. **A cold grill catches only when enough heat lands in one place.** It catches exactly when a landing brings one of its four places to 1,000 degrees. A landing warms only the place that it's in, and nothing else warms a cold grill.
+3. **A dead ember never glows again.** It's dead once it's under 300 degrees or has no charcoal.
+
+## Run it
+
+    stet run      # builds it, and serves it at http://127.0.0.1:8080
+    stet prove    # proves the claims
+    stet test     # runs the tests, which need Chromium and take several minutes
+
+The first evening always goes the same way if you leave it alone. Supper ends after 3:55, with "16 of 30" served, 3 portions burnt, the row lit in "1:36" and "20.58 kg" spent. This plays that evening without a browser:
+
+```sh
+stet eval site/src/world.stet <<'END'
+import ./service
+fn result_of(evening: u16) -> service.Outcome? {
+  var world = World(evening)
+  while world.supper?.has_ended() != true { world.tick() }
+  service.of(try world.supper).outcome
+}
+result_of(1)
+END
+```
+
+It prints:
+
+    result_of(1) => some(Outcome { served: 16, burnt: 3, lighting_seconds: 96, spent: 20.58 })
+
+## Play an evening
 
 | To | Do this |
 |-|-|
@@ -10,159 +46,160 @@ Six charcoal grills stand on a quay in Zanzibar at dusk, and only the first is l
 | See the whole row | Press W, or its button |
 | Begin a new evening | Press N, or its button |
 
-The gaps widen along the row, and a grill that's fanned for too long runs out of charcoal. If you keep still for eight seconds, the fan carries on by itself, and usually lights the row in one and a half to three minutes. An evening that's over and is left alone fades into a new one, with new charcoal.
+**First, light the row.** Fan the newest fire, and watch where its embers come down. When the next grill catches, its lamp comes on, its cook cheers and people gather. The gaps widen along the row, and a grill that's fanned for too long runs out of charcoal.
 
-It's written in Stet, and needs a browser that has WebGPU.
+**Then cook supper.** Fan steadily under each order, and ease off before it burns. A customer's sign has a gauge for each portion, which fills as it cooks and is red while it's too hot. It becomes a green check mark when the portion is done, and a red cross while it's burnt. The bar below is their time left, and is red for the last five seconds. Portions that are done wait on plates under the grill.
 
-    stet run      # builds it, and serves it at http://127.0.0.1:8080
-    stet prove    # proves the claims
-    stet test     # runs the tests. Those that look at the picture need Chromium, and take about 20 minutes
+**Or just watch.** If you keep still for eight seconds, the fan carries on by itself.
 
-## How an evening goes
+## The other rules
 
-SPEC.md leaves these open, and the owner has decided them.
+Time moves in ticks, 60 to a second. Charcoal is counted in whole milligrams, and heat in whole degrees.
 
-- **"Whole row" shows all six grills,** in a window of any shape, and the view keeps still once the camera has settled. With it off, an evening that's over is seen from closer in a tall window, and the view drifts along the row.
-- **The market is open only while a grill is burning.** Once all six have burned out, the panel says "The last grill has burned out", and the evening is over.
-- **A grill with no fire beside it is said to be far from any.** While the panel asks for a grill and neither grill beside that one is burning, the advice is, for example, "The prawn grill is far from any fire. Try a new evening." The headline, the gauge and the evening's wait are as usual, and the grill can still catch.
-- **Every window says why no grill is burning.** "The last embers are in the air", "The fire has gone out" and "The last grill has burned out" show above their advice, and are given to a screen reader. A window that's 480 pixels high or less leaves out the other headlines.
-- **A grill that burns out dims, and is plain ash within five seconds,** with no glow, no light cast and no new smoke. Its stall keeps its lamp and its people. A cold grill loses 20 degrees a second.
-- **Each press of a button acts exactly once,** whatever other fingers are doing, and a finger on the picture keeps the fan meanwhile. A finger presses a button by coming down on it and lifting from it, so one that slides on or off presses nothing.
-- **F, S, W and N work in any alphabet.** A key that types a Latin letter goes by that letter. One that types a letter of another alphabet counts as the letter in its place on a US keyboard. Ctrl, Alt and Meta leave the key to the browser.
-- **An evening that's over waits five minutes if the player has had the fan** at any moment of it, and 40 seconds if nobody has, and then fades into a new one. The wait runs only while the fan carries on by itself, and starts afresh if the player takes it again. A fan that's still in the player's hand as an evening begins counts for that evening too. N and a reload begin anew without asking.
-- **An ember feels air relative to its own motion,** so a gust that travels with it can give it less.
-- **Only the top of a bed stops an ember.** It passes in front of the rest of a grill, so it can rise past a bed from below and then land on it.
+Under each subject, what's proved comes first, and then what's only tested. All of the proofs share two gaps. They say what a tick does to a grill, an ember or supper, but that each of those gets its tick is only tested. And they stop short of the page, so reading input, drawing the picture and showing the panel are only tested. No rule rests on a check at run time, though a few sums and counters are checked for overflow.
 
-## Supper
+### The fire
 
-It begins when the last cold grill catches. An evening whose fire goes out before that has no supper and no result, and a new evening clears everything. The owner has decided all of these.
+These are proved:
 
-- **Thirty customers come,** one every 4 seconds, the first after 4. Each picks at random, by the evening's number, a burning grill where nobody is waiting, and orders one to four portions of its dish. If there's no such grill, they leave hungry at once.
-- **They're served as soon as all their portions are done.** They leave hungry after 20 seconds, or when their grill burns out, and their food is cleared away. Serving wins a tie with leaving.
-- **The portions go on raw,** one over each of the bed's places, from the left. On each tick, of which there are 60 a second, a portion gains a point for each degree that its place is over 500. At 150,000 it's done, and is set aside where it can't burn.
-- **On its 60th tick over 1,200 degrees a portion is burnt,** in a row or not, even if that tick would have finished it. A raw one replaces it 2 seconds later. Food takes no heat or charcoal, and stops no ember.
-- **The panel** counts "Served", "Waiting", "Left hungry" and "To come", and marks the flames where someone waits. Its advice names the dish of whoever has waited longest and says to fan steadily, or to ease off while any portion is too hot.
-- **A window too narrow for the row** goes to whoever has waited longest, and keeps still when nobody waits, unless "Whole row" is on.
-- **The idle fan cooks too,** by the same rules, and badly enough to be beaten.
-- **Supper ends when all thirty are served or gone.** If the last grill burns out, those still to come count as left hungry at once. The result is how many were served, the portions burnt, the time that lighting the row took, and the charcoal spent by then. It stays fixed until the evening fades.
-- **An evening isn't over during supper,** so its wait of 40 seconds or five minutes starts only afterwards.
-- **The tick on which a grill burns out is its last to cook,** so it can still finish an order. A portion's first is the one after it's ordered.
-- **A newcomer can have a grill that was left on that same tick.**
-- **"Ease off" names the dish that's too hot,** and stays until half a second after that dish was last too hot, so that it can be read. It goes sooner only when its customer goes, or when an earlier order's warning takes its place. While nobody waits, the advice is the open market's usual one.
-- **A screen reader can read the panel at any time.** It's told the advice and the counts every 10 seconds while someone waits, and the result at once. A first warning can follow other news after 3 seconds.
-- **A window is too narrow for the row if it's taller than it's wide,** which is also when the view drifts.
-- **The counts stay under the result.** Its time is rounded down to a second, and its charcoal to 10 g.
-- **Frantic waving needn't always lose** to a steady wave.
+- Only what burns is recorded as spent. An ember's charcoal comes out of the grill that it left, and all that remains of it goes to the grill that it lands in. If it dies or misses, what remains has fallen, and only a scoop takes that up again, as unlit charcoal.
+- More air makes an ember hotter and uses more of it, unless none is left either way. The same goes for the place that's fanned in a burning grill.
+- No single ember can light a place that's under 800 degrees.
+- A grill that has caught is never cold again. After each tick, a stall is marked to have its lamp and its people exactly when its grill has caught.
+- A grill burns out on the tick that leaves it with no charcoal, and nothing relights or warms it. It cools fast enough to have no heat in five seconds, and slowly enough for a bed that was at rest to glow for half a second.
+- Once no grill is burning and no ember is alive, no grill catches.
 
-A customer's sign has a gauge for each portion, which fills as it cooks and is red while it's too hot. It becomes a green check mark when the portion is done, and a red cross while it's burnt. The bar below is their time left. Portions that are done wait on plates under the grill.
+These are only tested:
 
-## A scoop of charcoal
+- The fan's gusts stir the air at the coals and the embers, the wrist tires and recovers, and a grill can be lit by hand.
+- A crumb brings less heat than a lump, and a cold grill loses 20 degrees a second.
+- A grill that burns out is drawn dimming to plain ash, with no glow, no light cast and no new smoke.
 
-What's left of an ember that dies or misses falls on the quay, and can be swept up and used. The owner has decided all of these.
+### Embers in flight
 
-- **Each press takes 500 g of what has fallen this evening,** and tips it into the burning grill that has the least charcoal. The leftmost wins a tie. A key that's held down counts once.
-- **It then burns like the rest of that bed.** It makes no place hotter or cooler, and doesn't disturb the food.
-- **It works while the row is being lit, in supper and afterwards.** If no grill is burning, a press does nothing.
-- **Dark lumps tumble into that grill.** For two seconds the panel also says, for example, "500 g for the corn grill", which a screen reader is told too. The advice stays readable meanwhile.
-- **A press doesn't move or take the fan, move the camera, or change an evening's wait.** The idle fan never scoops, so an evening in which nobody asks for a scoop plays as if there were none.
-- **A short scoop gives what there is.** If less than 500 g is lying there, a press takes just that, since no charcoal may be made. The panel gives the real weight, rounded down to a gram, or in milligrams if it's less than one. If there's none, a press does nothing. Left alone, evening 1 takes about a minute to drop its first 500 g.
-- **The panel speaks of the latest scoop,** for two seconds from its press. Each has its own lumps, and a screen reader is given each anew, even in the same words.
-- **A scoop's grill may be out of view.** Then only the words show.
+These are proved, whatever path the wind gives them:
+
+- Each live ember is in the air exactly once, and no dead one is. No live one is put out in mid-air, even a chip that has just split off.
+- An ember lands exactly when it comes down alive on the top of a bed, in the place that's under it at the end of that tick, to within a millimeter. It passes in front of the rest of a grill, so it can rise past a bed and then land on it.
+- Its path is kept exactly when that grill was cold. The path runs without a break from a grill's coals, through any splits, and stays at least until the evening begins to fade.
+- An ember feels air relative to its own motion, so a gust that travels with it can give it less. In the same wind, air that's stirred harder by a meter a second or more leaves it hotter and lighter, unless it already had all the air that it can take, or none of it is left. That's for speeds up to 100 meters a second.
+
+These are only tested:
+
+- Embers are thrown from the place that's fanned, and split more often when they're hot.
+- Heavy ones fall short, light ones die on the way, and only light, hot ones climb.
+
+### Supper
+
+These are proved, whatever the fire does:
+
+- Supper begins on the tick that the last cold grill catches, so a fire that goes out sooner has no supper and no result. It can only read the fire, so food takes no heat or charcoal, and stops no ember.
+- Thirty customers come, one every 4 seconds, the first after 4. They order only at a burning grill, and no two wait at one. If every grill burns out, those still to come leave hungry at once.
+- Each is exactly one of served, waiting, left hungry or to come, and the panel's four counts add up to 30. One who's served or gone stays so, until the evening fades.
+- The portions go on raw, one over each of the bed's places, from the left. From the next tick, each gains a point on each tick for each degree that its place is over 500. It's never done with fewer than 150,000 points, and nothing harms one that's done.
+- On its 60th tick over 1,200 degrees, in a row or not, a portion is burnt, even if that tick would have finished it. A raw one replaces it 2 seconds later.
+- A customer is served exactly when all their portions are done, so nobody gets anything raw or burnt, or less than they ordered. Failing that, they leave hungry after 20 seconds or when their grill burns out, and their food is cleared away. Serving wins a tie, so a grill's last tick can still finish an order.
+- Supper ends exactly when all thirty are served or gone. Its record of who was served, the portions burnt, the time that lighting the row took and the charcoal spent by then stays fixed until the evening fades.
+
+These are only tested:
+
+- A customer picks a free grill and one to four portions of its dish at random, by the evening's number, and can have a grill that was left on that same tick. If none is free, they leave hungry at once.
+- A portion is done as soon as it has 150,000 points.
+- Each customer is counted under the right heading, and the result's four figures are right. Its time is rounded down to a second, and its charcoal to 10 g.
+- On evenings 1 and 2, a wave 10 cm over the bed, once a second and 0.8 meters each way, serves at least 27 and burns at most 5. One that's twice a second and 0.6 meters each way serves fewer, and burns at least 20. Frantic waving needn't always lose, though. At other heights and timings the slow wave burned up to 16, and the fast one as few as 3.
+
+### A scoop of charcoal
+
+These are proved:
+
+- A scoop takes 500 g of what has fallen this evening, or all of it if there's less, and gives just that to the burning grill that has least. The leftmost wins a tie.
+- There's a scoop to give exactly when a grill is burning and some charcoal has fallen.
+- It changes no heat, no ember and nothing that's spent. It leaves the fan, the wind, the camera, supper and the evening's wait as they were.
+- The idle fan never scoops.
+
+These are only tested:
+
+- Each press, at any stage of an evening, asks for one scoop and does nothing else, and there's none without a press. The charcoal then burns like the rest of the bed. Left alone, evening 1 takes about a minute to drop its first 500 g.
+- Each scoop's dark lumps tumble into its grill, which may be out of view.
+- For two seconds the panel speaks of the latest scoop, as in "500 g for the corn grill", and moves or covers no other words. The weight is rounded down to a gram, or is in milligrams if it's less than one.
+
+### The end of an evening
+
+An evening is over once its supper has ended, or its fire has gone out without one. It then waits, and fades into a new evening, in which everything starts afresh. N and a reload begin anew without asking.
+
+It's proved that an evening never begins to fade by itself during supper, while the player has the fan, or while there's a cold grill and anything is alight. It's also proved that once the player has had the fan, it doesn't fade by itself until it has waited five minutes without them. The wait starts afresh whenever they take the fan.
+
+It's only tested that the wait runs only while the evening is over, and that the evening does fade then, after five minutes or, if nobody has had the fan, 40 seconds. A fan that's still in the player's hand as an evening begins counts for that evening too.
+
+### The idle fan
+
+This is only tested. It plays by the same rules as you do, and badly enough to be beaten.
+
+- It usually lights the row in one and a half to three minutes, which is tested on 24 evenings. Measured once on evenings 1 to 1,000, it lit every one, in 76 to 229 seconds, and 19 in 20 took from 90 to 180.
+- It serves from 10 to 25 on evenings 1 to 12, whose rows it lights on ticks that the tests give. Measured once on evenings 1 to 100, it served from 9 to 21.
+
+### The camera
+
+It's proved that the view that "Whole row" aims for shows all six grills, in any window up to 10,000 times as wide as it's tall, or as tall as it's wide. The rest is only tested.
+
+- With "Whole row" on, the camera gets to that view, and then keeps still.
+- With it off, the camera follows the fire along the row, and draws back once the row is lit.
+- A window that's taller than it's wide is too narrow for the row, so there the camera stays closer. In supper it goes to whoever has waited longest, and keeps still when nobody waits. Once the evening is over, it drifts along the row.
+
+### The panel
+
+These are proved of what's worked out for the panel:
+
+- The weights that are unburned and spent add up to 90.00 kg.
+- While there's a cold grill and a burning one, it asks for the first cold one, and its gauge has the heat of that grill's hottest place.
+- Exactly when neither grill beside that one is burning, the advice is, for example, "The prawn grill is far from any fire. Try a new evening."
+- The headline is "Karibu! The market is open" exactly when every grill has caught and at least one is burning. While nobody waits, the advice is then to fan any grill you like.
+- Its figures say that the fire has gone out exactly when a grill is still cold and nothing is alight, and that the last grill has burned out exactly when all six have.
+- A headline is marked as one that a low window may leave out exactly when a grill is burning.
+- Supper's warning is for the earliest waiting order that was too hot in the last half second, counting the tick on which raw food is put on. There's none if there's no such order.
+
+These are only tested:
+
+- A grill that's far from any fire can still catch, and the headline, the gauge and the evening's wait are as usual.
+- "The last embers are in the air", "The fire has gone out" and "The last grill has burned out" show above their advice in every window. One that's 480 pixels high or less leaves out the other headlines.
+- In supper, the panel marks the flames where someone waits. The orders are taken from the earliest, so the advice names the dish of whoever has waited longest. It says to fan steadily, or to ease off the dish that the warning is for. The counts stay under the result.
+- A screen reader can read the panel at any time. It's told the headline, the advice until supper, and each scoop, even in the same words. In supper it's told the advice and the counts every 10 seconds while someone waits, and the result at once. A first warning can follow other news after 3 seconds.
+- In any window from 280 by 256 pixels up, all that the panel shows is inside, with no words over others and none under 12 pixels. That's tried in 82 sizes at each stage of an evening, with the fonts that the tests' Chromium has.
+
+### The controls
+
+All of this is only tested.
+
+- The fan flutters exactly while F, the main mouse button or a finger is held, and the first finger down keeps it.
+- A still hand makes no gust when the picture moves under it, and nor does a finger that's put down somewhere new.
+- Each press of a button acts exactly once, by finger, mouse, Enter, Space or its letter, however long it's held and whatever other fingers are doing. A finger on the picture keeps the fan meanwhile. A finger has to come down on the button and lift from it, so one that slides on or off presses nothing.
+- F, S, W and N work in any alphabet. A key that types a Latin letter goes by that letter, and one that types a letter of another alphabet counts as the letter in its place on a US keyboard. Ctrl, Alt and Meta leave the key to the browser.
+- The buttons show only their icons in a window that's 576 pixels wide or less. The hint about keys is left out at 832 or less, and on a touch screen.
+
+### The picture
+
+The tests look in the picture for the sky, the town, a dhow, a palm, the grills, the stalls, the people, a cat, the fan, embers and their streaks, smoke, kept paths, reflections, star trails, a customer, their sign, raw and burnt food, and a scoop's lumps. The six dishes, browning, spitting, the plates and dark smoke are only tested before they're drawn.
 
 ## Its limits
 
-The owner accepts these.
-
-- The panel needs a window that's at least 280 pixels wide and 256 high. In any such window, all that it shows is inside, with no words over others and none under 12 pixels. In the smallest, it lies over the grills.
+- The panel needs a window that's at least 280 pixels wide and 256 high, and in the smallest it lies over the grills.
 - W does nothing where its place types no letter, as on a Hebrew keyboard. The "Whole row" button still works.
 - With two mouse buttons down, the flutter follows the first, until both are let go.
 - The icons are hard to see in a light high-contrast theme.
-
-## The rules that it keeps
-
-The charcoal is counted in whole milligrams, and its heat in whole degrees. Time moves in ticks, 60 to a second.
-
-All the proofs share two gaps. They say what a tick does to a grill, an ember or supper, but that each of those gets its tick, 60 times a second, is only tested. And they stop short of the page: reading the player's input, drawing the picture and showing the panel are only tested.
-
-These are **proved** of the fire, however it's fanned:
-
-- **No charcoal is made or lost.** What's in the grills, in the air and fallen, together with what's recorded as spent, always comes to 90 kg. What's spent never goes down. The two weights that are worked out for the page add up to 90.00 kg as well.
-- **Each step sends it to the right place.** Only what burns is recorded as spent. An ember's charcoal comes out of the grill that it left, and all that remains of it goes to the grill that it lands in. If it dies or misses, what remains has fallen, and counts as unburned. Only a scoop takes it up again.
-- **A scoop goes to one grill alone, and that grill is burning.** It's the burning one that has least, and the leftmost in a tie. There's a scoop exactly when a grill is burning and some charcoal is lying fallen. The grill gains just what the quay loses, which is 500 g, or all of it if there's less. No place's heat changes, and nor does any ember or what's spent.
-- **A split loses nothing.** The two pieces weigh what the ember did, and each is as hot as it was.
-- **A cold grill catches exactly when a landing brings one of its four places to 1,000 degrees.** A landing warms only the place that it's in, and nothing else warms a cold grill. No single ember can light a place that's under 800. Just how much heat an ember brings is only tested.
-- **A grill that has caught is never cold again, and one that has burned out stays out,** whatever lands in it. It burns out on the tick that leaves it with no charcoal, and nothing warms it after that. From then on each tick takes enough of its heat to leave none in five seconds, and so little that a bed that was at rest glows for half a second.
-- **A fire that's out is out for good.** Once no grill is burning and no ember is alive, no grill catches.
-- **A dead ember never glows again.** It's dead once it's under 300 degrees or has no charcoal. Nothing brings it back to life. What's left of it can be scooped up, but only as unlit charcoal for a bed.
-- **More air makes an ember hotter, and uses more of it,** tick for tick, unless none of it is left either way. The same goes for the place that's fanned in a burning grill.
-
-These are **proved** of the embers in flight, whatever path the wind and their own weight give them:
-
-- **Each live ember is in the air exactly once,** and no dead one is.
-- **An ember lands exactly when it comes down alive on a bed,** and then in the place that's under it at the end of that tick, to within a millimeter. One that rises through a bed doesn't land, and no live one is put out in mid-air, even a chip that has just split off.
-- **Its path is kept exactly when that grill was cold,** so the one that lights a grill has its path kept, and none that lands in a burning or burned-out grill does.
-- **A kept path runs without a break from a grill's coals to where it landed,** through any splits. It stays at least until the evening begins to fade.
-- **An ember burns in the air that it feels, and stirring adds to that air.** In the same wind, air that's stirred harder by a meter a second or more leaves an ember hotter and lighter, unless it already had all the air that it can take, or none of it is left. That's for speeds up to 100 meters a second. A gust that travels along with a fast ember can still leave it with less air than it had. That the fan stirs the air is only tested.
-
-These are **proved** of supper, whatever the fire does:
-
-- **Each of the thirty is exactly one of served, waiting, left hungry or to come,** and the four counts that are worked out for the panel add up to 30. One who's served or gone stays so, until the evening fades. That each is counted under the right heading is only tested.
-- **Nobody is served anything raw or burnt, or less than they ordered.** An order goes on raw and keeps its size, and every portion that's served is done.
-- **A portion gains points, burns and is replaced just as supper's rules above say,** going by the heat of its own place. It's never done with fewer than 150,000 points, and nothing harms one that's done. That it's done as soon as it has 150,000 is only tested.
-- **Each customer comes on their own tick,** unless every grill has burned out, and then the rest leave hungry at once. They only ever order at a burning grill, and no two wait at one. That they do order if there's a free one, and pick it at random, is only tested.
-- **One who's waiting is served exactly when all their portions are done.** Failing that, they leave exactly when 20 seconds have passed or their grill has burned out.
-- **The warning that's worked out for the panel is for the earliest waiting order that was too hot in the last half second,** and there's none if there's no such order. That counts the tick on which raw food is put on. Listing the waiting orders from the earliest, and putting the warning into words, are only tested.
-- **Supper ends exactly when all thirty are served or gone.** It records the charcoal spent by then. After that, nothing changes its record of that charcoal, of who was served, of the portions burnt or of the time that lighting the row took. Counting the burnt portions, timing the row and working out the result's four figures from that record are only tested.
-
-Supper can only read the fire, so the rules about charcoal hold through it too.
-
-These are **proved** of the evening:
-
-- After each tick, a stall is marked to have its lamp and its people exactly when its grill has caught.
-- After each tick, there's a supper exactly when no grill is cold.
-- An evening never begins to fade by itself during supper, while the player has the fan, or while there's a cold grill and anything is alight, in a grill or in the air.
-- Once the player has had the fan, the evening doesn't fade by itself until it has waited five minutes without them. That the wait runs only while the evening is over, and that it does fade then, is only tested.
-- Giving a scoop leaves the fan, the wind, the camera, supper and the evening's wait as they were. The idle fan can't give one. That there's no scoop without a press, and that a press asks for exactly one and does nothing else, is only tested.
-- While there's a cold grill and a burning one, the figures that are worked out for the panel name the first cold one, and give the heat of its hottest place.
-- The advice that's worked out for the panel calls that grill far from any fire exactly when neither grill beside it is burning.
-- Those figures say that the fire has gone out exactly when a grill is still cold and nothing is alight, and that the last grill has burned out exactly when all six have. Putting those into words is only tested.
-- The headline that's worked out for the panel is "Karibu! The market is open" exactly when every grill has caught and at least one is burning.
-- The headline is marked as one that a low window may leave out exactly when a grill is burning. That the others show is only tested.
-- The view that "Whole row" aims for shows all six grills, in any window up to 10,000 times as wide as it's tall, or as tall as it's wide. That the camera gets there, and then keeps still, is only tested.
-
-The rest is **only tested**:
-
-- that embers are thrown from the place that's fanned, move and burn once on every tick, and split more often when they're hot;
-- that heavy embers fall short, light ones die and only light, hot ones climb;
-- that the fan's gusts reach the coals and the embers, that the wrist tires and recovers, and that a grill can be lit by hand;
-- that the idle fan takes over after eight seconds and lights the row, on 24 evenings. Measured once on evenings 1 to 1,000, it lit every one, in 76 to 229 seconds, and 19 in 20 took from 90 to 180;
-- that the idle fan serves from 10 to 25 on evenings 1 to 12. Measured once on evenings 1 to 100, it served from 9 to 21;
-- that on evenings 1 and 2, a wave 10 cm over the bed, once a second and 0.8 meters each way, serves at least 27 and burns at most 5, while one twice a second and 0.6 meters each way serves fewer and burns at least 20. Those limits have little to spare: at other heights and timings the slow wave burned up to 16, and the fast one as few as 3;
-- where the camera goes in supper, the panel's advice and marks, and what a screen reader is given. No real screen reader has been tried;
-- that an evening that's over fades into a new one, after 40 seconds or five minutes;
-- that a grill that burns out is drawn dimming, and then with no glow, no light and no new smoke, and that a cold one loses 20 degrees a second;
-- that an evening with no scoop plays as it did before there were any: evenings 1 to 12 light the row on the same ticks, and evening 1's grills have the same milligrams after two minutes;
-- a scoop's lumps, and its words, which last two seconds, fit the window and cover no others;
-- that the panel fits its window, in 70 sizes from 280 by 256 up, at each stage of an evening. That's with the fonts that the tests' Chromium has;
-- the pointer, touch, the keys and the buttons. Unless two mouse buttons are down, the fan flutters exactly while F, the button or a finger is held, and the first finger down keeps it. A test's browser only has a US keyboard, so other keyboards' keys are passed straight to the code that reads them;
-- that each press of a button acts once, by finger, mouse, Enter or Space, with another finger down, coming or going. Touch has only been emulated, in Chromium;
-- that a still hand makes no gust when the picture moves under it, and nor does a finger that's put down somewhere new;
-- what the page shows. Its tests read the panel, and look in the picture for the sky, the town, a dhow, a palm, the grills, the stalls, the people, a cat, the fan, embers and their streaks, smoke, kept paths, reflections, star trails, a customer, their sign, and raw and burnt food. The six dishes, browning, spitting and the plates are tested as shapes, and dark smoke as puffs, before they're drawn.
-
-No rule rests on a check at run time. A few sums and counters are checked for overflow as they run.
-
-It has only been drawn on Chromium's software GPU, so its frame rate on a real one hasn't been measured.
+- It has only been drawn on Chromium's software GPU, so its frame rate on a real one hasn't been measured. Touch has only been emulated, and no real screen reader has been tried. Other keyboards' keys, and the other mouse buttons, are passed straight to the code that reads them.
 
 ## The code
 
-It's all in site/src.
+It's all in site/src, apart from site/style.css.
 
-- **The rules** are in ember.stet, grill.stet and fire.stet. Other modules can't write a Fire's fields, so those rules hold whatever the wind and the flight do.
+- **The fire's rules** are in ember.stet, grill.stet and fire.stet. Other modules can't write a Fire's fields, so those rules hold whatever the wind and the flight do.
 - **The claims about flight** are on `Sparks.move` in sparks.stet, and in flight.stet, exposure.stet and row.stet. app.stet lets no other code burn, land or drop an ember, or keep a path.
-- **Supper** is in portion.stet, customer.stet and supper.stet. service.stet works out what the panel says of it, and announcer.stet what's read out.
-- **A scoop** is `Fire.scoop`. scoops.stet remembers each one for the panel's words and for scene/lumps.stet.
-- **The motion** starts at world.stet, which ticks the fan, the wind, the sparks, the smoke, supper and the camera. It needs no GPU, so an evening outlasts the loss of one.
-- **The picture** starts at scene/picture.stet. There are no images: the backdrop is one shader, and the people, stalls, food, signs and palms are put together from the rods and slabs of scene/shapes.stet.
-- **The page** is app.stet, with controls.stet for input, button.stet for taps, grip.stet for what the player is holding, keyboard.stet for other alphabets, and panel.stet for the words.
+- **Supper** is in portion.stet, customer.stet and supper.stet.
+- **A scoop** is `Fire.scoop`, and scoops.stet remembers each one to be shown.
+- **An evening** is world.stet, which ticks everything else. Its parts in world/ have the player's hand, the view, supper, scoops and the ending. It needs no GPU, so an evening outlasts the loss of one.
+- **The picture** starts at scene/picture.stet. There are no images. The backdrop is one shader, and the people, stalls, food, signs and palms are put together from the rods and slabs of scene/shapes.stet.
+- **The panel** is panel.stet. report.stet and service.stet work out its figures, words.stet has its sentences, and announcer.stet has what's read out in supper.
+- **The page** is app.stet, with controls.stet for input, button.stet for taps, grip.stet for what the player is holding, and keyboard.stet for other alphabets.
+- **The tests** are beside what they test, and share the fires in kitchen.tests. Those that open the page are app.tests, input.tests, button.tests, panel.tests and scene/picture.tests. They play through viewer.tests, read the panel through readout.tests, and check that it fits through layout.tests.
 
 The page uses Stet's look, its icons and widgets/shortcuts. It leaves out extra/zoomable and extra/gestures, because dragging waves the fan and the camera moves by itself. The buttons don't use gestures' taps either, since those can't cancel the browser's own click. It leaves out widgets/toasts, because a scoop's words belong in the panel, and go by the evening's clock. The counts and the result are a few figures each, and not tables. The arrows and F have their own handlers, because a shortcut doesn't say when its key is let go.

@@ -57,7 +57,7 @@ test "a new evening has none of the last one's supper" {
   expect world.supper is none and world.fire.unburned() + world.fire.spent == 90_000_000
 }
 
-test "left alone, evenings 1 and 2 end with the results that README.md gives" {
+test "left alone, evening 1 ends as README.md says, and evening 2 then serves 17" {
   set_time_limit(3m)
   var world = lit_world(1)
   world.finish_supper()
