@@ -16,7 +16,7 @@ These come from SPEC.md, and all three are proved, however the fire is fanned.
 
     stet run      # builds it, and serves it at http://127.0.0.1:8080
     stet prove    # proves the claims
-    stet test     # runs the tests, which need Chromium and take several minutes
+    stet test     # runs the tests, which need Chromium and take about 10 minutes
 
 The first evening always goes the same way if you leave it alone. Supper ends after 3:55, with "16 of 30" served, 3 portions burnt, the row lit in "1:36" and "20.58 kg" spent. This plays that evening without a browser:
 

@@ -143,9 +143,8 @@ test "any window says that the next grill is far, once the newest fire has been 
   expect_panel_fits(viewer, ["progress"])
 }
 
-test "the panel fits any window at each stage of an evening, and a scoop's words move no others" {
-  set_time_limit(30m)
-  viewer = open_market(has_touch_screen: each(false, true))
+// Plays an evening through, with a scoop at each stage, whose words mustn't move any others.
+fn expect_evening_fits(viewer: Viewer) {
   wait(4s)
   expect_panel_fits(viewer, ["progress"])
 
@@ -163,6 +162,17 @@ test "the panel fits any window at each stage of an evening, and a scoop's words
     expect tops_of_blocks(viewer) == tops
     expect_panel_fits(viewer, parts + [".scoop p"])
   }
+}
+
+// These are two tests so that they can run side by side.
+test "the panel fits any window at each stage of an evening" {
+  set_time_limit(30m)
+  expect_evening_fits(open_market())
+}
+
+test "the panel fits any touch screen, whose text is larger, at each stage of an evening" {
+  set_time_limit(30m)
+  expect_evening_fits(open_market(has_touch_screen: true))
 }
 
 test "the headline, the buttons' words and the hint about keys each show from a certain size" {
